@@ -1,0 +1,19 @@
+// Boxes whose sides are parallel to the axes.
+import ./space { Point }
+
+// It includes its faces.
+pub data Bounds { low: Point, high: Point }
+
+pub fn Bounds.around(a: Point, b: Point) -> Bounds {
+  Bounds { low: lowest(a, b), high: highest(a, b) }
+}
+
+pub fn Bounds.overlaps(self, other: Bounds) -> Bool {
+  is_at_most(@low, other.high) and is_at_most(other.low, @high)
+}
+
+fn is_at_most(a: Point, b: Point) -> Bool { (a.x <= b.x) & (a.y <= b.y) & (a.z <= b.z) }
+
+fn lowest(a: Point, b: Point) -> Point { Point(min(a.x, b.x), min(a.y, b.y), min(a.z, b.z)) }
+
+fn highest(a: Point, b: Point) -> Point { Point(max(a.x, b.x), max(a.y, b.y), max(a.z, b.z)) }
