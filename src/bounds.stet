@@ -8,6 +8,10 @@ pub fn Bounds.around(a: Point, b: Point) -> Bounds {
   Bounds { low: lowest(a, b), high: highest(a, b) }
 }
 
+pub fn Bounds.union(self, other: Bounds) -> Bounds {
+  Bounds { low: lowest(@low, other.low), high: highest(@high, other.high) }
+}
+
 pub fn Bounds.overlaps(self, other: Bounds) -> Bool {
   is_at_most(@low, other.high) and is_at_most(other.low, @high)
 }

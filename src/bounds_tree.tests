@@ -1,0 +1,37 @@
+import random
+
+fn random_box(edit rng: random.Rng) -> Bounds {
+  low = Point(rng.below(30), rng.below(30), rng.below(30))
+  Bounds { low, high: Point(low.x + rng.below(9), low.y + rng.below(9), low.z + rng.below(9)) }
+}
+
+test "it finds the pairs that comparing them all does, as boxes are moved and removed" {
+  size = each(0, 1, 8, 9, 16, 17, 100, 300)
+  var rng = random.new(size)
+  boxes = List.filled_by(size, _ => random_box(edit rng))
+  var tree = BoundsTree(boxes), model = boxes.map(bounds => some(bounds))
+  for _ in 0..4 {
+    var found = List<(Int, Int)>(), expected = List<(Int, Int)>()
+    tree.each_overlap((i, j) => found.push((i, j)))
+    for i in 0..size {
+      for j in i + 1..size {
+        if model[i] is some(a) and model[j] is some(b) and a.overlaps(b) { expected.push((i, j)) }
+      }
+    }
+
+    expect found.sorted() == expected
+
+    for _ in 0..size / 2 {
+      item = rng.below(size)
+      model[item] = if rng.chance(0.5) { random_box(edit rng) } else { none }
+      tree.set(item, model[item])
+    }
+  }
+}
+
+test "find returns only an item that overlaps and passes the test" {
+  tree = BoundsTree(List.filled_by(50, x => Bounds.around(Point(x, 0, 0), Point(x, 1, 1))))
+  wanted = Bounds.around(Point(20, 0, 0), Point(29, 0, 0))
+  expect tree.find(wanted, item => item % 10 == 7) == 27
+  expect tree.find(wanted, item => item == 30) is none
+}
