@@ -1,0 +1,51 @@
+import knots { EdgeId, Link, Point, Refusal }
+import ./shapes { path, square }
+
+fn refusal(loops: [List<Point>]) -> Text? {
+  _ = Link(loops) catch e { return "{e}" }
+  none
+}
+
+test "loops that keep apart are accepted as they were given" {
+  loops: List<List<Point>> = [square(), path([(2, 0, 1), (2, -1, 0), (2, -5, 5)])]
+  expect Link(loops).loops == loops
+  expect Link([]).loops.is_empty()
+}
+
+test "a loop needs three different vertices" {
+  (a, b) = (Point(9, 9, 9), Point(8, 9, 9))
+  short: List<List<Point>> = [[], [a], [a, b], [a, a, a], [a, b, b, a]]
+  for points in short { expect Link([square(), points]) fails :too_few_vertices(1) }
+  expect refusal([[a]]) == "loop 0 has fewer than three different vertices"
+}
+
+test "a vertex on another loop's edge is refused, and the edges are named" {
+  spike = path([(4, 2, 0), (9, 2, 1), (9, 2, -1)])
+  expect Link([square(), spike]) fails :touching(
+    EdgeId { loop_index: 0, vertex: 1 },
+    EdgeId { loop_index: 1, vertex: 0 },
+  )
+}
+
+test "edges that cross between grid points are refused" {
+  bow_tie = path([(0, 0, 0), (1, 1, 1), (1, 0, 0), (0, 1, 1)])
+  expect refusal([bow_tie]) == "edge 0 of loop 0 touches edge 2 of loop 0"
+}
+
+test "a loop that comes back to a vertex is refused" {
+  eight = path([(0, 0, 0), (1, 1, 0), (1, -1, 0), (0, 0, 0), (-1, 0, 1), (-1, 0, -1)])
+  expect Link([eight]) fails :touching(_, _)
+}
+
+test "a loop that runs back along itself is refused" {
+  flat = path([(0, 0, 0), (1, 1, 1), (2, 2, 2)])
+  expect refusal([flat]) == "edge 0 of loop 0 touches edge 2 of loop 0"
+}
+
+test "a repeated vertex isn't a touch, and keeps its place in the numbering" {
+  stuttering = square().flat_map(point => [point, point]) + [Point(0, 0, 0)]
+  expect refusal([stuttering]) is none
+
+  crossing = path([(2, 4, -1), (2, 4, 1), (2, 9, 0)])
+  expect refusal([stuttering, crossing]) == "edge 5 of loop 0 touches edge 0 of loop 1"
+}
