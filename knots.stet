@@ -2,12 +2,20 @@
 
 pub module
 
+import ./src/diagram
 import ./src/edges
+import ./src/projection
 import ./src/space
+import ./src/view
 
 pub type Point = space.Point
 pub type EdgeId = edges.EdgeId
 pub type Refusal = edges.Refusal
+pub type View = view.View
+pub type Diagram = diagram.Diagram
+pub type Crossing = projection.Crossing
+pub type Pass = projection.Pass
+pub type Ambiguity = projection.Ambiguity
 
 // Closed loops that touch neither themselves nor each other. Each runs through its vertices in
 // order, and then back to the first.
@@ -17,4 +25,13 @@ pub type Link { pub readonly loops: List<List<Point>> }
 pub fn Link.new(take loops: List<List<Point>>) -> Link fails Refusal {
   edges.validate(loops)
   Link { loops }
+}
+
+// Finds a view with no ambiguous crossings, and returns its diagram. The same loops always get the
+// same view.
+pub fn Link.diagram(self) -> Diagram { diagram.draw_from_clear_view(@loops) }
+
+// Returns the diagram for a view of your own, unless that view is ambiguous.
+pub fn Link.diagram_from(self, direction: View) -> Diagram fails Ambiguity {
+  diagram.draw(@loops, direction)
 }
