@@ -13,6 +13,7 @@ pub type EdgeId = edges.EdgeId
 pub type Refusal = edges.Refusal
 pub type View = view.View
 pub type Diagram = diagram.Diagram
+pub type Linking = diagram.Linking
 pub type Crossing = projection.Crossing
 pub type Pass = projection.Pass
 pub type Ambiguity = projection.Ambiguity
@@ -24,6 +25,15 @@ pub type Link { pub readonly loops: List<List<Point>> }
 // A vertex may be given several times in a row, and a loop may end with its first vertex again.
 pub fn Link.new(take loops: List<List<Point>>) -> Link fails Refusal {
   edges.validate(loops)
+  Link { loops }
+}
+
+// Returns the same link with one loop running the other way.
+pub fn Link.reversed(self, loop_index: Int) -> Link {
+  require 0 <= loop_index < @loops.size
+
+  var loops = @loops
+  loops[loop_index].reverse()
   Link { loops }
 }
 

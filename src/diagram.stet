@@ -13,11 +13,16 @@ pub type Diagram {
   // For each loop, the crossings that it goes through, in order from its first vertex. This is the
   // diagram's Gauss code.
   pub readonly passes: List<List<Pass>>,
+  // The sum of the signs for each pair of loops that cross, with the lesser index first.
+  totals: Map<(Int, Int), Int>,
 }
+
+// Two loops' indexes, and their linking number.
+pub data Linking { first: Int, second: Int, number: Int }
 
 pub fn draw(loops: [List<Point>], view: View) -> Diagram fails Ambiguity {
   Projection { crossings, passes } = project(edges_of(loops), loops.size, view)
-  Diagram { view, crossings, passes }
+  Diagram { view, totals: sign_totals(crossings), crossings, passes }
 }
 
 // Tries a fixed series of views until one is clear. If no strands touch, the ambiguous directions
@@ -36,3 +41,35 @@ pub fn draw_from_clear_view(loops: [List<Point>]) -> Diagram {
     }
   }
 }
+
+// Returns how many times one loop winds round another. Any number but 0 shows that they can't be
+// pulled apart, but 0 doesn't show that they can.
+pub fn Diagram.linking_number(self, first: Int, second: Int) -> Int {
+  require 0 <= first < @passes.size, 0 <= second < @passes.size, first != second
+
+  total = @totals.get(pair_of(first, second)) else 0
+  if total % 2 != 0 { panic("two closed loops cross an even number of times") }
+  total / 2
+}
+
+// Lists every pair of loops whose linking number isn't 0, in order, with the lesser index first.
+pub fn Diagram.linking_numbers(self) -> List<Linking> {
+  @totals.keys()
+    .sorted()
+    .map(((first, second)) => Linking { first, second, number: @linking_number(first, second) })
+    .filter(linking => linking.number != 0)
+}
+
+fn sign_totals(crossings: [Crossing]) -> Map<(Int, Int), Int> {
+  var totals = Map<(Int, Int), Int>()
+  for crossing in crossings {
+    (over, under) = (crossing.over.loop_index, crossing.under.loop_index)
+    if over != under {
+      totals.get_or_insert(pair_of(over, under), 0) += crossing.sign
+    }
+  }
+
+  totals
+}
+
+fn pair_of(a: Int, b: Int) -> (Int, Int) { (min(a, b), max(a, b)) }
