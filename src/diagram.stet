@@ -1,5 +1,7 @@
 // A link's crossing diagram, and what can be read from it.
+import big { Integer }
 import random
+import ./coloring { count_colorings }
 import ./edges { edges_of }
 import ./projection { Ambiguity, Crossing, Pass, Projection, project }
 import ./space { Point }
@@ -59,6 +61,11 @@ pub fn Diagram.linking_numbers(self) -> List<Linking> {
     .map(((first, second)) => Linking { first, second, number: @linking_number(first, second) })
     .filter(linking => linking.number != 0)
 }
+
+// Returns the number of ways to give each arc one of three colors, so that the three at a crossing
+// are all alike or all different. It includes those that use one color. It's a power of 3, which
+// for 40 separate rings is already too large for an Int.
+pub fn Diagram.coloring_count(self) -> Integer { count_colorings(@passes, @crossings.size) }
 
 fn sign_totals(crossings: [Crossing]) -> Map<(Int, Int), Int> {
   var totals = Map<(Int, Int), Int>()

@@ -81,6 +81,24 @@ pub fn Braid.linking_number(self, first: Int, second: Int) -> Int {
   total
 }
 
+// Tries every way to color the lanes, and counts those that come out as they went in.
+pub fn Braid.coloring_count(self) -> Int {
+  var count = 0
+  for digits in 0..3.pow(@lanes) {
+    start = List.filled_by(@lanes, lane => digits / 3.pow(lane) % 3)
+    var colors = copy start
+    for Swap { lane, sign } in @swaps {
+      (over, under) = if sign > 0 { (lane, lane + 1) } else { (lane + 1, lane) }
+      if colors[under] != colors[over] { colors[under] = 3 - colors[under] - colors[over] }
+      colors.swap(lane, lane + 1)
+    }
+
+    count += Int(colors == start)
+  }
+
+  count
+}
+
 // Shears, stretches and moves the loops, which changes no invariant. The sizes range from a few
 // units, where many vertices line up, to most of an Int.
 pub fn distorted(loops: [List<Point>], edit rng: random.Rng) -> List<List<Point>> {
