@@ -5,6 +5,7 @@ pub module
 import ./src/diagram
 import ./src/edges
 import ./src/projection
+import ./src/simplify
 import ./src/space
 import ./src/view
 
@@ -36,6 +37,10 @@ pub fn Link.reversed(self, loop_index: Int) -> Link {
   loops[loop_index].reverse()
   Link { loops }
 }
+
+// Removes vertices whose corner triangle no strand pierces or touches, until there are no more or
+// their loop is a triangle. The loops keep their indexes, and the other vertices keep their order.
+pub fn Link.simplified(self) -> Link { Link { loops: simplify.simplified(@loops) } }
 
 // Finds a view with no ambiguous crossings, and returns its diagram. The same loops always get the
 // same view.

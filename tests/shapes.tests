@@ -1,5 +1,6 @@
 // Loops that several tests use.
-import knots { Point }
+import knots { Link, Point }
+import random
 
 pub fn path(corners: [(Int, Int, Int)]) -> List<Point> {
   corners.map(((x, y, z)) => Point(x, y, z))
@@ -10,3 +11,25 @@ pub fn square() -> List<Point> { path([(0, 0, 0), (4, 0, 0), (4, 4, 0), (0, 4, 0
 
 // It goes up through the middle of the square, and comes down outside it.
 pub fn hook() -> List<Point> { path([(2, 1, -1), (2, 3, 1), (8, 2, 0)]) }
+
+// Grows up to three loops in a grid so small that strands often line up or only just miss. The grid
+// is sometimes a single plane.
+pub fn crowded_link(edit rng: random.Rng) -> Link {
+  (width, depth) = (3 + rng.below(5), 1 + rng.below(6))
+  loop_count = 1 + rng.below(3)
+  var link = Link([])
+  for _ in 0..80 {
+    points = List.filled_by(3, _ => Point(rng.below(width), rng.below(width), rng.below(depth)))
+    var loops = link.loops
+    index = rng.below(loop_count)
+    if index < loops.size {
+      loops[index].insert(rng.below(loops[index].size), points[0])
+    } else {
+      loops.push(points)
+    }
+
+    link = Link(loops) catch _ { continue }
+  }
+
+  link
+}

@@ -1,0 +1,54 @@
+import knots { Link, Point }
+import random
+import ./braids { distorted, random_braid, several_diagrams }
+import ./shapes { crowded_link, path, square }
+
+test "a loop with nothing in its way becomes a triangle" {
+  corners = [(0, 0, 0), (1, 0, 0), (1, 0, 0), (2, 0, 0), (4, 0, 0), (4, 4, 3), (0, 4, 0), (0, 0, 0)]
+  expect Link([path(corners)]).simplified().loops[0].size == 3
+}
+
+// The square's middle is on the third side of all four of its corner triangles.
+test "a corner stays if cutting it would leave strands touching" {
+  link = Link([square(), path([(2, 2, each(-1, 0)), (2, 2, 5), (9, 2, 1)])])
+  expect link.simplified().loops == link.loops
+}
+
+test "a loop isn't flattened onto its own fourth vertex" {
+  points = path([(0, 0, 0), (2, 5, 0), (4, 0, 0), (2, 0, 0)])
+  start = each(0..4)
+  kept = Link([points[start..] + points[..start]]).simplified().loops[0]
+  expect kept.size == 3 and kept.has(Point(2, 5, 0))
+}
+
+fn is_subsequence(kept: [Point], all: [Point]) -> Bool {
+  var found = 0
+  for point in all { found += Int(kept.get(found) == point) }
+  found == kept.size
+}
+
+fn expect_safe_simplifying(link: Link, edit rng: random.Rng) {
+  // Building it again shows that no strands touch.
+  simpler = Link(link.simplified().loops)
+  expect simpler.loops.size == link.loops.size
+  for index, points in simpler.loops { expect is_subsequence(points, link.loops[index]) }
+  expect simpler.simplified().loops == simpler.loops
+
+  before = link.diagram()
+  for after in several_diagrams(simpler, edit rng) {
+    expect after.linking_numbers() == before.linking_numbers()
+    expect after.coloring_count() == before.coloring_count()
+  }
+}
+
+test "simplifying a closed braid keeps its invariants, and leaves nothing to do" {
+  var rng = random.new(each(0..200))
+  link = Link(distorted(random_braid(edit rng).loops(), edit rng))
+  expect_safe_simplifying(link, edit rng)
+}
+
+test "simplifying a crowded tangle keeps its invariants, and leaves nothing to do" {
+  var rng = random.new(each(0..500))
+  link = crowded_link(edit rng)
+  expect_safe_simplifying(link, edit rng)
+}
