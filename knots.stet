@@ -2,6 +2,7 @@
 
 pub module
 
+import big { Integer }
 import ./src/diagram
 import ./src/edges
 import ./src/projection
@@ -22,6 +23,10 @@ pub type Ambiguity = projection.Ambiguity
 // Closed loops that touch neither themselves nor each other. Each runs through its vertices in
 // order, and then back to the first.
 pub type Link { pub readonly loops: List<List<Point>> }
+
+// What the coloring test shows about a loop. There's no `unknotted`, because the test can't show
+// that: the figure-eight knot has just as many colorings as a circle.
+pub type Verdict = knotted | inconclusive
 
 // A vertex may be given several times in a row, and a loop may end with its first vertex again.
 pub fn Link.new(take loops: List<List<Point>>) -> Link fails Refusal {
@@ -49,4 +54,13 @@ pub fn Link.diagram(self) -> Diagram { diagram.draw_from_clear_view(@loops) }
 // Returns the diagram for a view of your own, unless that view is ambiguous.
 pub fn Link.diagram_from(self, direction: View) -> Diagram fails Ambiguity {
   diagram.draw(@loops, direction)
+}
+
+// Applies the coloring test to one loop. The others are left out, since they'd add colorings of
+// their own. A circle has only the three that use one color, so a loop with more is knotted.
+pub fn Link.verdict(self, loop_index: Int) -> Verdict {
+  require 0 <= loop_index < @loops.size
+
+  count = Link { loops: [@loops[loop_index]] }.simplified().diagram().coloring_count()
+  if count.compare(Integer.from_int(3)) > 0 { :knotted } else { :inconclusive }
 }

@@ -29,3 +29,18 @@ test "a closed braid has the colorings of its word, from every view" {
     expect diagram.coloring_count().to_int() == braid.coloring_count()
   }
 }
+
+test "a trefoil is knotted, and a figure eight gets the same verdict as a circle" {
+  expect Link(Braid(2, [1, 1, 1]).loops()).verdict(0) == :knotted
+  expect Link(Braid(3, [1, -2, 1, -2]).loops()).verdict(0) == :inconclusive
+  expect Link([square()]).verdict(0) == :inconclusive
+}
+
+test "a circle isn't called knotted because of another loop" {
+  // Two circles that wind round each other three times have nine colorings between them.
+  wound = Braid(2, [1, 1, 1, 1, 1, 1]).loops()
+  expect colorings(wound) == 9 and Link(wound).verdict(each(0, 1)) == :inconclusive
+
+  ringed_trefoil = Link(Braid(3, [1, 1, 1, 2, 2]).loops())
+  expect ringed_trefoil.verdict(0) == :knotted and ringed_trefoil.verdict(1) == :inconclusive
+}
