@@ -17,10 +17,10 @@ pub fn free_unknowns(unknown_count: Size, triples: [[Int; 3]]) -> Size {
   var system = System { rows: [], rows_with: List.filled(unknown_count, List<Int>()) }
   for triple in triples { system.add_row(triple) }
 
-  // Rows stay short if the cheapest unknowns go first, so each sweep has a slightly larger budget.
+  // Rows stay short if the cheapest unknowns go first, so each sweep has a larger budget.
   var waiting = List.filled_by(unknown_count, unknown => unknown), budget = 0, free = 0
   while not waiting.is_empty() {
-    budget += budget / 4 + 3
+    budget += budget / 2 + 3
     waiting.retain(unknown => {
       system.tidy(unknown)
       pivot = system.shortest_row_with(unknown) else {
@@ -38,13 +38,10 @@ pub fn free_unknowns(unknown_count: Size, triples: [[Int; 3]]) -> Size {
 }
 
 fn System.add_row(edit self, triple: [Int; 3]) {
-  var row = List<Term>()
+  @rows.push([])
   for unknown in triple {
-    row = plus_multiple(row, 1, [Term { unknown, coefficient: 1 }])
-    @rows_with[unknown].push(@rows.size)
+    @add_to(@rows.size - 1, 1, [Term { unknown, coefficient: 1 }])
   }
-
-  @rows.push(row)
 }
 
 fn System.tidy(edit self, unknown: Int) {
@@ -66,16 +63,12 @@ fn System.cost(self, unknown: Int, pivot: Int) -> Int {
 // Uses up the pivot row to take the unknown out of all the others.
 fn System.eliminate(edit self, unknown: Int, pivot: Int) {
   pivot_terms = replace(edit @rows[pivot], [])
+
+  // Modulo 3, each of 1 and 2 is its own inverse.
+  inverse = coefficient_of(pivot_terms, unknown)
   for row in replace(edit @rows_with[unknown], []) {
     if row == pivot { continue }
-    terms = replace(edit @rows[row], [])
-    for term in pivot_terms {
-      if coefficient_of(terms, term.unknown) == 0 { @rows_with[term.unknown].push(row) }
-    }
-
-    // Modulo 3, each of 1 and 2 is its own inverse.
-    factor = 3 - coefficient_of(terms, unknown) * coefficient_of(pivot_terms, unknown) % 3
-    @rows[row] = plus_multiple(terms, factor, pivot_terms)
+    @add_to(row, 3 - coefficient_of(@rows[row], unknown) * inverse % 3, pivot_terms)
   }
 }
 
@@ -84,8 +77,9 @@ fn coefficient_of(terms: [Term], unknown: Int) -> Int {
   if terms.get(at) is some(term) and term.unknown == unknown { term.coefficient } else { 0 }
 }
 
-// Returns terms + factor * added.
-fn plus_multiple(terms: [Term], factor: Int, added: [Term]) -> List<Term> {
+// Adds a multiple of some terms to a row.
+fn System.add_to(edit self, row: Int, factor: Int, added: [Term]) {
+  terms = replace(edit @rows[row], [])
   var sum = List<Term>(), at = 0
   sum.reserve(terms.size + added.size)
   for Term { unknown, coefficient } in added {
@@ -98,11 +92,13 @@ fn plus_multiple(terms: [Term], factor: Int, added: [Term]) -> List<Term> {
     if at < terms.size and terms[at].unknown == unknown {
       total += terms[at].coefficient
       at += 1
+    } else {
+      @rows_with[unknown].push(row)
     }
 
     if total % 3 != 0 { sum.push(Term { unknown, coefficient: total % 3 }) }
   }
 
   sum.extend(terms[at..])
-  sum
+  @rows[row] = sum
 }
