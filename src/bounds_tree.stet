@@ -110,7 +110,9 @@ fn center_of(bounds: Bounds) -> Point {
 // Orders the centers for a subtree with room for that many, so that each half gets those on one
 // side of a cut across their longest axis. Only speed depends on this.
 fn group_neighbors(edit centers: [Center], room: Int) {
-  if centers.size <= leaf_size { return }
+  decreases room
+
+  if room <= leaf_size { return }
   half = room / 2
   if centers.size <= half { return group_neighbors(edit centers, half) }
 

@@ -2,9 +2,11 @@
 //
 // Shapes in one plane are looked at along all three axes. If they meet, they seem to from
 // everywhere. If they don't, an axis that isn't parallel to their plane shows the gap.
+part contact_proofs
+
 import ./bounds { Bounds }
-import ./exact { Vector }
-import ./space { Point, Segment, side, turn }
+import ./exact { Ideal, Vector }
+import ./space { Point, Segment, area, side, turn, volume }
 
 const axes = [Vector { x: 1, y: 0, z: 0 }, Vector { x: 0, y: 1, z: 0 }, Vector { x: 0, y: 0, z: 1 }]
 

@@ -24,7 +24,7 @@ pub fn Segment.direction(self) -> Vector { offset(@from, @to) }
 // Returns 1 if a, b and c go counterclockwise to someone who is far off in the direction of view,
 // -1 if they go clockwise, and 0 if they seem to be in a line.
 pub fn turn(a: Point, b: Point, c: Point, view: Vector) -> Int {
-  claim result == sign_of(normal(a, b, c).dot(view.ideal()))
+  claim result == sign_of(area(a, b, c, view.ideal()))
 
   determinant(offset(a, b), offset(a, c), view).sign()
 }
@@ -32,7 +32,7 @@ pub fn turn(a: Point, b: Point, c: Point, view: Vector) -> Int {
 // Returns 1 or -1 for the side of the plane through a, b and c that the point is on, or 0 if all
 // four are in one plane.
 pub fn side(a: Point, b: Point, c: Point, point: Point) -> Int {
-  claim result == sign_of(normal(a, b, c).dot(arrow(a, point)))
+  claim result == sign_of(volume(a, b, c, point))
 
   turn(a, b, c, offset(a, point))
 }
@@ -51,4 +51,11 @@ pub spec fn arrow(from: Point, to: Point) -> Ideal {
   Ideal { x: to.x - from.x, y: to.y - from.y, z: to.z - from.z }
 }
 
-pub spec fn normal(a: Point, b: Point, c: Point) -> Ideal { arrow(a, b).cross(arrow(a, c)) }
+// The signed area that the triangle seems to have, times twice the view's length.
+pub spec fn area(a: Point, b: Point, c: Point, view: Ideal) -> Int {
+  opaque
+  arrow(a, b).cross(arrow(a, c)).dot(view)
+}
+
+// Six times the tetrahedron's signed volume.
+pub spec fn volume(a: Point, b: Point, c: Point, d: Point) -> Int { area(a, b, c, arrow(a, d)) }
