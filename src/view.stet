@@ -1,7 +1,7 @@
 // How points and segments look from far away in one direction.
 import ./bounds { Bounds }
-import ./exact { Fraction, Vector, determinant }
-import ./space { Point, Segment, offset, turn }
+import ./exact { Fraction, Vector, determinant, sign_of }
+import ./space { Point, Segment, arrow, offset, side, turn, volume }
 
 // The direction from the loops to the viewer, so that (0, 0, 1) looks straight down.
 pub data View { x: Int, y: Int, z: Int }
@@ -36,7 +36,7 @@ internal fn View.place_along(self, first: Segment, second: Segment) -> Fraction 
 // Returns the sign that two segments' crossing has in any view that shows one: 1 if it's
 // right-handed, and -1 if it's left-handed.
 pub fn twist(first: Segment, second: Segment) -> Int {
-  determinant(first.direction(), second.direction(), offset(second.from, first.from)).sign()
+  side(first.from, first.to, second.from, second.to)
 }
 
 // Returns a box for each segment, such that the boxes of two that seem to meet overlap.
@@ -76,4 +76,50 @@ fn reach(shadow: Vector) -> i128 { max(shadow.x.abs(), max(shadow.y.abs(), shado
 
 fn shrunk(shadow: Vector, divisor: i128) -> Point {
   Point(Int(shadow.x / divisor), Int(shadow.y / divisor), Int(shadow.z / divisor))
+}
+
+// A crossing's sign is the same whichever edge is named first, and flips if one is reversed.
+pub proof fn reversing_flips_twist(first: Segment, second: Segment) {
+  claim twist(first, second) == twist(second, first)
+  claim twist(Segment { from: first.to, to: first.from }, second) == -twist(first, second)
+
+  original = volume(first.from, first.to, second.from, second.to)
+  prove volume(second.from, second.to, first.from, first.to) == original
+  prove volume(first.to, first.from, second.from, second.to) == -original
+}
+
+// Says what "over" means. Take the points that are s / whole along the first segment and t / whole
+// along the second. If the way from the second point to the first is a multiple of the view, the
+// first segment is over exactly when that multiple is positive.
+pub proof fn nearer_is_over(
+  view: View,
+  first: Segment,
+  second: Segment,
+  s: Int,
+  t: Int,
+  whole: Int,
+  multiple: Int,
+) {
+  gap = arrow(second.from, first.from)
+  u = arrow(first.from, first.to)
+  w = arrow(second.from, second.to)
+
+  require whole > 0, twist(first, second) != 0
+  require whole * gap.x + s * u.x - t * w.x == multiple * view.x
+  require whole * gap.y + s * u.y - t * w.y == multiple * view.y
+  require whole * gap.z + s * u.z - t * w.z == multiple * view.z
+
+  claim view.is_over(first, second) == (multiple > 0)
+
+  spanned = volume(first.from, first.to, second.from, second.to)
+  facing = u.cross(w).dot(view.vector().ideal())
+  prove spanned == u.cross(w).dot(gap)
+  prove whole * u.cross(w).dot(gap) == multiple * facing
+  signs_match(whole, spanned, multiple, facing)
+}
+
+proof fn signs_match(positive: Int, a: Int, factor: Int, b: Int) {
+  require positive > 0, a != 0, positive * a == factor * b
+
+  claim (sign_of(a) == sign_of(b)) == (factor > 0)
 }
