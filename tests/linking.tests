@@ -1,7 +1,8 @@
 import knots { Link, Linking, Point, View }
+import math { tau }
 import random
 import ./braids { Braid, distorted, random_braid, several_diagrams }
-import ./shapes { hook, path, square }
+import ./shapes { crowded_link, hook, path, square }
 
 test "a loop that rises through a counterclockwise one has linking number 1" {
   diagram = Link([square(), hook()]).diagram()
@@ -51,4 +52,44 @@ test "reversing a loop flips its linking numbers and no others" {
   })
 
   expect link.reversed(index).diagram().linking_numbers() == expected
+}
+
+// Gauss's linking integral, which uses no view: the solid angle that one loop sweeps out as it's
+// seen from the other, in whole spheres.
+fn gauss_integral(first: [Point], second: [Point]) -> F64 {
+  var total = 0.0
+  for i, a in first {
+    for j, c in second {
+      (b, d) = (first[(i + 1) % first.size], second[(j + 1) % second.size])
+      total += solid_angle(minus(a, c), minus(a, d), minus(b, d))
+      total += solid_angle(minus(a, c), minus(b, d), minus(b, c))
+    }
+  }
+
+  total / (2.0 * tau)
+}
+
+// The formula is Van Oosterom and Strackee's.
+fn solid_angle(u: Point, v: Point, w: Point) -> F64 {
+  (p, q, r) = (dot(u, u).sqrt(), dot(v, v).sqrt(), dot(w, w).sqrt())
+  normal = Point(u.y * v.z - u.z * v.y, u.z * v.x - u.x * v.z, u.x * v.y - u.y * v.x)
+  2.0 * dot(normal, w).atan2(p * q * r + dot(u, v) * r + dot(v, w) * p + dot(w, u) * q)
+}
+
+fn minus(p: Point, q: Point) -> Point { Point(p.x - q.x, p.y - q.y, p.z - q.z) }
+
+fn dot(p: Point, q: Point) -> F64 { F64(p.x * q.x + p.y * q.y + p.z * q.z) }
+
+test "a crowded tangle's linking numbers equal Gauss's integral, from every view" {
+  var rng = random.new(each(0..500))
+  link = crowded_link(edit rng)
+  diagrams = several_diagrams(link, edit rng)
+  for first in 0..link.loops.size {
+    for second in 0..first {
+      integral = gauss_integral(link.loops[first], link.loops[second])
+      for diagram in diagrams {
+        expect (F64(diagram.linking_number(first, second)) - integral).abs() < 1e-6
+      }
+    }
+  }
 }

@@ -1,0 +1,67 @@
+// Large links of several shapes, for the benchmark and the tests.
+import knots { Point }
+import math { tau }
+import random
+
+// A smooth trefoil.
+pub fn rope(size: Size) -> List<List<Point>> {
+  points = List.filled_by(size, at => {
+    t = tau * F64(at) / F64(size)
+    radius = 2.0 + (3.0 * t).cos()
+    Point(
+      scaled(radius * (2.0 * t).cos()),
+      scaled(radius * (2.0 * t).sin()),
+      scaled((3.0 * t).sin()),
+    )
+  })
+
+  [points]
+}
+
+fn scaled(x: F64) -> Int {
+  (x * 1e9).round().to_int() else panic("the rope is a few units wide")
+}
+
+// Square rings, each hanging from the one before.
+pub fn chain(size: Size) -> List<List<Point>> {
+  List.filled_by(size, at => {
+    [(-1, 0), (1, 0), (1, 4), (-1, 4)].map(((side, down)) => {
+      Point(side * (at % 2), side * (1 - at % 2), -3 * at - down)
+    })
+  })
+}
+
+// Small rings, all threaded on one edge of a large one.
+pub fn curtain(size: Size) -> List<List<Point>> {
+  var loops: List<List<Point>> = [[Point(-9, 0, 0), Point(9 * size, 0, 0), Point(-9, 9 * size, 0)]]
+  for at in 0..size {
+    loops.push([Point(9 * at, -1, -1), Point(9 * at, 1, -1), Point(9 * at, 0, 1)])
+  }
+
+  loops
+}
+
+// A closed random walk.
+pub fn polymer(size: Size, stride: Int) -> List<List<Point>> {
+  var rng = random.new(1)
+  axes = List.filled_by(3, _ => closed_walk(edit rng, size, stride))
+  [List.filled_by(size, at => Point(axes[0][at], axes[1][at], axes[2][at]))]
+}
+
+// It takes each of its steps in both directions, and so ends where it began.
+fn closed_walk(edit rng: random.Rng, size: Size, stride: Int) -> List<Int> {
+  var places = List.filled_by(size / 2, _ => rng.below(stride)).flat_map(step => [step, -step])
+  rng.shuffle(edit places)
+  for at in 1..places.size { places[at] += places[at - 1] }
+  places
+}
+
+// Every edge spans the whole cube, so crossings grow with the square of the size.
+pub fn snarl(size: Size, reach: Int) -> List<List<Point>> {
+  var rng = random.new(2)
+  [List.filled_by(size, _ => random_point(edit rng, reach))]
+}
+
+fn random_point(edit rng: random.Rng, reach: Int) -> Point {
+  Point(rng.between(-reach, reach), rng.between(-reach, reach), rng.between(-reach, reach))
+}

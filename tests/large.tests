@@ -1,0 +1,27 @@
+import knots { Link }
+import ../bench/links { chain, curtain, polymer, rope, snarl }
+
+test "a long rope in a trefoil comes down to a few vertices, and is knotted" {
+  link = Link(rope(50_000))
+  expect 6 <= link.simplified().loops[0].size <= 12
+  expect link.verdict(0) == :knotted
+}
+
+test "each ring of a hanging chain is linked to its neighbors, and crosses few others" {
+  diagram = Link(chain(10_000)).diagram()
+  pairs = diagram.linking_numbers().map(pair => (pair.first, pair.second, pair.number.abs()))
+  expect pairs == List.filled_by(9_999, at => (at, at + 1, 1))
+  expect diagram.crossings.size < 100_000
+}
+
+test "every ring of a curtain is linked to the rail alone" {
+  diagram = Link(curtain(10_000)).diagram()
+  pairs = diagram.linking_numbers().map(pair => (pair.first, pair.second, pair.number))
+  expect pairs == List.filled_by(10_000, at => (0, at + 1, 1))
+  expect diagram.coloring_count().to_int() == 3
+}
+
+test "simplifying a large random knot keeps its colorings" {
+  link = Link(if each(true, false) { polymer(30_000, 1_000_000) } else { snarl(200, 1 << 61) })
+  expect link.simplified().diagram().coloring_count() == link.diagram().coloring_count()
+}
