@@ -10,3 +10,13 @@
 4. Reversing one loop flips the sign of its linking numbers, and changes no others.
 5. Simplifying never passes one strand through another, so it changes no linking number and no coloring count.
 6. A loop is only called knotted if it is, and is never called unknotted.
+
+## Other rules
+- A vertex may be repeated in a row, and a loop may end with its first vertex again. Neither is a touch. Coming back to a vertex later is one, and so is an edge that runs back along the one before it.
+- A loop needs three vertices, apart from those repeats. A link may have no loops, and then has one coloring.
+- Edge n of a loop starts at its vertex n, as the caller numbered them, repeats included.
+- A loop that rises through one that's counterclockwise from above has linking number 1.
+- A view is ambiguous if a vertex lines up with an edge that it isn't an end of, or three edges cross at one point.
+- The same loops always get the same view, and it's never along an axis.
+- A strand that only touches the rim of a corner's triangle keeps that corner from being cut.
+- Simplifying leaves each loop at least three vertices, in their old order, though the first may go. It needn't reach the fewest possible.
