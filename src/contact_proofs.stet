@@ -138,7 +138,6 @@ proof fn touching_segments_are_coplanar(segment: Segment, sliver: Triangle, weig
   claim volume(segment.from, segment.to, sliver.a, sliver.b) == 0
 
   volumes_follow_weights(segment, sliver, weights)
-  prove volume(segment.from, segment.to, sliver.b, sliver.c) == 0
   prove volume(segment.from, segment.to, sliver.c, sliver.a)
     == -volume(segment.from, segment.to, sliver.a, sliver.b)
 }

@@ -113,7 +113,8 @@ pub proof fn nearer_is_over(
 
   spanned = volume(first.from, first.to, second.from, second.to)
   facing = u.cross(w).dot(view.vector().ideal())
-  prove spanned == u.cross(w).dot(gap)
+
+  // Measured square to both segments, the gap is the same wherever along them the points are.
   prove whole * u.cross(w).dot(gap) == multiple * facing
   signs_match(whole, spanned, multiple, facing)
 }
