@@ -1,4 +1,5 @@
 import random
+import ../tests/hulls { cross, hulls_meet, minus }
 
 fn segment(from: Point, to: Point) -> Segment { Segment { from, to } }
 
@@ -19,33 +20,6 @@ test "a path doubles back only if it turns right round" {
   (a, b) = (Point(0, 0, 0), Point(2, 4, 6))
   expect doubles_back(a, b, each(Point(1, 2, 3), a, Point(-1, -2, -3)))
   expect not doubles_back(a, b, each(Point(3, 6, 9), Point(1, 2, 4)))
-}
-
-// The model: two convex shapes meet when the origin is in the hull of their corners' differences.
-// Otherwise the hull's point that's nearest to the origin is on a corner, an edge or a face, and
-// every difference is strictly on one side of the plane that's square to it.
-fn hulls_meet(first: [Point], second: [Point]) -> Bool {
-  corners = first.flat_map(p => second.map(q => minus(p, q)))
-  for a in corners {
-    for b in corners {
-      for c in corners {
-        along = minus(b, a)
-        for nearest in [a, cross(along, cross(a, along)), cross(along, minus(c, a))] {
-          if corners.all(corner => dot(corner, nearest) > 0) { return false }
-        }
-      }
-    }
-  }
-
-  true
-}
-
-fn minus(p: Point, q: Point) -> Point { Point(p.x - q.x, p.y - q.y, p.z - q.z) }
-
-fn dot(p: Point, q: Point) -> Int { p.x * q.x + p.y * q.y + p.z * q.z }
-
-fn cross(p: Point, q: Point) -> Point {
-  Point(p.y * q.z - p.z * q.y, p.z * q.x - p.x * q.z, p.x * q.y - p.y * q.x)
 }
 
 // Returns five points of a grid that's small enough for them to line up often. Half of the time

@@ -36,6 +36,24 @@ test "a trefoil is knotted, and a figure eight gets the same verdict as a circle
   expect Link([square()]).verdict(0) == :inconclusive
 }
 
+test "a loop with more than nine colorings is knotted too" {
+  square_knot = Braid(3, [1, 1, 1, -2, -2, -2])
+  expect Link(square_knot.loops()).verdict(0) == :knotted
+
+  // Forty trefoils in a row have more colorings than an Int holds.
+  trefoils = Link(Braid(41, List.filled_by(120, at => 1 + at / 3)).loops())
+  expect "{trefoils.diagram().coloring_count()}" == "36472996377170786403"
+  expect trefoils.verdict(0) == :knotted
+}
+
+test "a braid that closes into one loop is knotted exactly when its word has extra colorings" {
+  var rng = random.new(each(0..150))
+  var braid = random_braid(edit rng)
+  while braid.loops().size > 1 { braid = random_braid(edit rng) }
+  verdict = Link(distorted(braid.loops(), edit rng)).verdict(0)
+  expect (verdict == :knotted) == (braid.coloring_count() > 3)
+}
+
 test "a circle isn't called knotted because of another loop" {
   // Two circles that wind round each other three times have nine colorings between them.
   wound = Braid(2, [1, 1, 1, 1, 1, 1]).loops()

@@ -1,5 +1,7 @@
 import knots { EdgeId, Link, Point, Refusal }
-import ./shapes { path, square }
+import random
+import ./model { sides_of }
+import ./shapes { crowded_link, path, square }
 
 fn refusal(loops: [List<Point>]) -> Text? {
   _ = Link(loops) catch e { return "{e}" }
@@ -40,6 +42,9 @@ test "a loop that comes back to a vertex is refused" {
 test "a loop that runs back along itself is refused" {
   flat = path([(0, 0, 0), (1, 1, 1), (2, 2, 2)])
   expect refusal([flat]) == "edge 0 of loop 0 touches edge 2 of loop 0"
+
+  from_middle = path([(1, 1, 1), (0, 0, 0), (2, 2, 2)])
+  expect Link([from_middle]) fails :touching(_, _)
 }
 
 test "a repeated vertex isn't a touch, and keeps its place in the numbering" {
@@ -48,4 +53,35 @@ test "a repeated vertex isn't a touch, and keeps its place in the numbering" {
 
   crossing = path([(2, 4, -1), (2, 4, 1), (2, 9, 0)])
   expect refusal([stuttering, crossing]) == "edge 5 of loop 0 touches edge 0 of loop 1"
+}
+
+fn expect_same_refusal_as_model(loops: [List<Point>]) {
+  sides = sides_of(loops)
+  counts = List.filled_by(loops.size, index => sides.count(side => side.id.loop_index == index))
+  touches = sides.flat_map(a => sides.filter(b => a.touches(b)).map(b => (a.id, b.id)))
+  _ = Link(loops) catch e {
+    match e {
+      :too_few_vertices(index) => expect counts[index] < 3
+      :touching(first, second) => expect touches.has((first, second))
+    }
+
+    return
+  }
+
+  expect touches.is_empty() and counts.all(count => count >= 3)
+}
+
+test "every loop of four vertices in a 3 by 3 grid is refused exactly when the model says so" {
+  for digits in 0..9.pow(4) {
+    cells = List.filled_by(4, at => digits / 9.pow(at) % 9)
+    expect_same_refusal_as_model([cells.map(cell => Point(cell % 3, cell / 3, cell % 3))])
+  }
+}
+
+test "a crowded tangle with one more vertex is refused exactly when the model says so" {
+  var rng = random.new(each(0..300))
+  var loops = crowded_link(edit rng).loops
+  edit points = loops[rng.below(loops.size)]
+  points.insert(rng.below(points.size + 1), Point(rng.below(4), rng.below(4), rng.below(2)))
+  expect_same_refusal_as_model(loops)
 }
