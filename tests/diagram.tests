@@ -1,5 +1,8 @@
-import knots { Crossing, EdgeId, Link, Point, View }
-import ./shapes { hook, path, square }
+import knots { Ambiguity, Crossing, EdgeId, Link, Point, View }
+import random
+import ./hulls { times }
+import ./model { sides_of }
+import ./shapes { crowded_link, hook, path, square }
 
 const above = View(0, 0, 1)
 const below = View(0, 0, -1)
@@ -57,6 +60,21 @@ test "edges that seem to be in one line aren't ambiguous if there's a gap betwee
   expect Link([square(), beside]).diagram_from(above).crossings.is_empty()
 }
 
+test "a vertex partway along a straight run isn't hidden, whichever axes are used" {
+  var loop_and_view = path([(0, 0, 0), (0, 2, 0), (0, 4, 0), (0, 0, 4), (1, 0, 0)])
+  for _ in 0..each(0..3) { loop_and_view = loop_and_view.map(p => Point(p.y, p.z, p.x)) }
+  Point { x, y, z } = loop_and_view[4]
+  expect Link([loop_and_view[..4]]).diagram_from(View(x, y, z)).crossings.is_empty()
+}
+
+test "an ambiguity and a point are shown in words" {
+  (a, b, c) = (edge(0, 1), edge(2, 3), edge(4, 5))
+  expect "{Ambiguity.hidden_vertex(a, b)}" == "in this view, the start of {a} lines up with {b}"
+  expect "{Ambiguity.triple_crossing(a, b, c)}"
+    == "in this view, {a}, {b} and {c} cross at one point"
+  expect "{Point(1, -2, 3)}" == "(1, -2, 3)"
+}
+
 test "the search goes on past any number of ambiguous views" {
   var loops: List<List<Point>> = [square()], spoiled = List<View>()
   for round in 1..=30 {
@@ -67,5 +85,43 @@ test "the search goes on past any number of ambiguous views" {
     // This sliver has an edge that points straight at the viewer.
     x = -10 * round
     loops.push(path([(x, 0, 0), (x + view.x, view.y, view.z), (x + 1, 0, 0)]))
+  }
+}
+
+test "a crowded tangle has the model's Gauss code, or an ambiguity that the model sees too" {
+  var rng = random.new(each(0..600))
+  link = crowded_link(edit rng)
+  reach = [1, 3, 9, 30][rng.below(4)]
+  view = View(rng.between(-reach, reach), rng.between(-reach, reach), rng.between(-reach, reach))
+
+  sides = sides_of(link.loops)
+  var ambiguities = List<Ambiguity>()
+  var codes = List.filled(link.loops.size, List<(Crossing, Bool)>())
+  for side in sides {
+    for other in sides {
+      if side.hides(other, view) { ambiguities.push(:hidden_vertex(other.id, side.id)) }
+    }
+
+    meetings = sides.filter_map(other => side.meeting(other, view)).sorted_by(met => met.place)
+    for met in meetings {
+      codes[side.id.loop_index].push((met.crossing, met.crossing.over == side.id))
+      for tie in meetings.filter(tie => tie.place == met.place and tie.other != met.other) {
+        ambiguities.push(:triple_crossing(side.id, met.other, tie.other))
+      }
+    }
+  }
+
+  // Scaling changes nothing in the picture, but takes big integers and shrunken boxes.
+  scale = [1, 1 << 58][rng.below(2)]
+  scaled = Link(link.loops.map(points => points.map(p => times(p, scale))))
+  diagram = scaled.diagram_from(View(view.x * scale, view.y * scale, view.z * scale)) catch e {
+    expect ambiguities.has(e)
+    return
+  }
+
+  expect ambiguities.is_empty()
+  expect 2 * diagram.crossings.size == codes.sum(code => code.size)
+  for index, passes in diagram.passes {
+    expect passes.map(pass => (diagram.crossings[pass.crossing], pass.is_over)) == codes[index]
   }
 }

@@ -22,6 +22,8 @@ pub fn hulls_meet(first: [Point], second: [Point]) -> Bool {
 
 pub fn minus(p: Point, q: Point) -> Point { Point(p.x - q.x, p.y - q.y, p.z - q.z) }
 
+pub fn times(p: Point, n: Int) -> Point { Point(p.x * n, p.y * n, p.z * n) }
+
 pub fn dot(p: Point, q: Point) -> Int { p.x * q.x + p.y * q.y + p.z * q.z }
 
 pub fn cross(p: Point, q: Point) -> Point {

@@ -1,6 +1,6 @@
 // A slow model of links with small coordinates, which compares every pair of edges.
-import knots { EdgeId, Point }
-import ./hulls { hulls_meet }
+import knots { Crossing, EdgeId, Point, View }
+import ./hulls { cross, dot, hulls_meet, minus, times }
 
 // An edge, and the one that follows it.
 pub data Side { id: EdgeId, next: EdgeId, from: Point, to: Point }
@@ -33,4 +33,39 @@ pub fn Side.touches(self, other: Side) -> Bool {
   }
 
   hulls_meet(own, others)
+}
+
+// Drops the point square onto the plane that faces the viewer, and scales it to stay whole.
+fn flattened(point: Point, view: View) -> Point {
+  toward = Point(view.x, view.y, view.z)
+  (scale, height) = (dot(toward, toward), dot(point, toward))
+  minus(times(point, scale), times(toward, height))
+}
+
+// Whether this side seems to go through the start of another, which isn't one of its own ends.
+pub fn Side.hides(self, other: Side, view: View) -> Bool {
+  other.id != @id
+    and other.id != @next
+    and hulls_meet([flattened(other.from, view)], [flattened(@from, view), flattened(@to, view)])
+}
+
+// A crossing, and how far along a side it is. Equal fractions of small numbers give equal floats.
+pub data Meeting { place: F64, other: EdgeId, crossing: Crossing }
+
+// Solves for the point of each side at which they seem to cross, and compares the two heights.
+pub fn Side.meeting(self, other: Side, view: View) -> Meeting? {
+  toward = Point(view.x, view.y, view.z)
+  (u, w, gap) = (minus(@to, @from), minus(other.to, other.from), minus(other.from, @from))
+  facing = dot(cross(u, w), toward)
+  (hand, whole) = (facing.sign(), facing.abs())
+  (s, t) = (hand * dot(cross(gap, w), toward), hand * dot(cross(gap, u), toward))
+  if not (0 < s < whole and 0 < t < whole) { return none }
+
+  crossing = if s * dot(u, toward) > whole * dot(gap, toward) + t * dot(w, toward) {
+    Crossing { over: @id, under: other.id, sign: hand }
+  } else {
+    Crossing { over: other.id, under: @id, sign: -hand }
+  }
+
+  Meeting { place: F64(s) / F64(whole), other: other.id, crossing }
 }

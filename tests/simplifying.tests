@@ -1,6 +1,8 @@
 import knots { Link, Point }
 import random
 import ./braids { distorted, random_braid, several_diagrams }
+import ./hulls { cross, hulls_meet, minus }
+import ./model { sides_of }
 import ./shapes { crowded_link, path, square }
 
 test "a loop with nothing in its way becomes a triangle" {
@@ -51,4 +53,20 @@ test "simplifying a crowded tangle keeps its invariants, and leaves nothing to d
   var rng = random.new(each(0..500))
   link = crowded_link(edit rng)
   expect_safe_simplifying(link, edit rng)
+}
+
+test "every corner that's left has a strand in its way, unless its loop is a triangle" {
+  var rng = random.new(each(0..300))
+  loops = crowded_link(edit rng).simplified().loops
+  sides = sides_of(loops)
+  for points in loops.filter(points => points.size > 3) {
+    for at, a in points {
+      (b, c) = (points[(at + 1) % points.size], points[(at + 2) % points.size])
+      expect cross(minus(b, a), minus(c, a)) != Point(0, 0, 0)
+      expect sides.any(side => {
+        free_ends = [side.from, side.to].filter(end => not [a, b, c].has(end))
+        not free_ends.is_empty() and hulls_meet([a, b, c], free_ends)
+      })
+    }
+  }
 }
