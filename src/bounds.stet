@@ -16,6 +16,10 @@ pub fn Bounds.overlaps(self, other: Bounds) -> Bool {
   is_at_most(@low, other.high) and is_at_most(other.low, @high)
 }
 
+pub spec fn Bounds.encloses(self, other: Bounds) -> Bool {
+  is_at_most(@low, other.low) and is_at_most(other.high, @high)
+}
+
 fn is_at_most(a: Point, b: Point) -> Bool { (a.x <= b.x) & (a.y <= b.y) & (a.z <= b.z) }
 
 fn lowest(a: Point, b: Point) -> Point { Point(min(a.x, b.x), min(a.y, b.y), min(a.z, b.z)) }

@@ -1,4 +1,6 @@
 // Finds the boxes that overlap, without comparing every pair.
+part bounds_tree_proofs
+
 import sorted
 import ./bounds { Bounds }
 import ./space { Point, offset }
@@ -12,92 +14,256 @@ type Entry { item: Int, bounds: Bounds? }
 // A complete binary tree. Its root is node 1, and node n has the children 2n and 2n + 1. The second
 // half of the nodes are leaves, each for a run of entries. A node's box holds all those below it.
 pub type BoundsTree { nodes: List<Bounds?>, entries: List<Entry>, entry_of_item: List<Int> }
+  claim has_room(@nodes.size, @entries.size)
+  claim every node in 1..@nodes.size { is_fitted(@nodes, @entries, node) }
+  claim is_indexed(@entries, @entry_of_item)
+
+pub fn BoundsTree.size(self) -> Size { @entry_of_item.size }
+
+pub spec fn BoundsTree.box_of(self, item: Int) -> Bounds? {
+  (try @entries.get(try @entry_of_item.get(item))).bounds
+}
+
+pub fn overlaps(own: Bounds?, other: Bounds) -> Bool { own is some(box) and box.overlaps(other) }
 
 pub fn BoundsTree.new(boxes: [Bounds]) -> BoundsTree {
+  claim result.size() == boxes.size
+  claim every item in 0..boxes.size { result.box_of(item) == boxes[item] }
+
   var leaf_count = 1
-  while leaf_count * leaf_size < boxes.size { leaf_count *= 2 }
+  while leaf_count * leaf_size < boxes.size {
+    invariant is_power_of_two(leaf_count)
 
-  var centers = List.filled_by(boxes.size, item => Center { item, point: center_of(boxes[item]) })
-  group_neighbors(edit centers, leaf_count * leaf_size)
-
-  var tree = BoundsTree {
-    nodes: List<Bounds?>.filled(2 * leaf_count, none),
-    entries: centers.map(center => Entry { item: center.item, bounds: boxes[center.item] }),
-    entry_of_item: List.filled(boxes.size, 0),
+    leaf_count *= 2
   }
 
-  for at, center in centers { tree.entry_of_item[center.item] = at }
-  for node in reverse 1..2 * leaf_count { tree.refit(node) }
-  tree
+  items = spatial_order(boxes, leaf_count * leaf_size)
+  entries = items.map(item => Entry { item, bounds: boxes[item] })
+  var nodes = List<Bounds?>.filled(2 * leaf_count, none)
+  for node in reverse 1..2 * leaf_count {
+    invariant nodes.size == 2 * leaf_count
+    invariant every done in node..nodes.size { is_fitted(nodes, entries, done) }
+
+    refit(edit nodes, entries, node)
+  }
+
+  BoundsTree { nodes, entries, entry_of_item: positions_in(items) }
+}
+
+// Lists the items with near ones together, which is the quickest order to search around them in.
+pub fn BoundsTree.items(self) -> List<Int> {
+  claim result.size == @size() and is_ordering(result)
+
+  items = @entries.map(entry => entry.item)
+  prove every item in 0..@size() { items[@entry_of_item[item]] == item }
+  items
 }
 
 // Returns an item whose box overlaps the given one and that passes the test, if there is one.
-pub fn BoundsTree.find<E>(self, bounds: Bounds, matches: fn(Int) -> Bool fails E) -> Int? fails E {
-  var node = 1
-  loop {
-    if @nodes[node] is some(around) and around.overlaps(bounds) {
-      if node < @first_leaf() {
-        node *= 2
-        continue
-      }
+pub inline fn BoundsTree.find(self, bounds: Bounds, matches: fn(Int) -> Bool) -> Int? {
+  claim if result is some(item) { 0 <= item < @size() and matches(item) }
+  claim if result is none {
+    every item in 0..@size() {
+      if overlaps(@box_of(item), bounds) { not matches(item) }
+    }
+  }
 
-      for entry in @leaf_entries(node) {
-        if entry.bounds is some(own) and own.overlaps(bounds) and matches(entry.item) {
-          return entry.item
-        }
+  var from = 0
+  while @next_overlap(bounds, from) is some(at) {
+    invariant 0 <= from <= @entries.size
+    invariant every done in 0..from {
+      if overlaps(@entries[done].bounds, bounds) { not matches(@entries[done].item) }
+    }
+
+    decreases @entries.size - from
+
+    if matches(@entries[at].item) { return @entries[at].item }
+    from = at + 1
+  }
+
+  none
+}
+
+// Lists the greater items whose boxes overlap this one's.
+pub fn BoundsTree.partners(self, item: Int) -> List<Int> {
+  require 0 <= item < @size()
+
+  claim are_distinct(result)
+  claim every other in result { item < other < @size() }
+  claim every other in item + 1..@size() {
+    if @box_of(item) is some(bounds) and overlaps(@box_of(other), bounds) { result.has(other) }
+  }
+
+  bounds = @entries[@entry_of_item[item]].bounds else return []
+  var partners = List<Int>(), from = 0
+  while @next_overlap(bounds, from) is some(at) {
+    invariant 0 <= from <= @entries.size
+    invariant are_distinct(partners)
+    invariant every other in partners { item < other < @size() and @entry_of_item[other] < from }
+    invariant every done in 0..from {
+      if overlaps(@entries[done].bounds, bounds) and item < @entries[done].item {
+        partners.has(@entries[done].item)
       }
     }
 
-    // Climb out of the subtrees that are finished, and go on to the next one.
-    while node % 2 == 1 { node /= 2 }
-    if node == 0 { return none }
-    node += 1
-  }
-}
+    decreases @entries.size - from
 
-// Visits each pair of items whose boxes overlap once, with the lesser item first.
-pub fn BoundsTree.each_overlap<E>(self, visit: fn(Int, Int) fails E) fails E {
-  for entry in @entries {
-    bounds = entry.bounds else continue
-    _ = @find(bounds, other => {
-      if entry.item < other { visit(entry.item, other) }
-      false
-    })
+    if item < @entries[at].item { partners.push(@entries[at].item) }
+    from = at + 1
   }
+
+  partners
 }
 
 // Gives an item a new box, or removes it if that's none.
 pub fn BoundsTree.set(edit self, item: Int, bounds: Bounds?) {
+  require 0 <= item < @size()
+
+  claim @size() == (old self).size() and @box_of(item) == bounds
+  claim every other in 0..@size() { other == item or @box_of(other) == (old self).box_of(other) }
+
   at = @entry_of_item[item]
   @entries[at].bounds = bounds
-  var node = @first_leaf() + at / leaf_size
+  var node = @nodes.size / 2 + at / leaf_size
   while node > 0 {
-    @refit(node)
+    invariant @nodes.size == old @nodes.size and 0 <= node < @nodes.size
+    invariant every other in 1..@nodes.size { other == node or is_fitted(@nodes, @entries, other) }
+
+    refit(edit @nodes, @entries, node)
     node /= 2
   }
 }
 
-fn BoundsTree.first_leaf(self) -> Int { @nodes.size / 2 }
+// Returns the position of the first entry, at `from` or later, whose box overlaps the given one.
+fn BoundsTree.next_overlap(self, bounds: Bounds, from: Int) -> Int? {
+  proved require 0 <= from <= @entries.size
 
-// The last leaves may have fewer entries than the others, or none.
-fn BoundsTree.leaf_entries(self, node: Int) -> [Entry] {
-  start = (node - @first_leaf()) * leaf_size
-  @entries[min(start, @entries.size)..].first_items(leaf_size)
-}
-
-fn BoundsTree.refit(edit self, node: Int) {
-  var around: Bounds? = none
-  if node < @first_leaf() {
-    around = union(@nodes[2 * node], @nodes[2 * node + 1])
-  } else {
-    for entry in @leaf_entries(node) { around = union(around, entry.bounds) }
+  claim if result is some(at) {
+    from <= at < @entries.size and overlaps(@entries[at].bounds, bounds)
   }
 
-  @nodes[node] = around
+  claim all_miss(@entries, bounds, from, result else @entries.size)
+
+  if from == @entries.size { return none }
+  first_leaf = @nodes.size / 2
+  var node = if from == 0 { 1 } else { first_leaf + from / leaf_size }
+  proof level_spans_all(first_leaf, 1)
+  loop {
+    invariant 1 <= node < @nodes.size
+    invariant all_miss(@entries, bounds, from, span_start(first_leaf, node))
+    decreases (first_leaf * leaf_size - span_start(first_leaf, node), @nodes.size - node)
+
+    if overlaps(@nodes[node], bounds) {
+      if node < first_leaf {
+        node *= 2
+        continue
+      }
+
+      start = (node - first_leaf) * leaf_size
+      for at in max(start, from)..min(start + leaf_size, @entries.size) {
+        invariant all_miss(@entries, bounds, from, at)
+
+        if overlaps(@entries[at].bounds, bounds) { return at }
+      }
+    } else {
+      proof subtree_misses(self, bounds, node)
+    }
+
+    // Climb out of the subtrees that are finished, and go on to the next one.
+    spec searched = span_end(first_leaf, node)
+    prove all_miss(@entries, bounds, from, searched)
+    while node % 2 == 1 {
+      invariant 1 <= node < @nodes.size and span_end(first_leaf, node) == searched
+
+      if node == 1 { return none }
+      node /= 2
+    }
+
+    proof spans_adjoin(first_leaf, node)
+    node += 1
+  }
+}
+
+fn refit(edit nodes: [Bounds?], entries: [Entry], node: Int) {
+  proved require nodes.size % 2 == 0 and 1 <= node < nodes.size
+
+  claim is_fitted(nodes, entries, node)
+  claim every other in 1..nodes.size {
+    if other != node / 2 and is_fitted(old nodes, entries, other) {
+      is_fitted(nodes, entries, other)
+    }
+  }
+
+  first_leaf = nodes.size / 2
+  var around: Bounds? = none
+  if node < first_leaf {
+    around = union(nodes[2 * node], nodes[2 * node + 1])
+  } else {
+    // The last leaves may have fewer entries than the others, or none.
+    start = (node - first_leaf) * leaf_size
+    for at in start..min(start + leaf_size, entries.size) {
+      invariant every done in start..min(at, entries.size) {
+        encloses(around, entries[done].bounds)
+      }
+
+      around = union(around, entries[at].bounds)
+    }
+  }
+
+  nodes[node] = around
 }
 
 fn union(first: Bounds?, second: Bounds?) -> Bounds? {
   if first is some(a) and second is some(b) { a.union(b) } else { first else second }
+}
+
+fn positions_in(items: [Int]) -> List<Int> {
+  proved require is_ordering(items)
+
+  claim result.size == items.size
+  claim every at in 0..items.size { result[items[at]] == at }
+  claim every item in 0..items.size {
+    0 <= result[item] < items.size and items[result[item]] == item
+  }
+
+  var positions = List.filled(items.size, 0)
+  for at, item in items {
+    invariant positions.size == items.size
+    invariant every done in 0..at { positions[items[done]] == done }
+
+    positions[item] = at
+  }
+
+  positions
+}
+
+// Lists the boxes' positions in the order for a tree with room for that many.
+fn spatial_order(boxes: [Bounds], room: Int) -> List<Int> {
+  claim result.size == boxes.size and is_ordering(result)
+
+  var centers = List.filled_by(boxes.size, item => Center { item, point: center_of(boxes[item]) })
+  group_neighbors(edit centers, room)
+  items = centers.map(center => center.item)
+
+  // Grouping only moves the centers about, but the prover can't show that of `select_nth` for a
+  // record. Any order gives the right answers, so a check takes the place of that proof.
+  if has_each_position_once(items) { items } else { List.filled_by(boxes.size, item => item) }
+}
+
+fn has_each_position_once(items: [Int]) -> Bool {
+  claim if result { is_ordering(items) }
+
+  var is_seen = List.filled(items.size, false)
+  for at, item in items {
+    invariant is_seen.size == items.size and are_distinct(items[..at])
+    invariant every done in items[..at] { 0 <= done < items.size }
+    invariant every other in 0..items.size { is_seen[other] == items[..at].has(other) }
+
+    if is_seen.get(item) != false { return false }
+    is_seen[item] = true
+  }
+
+  not is_seen.has(false)
 }
 
 type Center { item: Int, point: Point }

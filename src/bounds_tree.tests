@@ -12,7 +12,10 @@ test "it finds the pairs that comparing them all does, as boxes are moved and re
   var tree = BoundsTree(boxes), model = boxes.map(bounds => some(bounds))
   for _ in 0..4 {
     var found = List<(Int, Int)>(), expected = List<(Int, Int)>()
-    tree.each_overlap((i, j) => found.push((i, j)))
+    for i in tree.items() {
+      for j in tree.partners(i) { found.push((i, j)) }
+    }
+
     for i in 0..size {
       for j in i + 1..size {
         if model[i] is some(a) and model[j] is some(b) and a.overlaps(b) { expected.push((i, j)) }
@@ -34,4 +37,15 @@ test "find returns only an item that overlaps and passes the test" {
   wanted = Bounds.around(Point(20, 0, 0), Point(29, 0, 0))
   expect tree.find(wanted, item => item % 10 == 7) == 27
   expect tree.find(wanted, item => item == 30) is none
+}
+
+test "near boxes are grouped into the same leaf" {
+  boxes =
+    List.filled_by(16, at => Bounds.around(Point(at % 2 * 99, 0, 0), Point(at % 2 * 99, 1, 1)))
+  expect BoundsTree(boxes).items()[..leaf_size].all(item => item % 2 == 0)
+}
+
+test "an order that loses an item is noticed" {
+  expect has_each_position_once([2, 0, 1])
+  expect not has_each_position_once([2, 0, each(-1, 0, 3)])
 }

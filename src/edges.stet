@@ -56,9 +56,12 @@ pub fn validate(loops: [List<Point>]) fails Refusal {
   for edge in edges { edge_counts[edge.id.loop_index] += 1 }
   if edge_counts.find_where(count => count < 3) is some(index) { fail :too_few_vertices(index) }
 
-  tree_of(edges).each_overlap((i, j) => {
-    if edges_touch(edges, i, j) { fail Refusal.touching(edges[i].id, edges[j].id) }
-  })
+  tree = tree_of(edges)
+  for i in tree.items() {
+    for j in tree.partners(i) {
+      if edges_touch(edges, i, j) { fail :touching(edges[i].id, edges[j].id) }
+    }
+  }
 }
 
 // The vertex that joins an edge to the next isn't a touch.

@@ -31,19 +31,31 @@ type Encounter { edge: Int, other: Int, pass: Pass }
 // No two of the edges may touch in space.
 pub fn project(edges: [Edge], loop_count: Size, view: View) -> Projection fails Ambiguity {
   var crossings = List<Crossing>(), encounters = List<Encounter>()
-  BoundsTree(view.shadow_boxes(edges.map(edge => edge.segment))).each_overlap((i, j) => {
-    refuse_hidden_start(edges, i, j, view)
-    refuse_hidden_start(edges, j, i, view)
-    (first, second) = (edges[i].segment, edges[j].segment)
-    if not view.shows_crossing(first, second) { return }
+  tree = BoundsTree(view.shadow_boxes(edges.map(edge => edge.segment)))
+  for i in tree.items() {
+    for j in tree.partners(i) {
+      refuse_hidden_start(edges, i, j, view)
+      refuse_hidden_start(edges, j, i, view)
+      (first, second) = (edges[i].segment, edges[j].segment)
+      if not view.shows_crossing(first, second) { continue }
 
-    (over, under) = if view.is_over(first, second) { (i, j) } else { (j, i) }
-    crossing = crossings.size
-    sign = twist(first, second)
-    crossings.push(Crossing { over: edges[over].id, under: edges[under].id, sign })
-    encounters.push(Encounter { edge: over, other: under, pass: Pass { crossing, is_over: true } })
-    encounters.push(Encounter { edge: under, other: over, pass: Pass { crossing, is_over: false } })
-  })
+      (over, under) = if view.is_over(first, second) { (i, j) } else { (j, i) }
+      crossing = crossings.size
+      sign = twist(first, second)
+      crossings.push(Crossing { over: edges[over].id, under: edges[under].id, sign })
+      encounters.push(Encounter {
+        edge: over,
+        other: under,
+        pass: Pass { crossing, is_over: true },
+      })
+
+      encounters.push(Encounter {
+        edge: under,
+        other: over,
+        pass: Pass { crossing, is_over: false },
+      })
+    }
+  }
 
   encounters.sort_by_int(encounter => encounter.edge)
   var passes = List.filled(loop_count, List<Pass>())
