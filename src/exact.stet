@@ -107,6 +107,10 @@ pub spec data Ideal { x: Int, y: Int, z: Int }
 
 pub spec fn Vector.ideal(self) -> Ideal { Ideal { x: @x, y: @y, z: @z } }
 
+pub spec fn Ideal.is_zero(self) -> Bool { @x == 0 and @y == 0 and @z == 0 }
+
+pub spec fn Ideal.times(self, n: Int) -> Ideal { Ideal { x: n * @x, y: n * @y, z: n * @z } }
+
 pub spec fn Ideal.dot(self, other: Ideal) -> Int { @x * other.x + @y * other.y + @z * other.z }
 
 pub spec fn Ideal.cross(self, other: Ideal) -> Ideal {
