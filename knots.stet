@@ -5,6 +5,7 @@ pub module
 import big { Integer }
 import ./src/diagram
 import ./src/edges
+import ./src/loops { is_link }
 import ./src/projection
 import ./src/simplify
 import ./src/space
@@ -30,6 +31,12 @@ pub type Verdict = knotted | inconclusive
 
 // A vertex may be given several times in a row, and a loop may end with its first vertex again.
 pub fn Link.new(take loops: List<List<Point>>) -> Link fails Refusal {
+  // Loops are accepted, as they are, exactly if each has three different vertices and no two
+  // strands touch. A refusal names a real fault.
+  claim succeeds == is_link(old loops)
+  claim if succeeds { result.loops == old loops }
+  claim if fails refusal { refusal.is_true_of(old loops) }
+
   edges.validate(loops)
   Link { loops }
 }

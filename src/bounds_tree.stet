@@ -64,7 +64,7 @@ pub inline fn BoundsTree.find(self, bounds: Bounds, matches: fn(Int) -> Bool) ->
   claim if result is some(item) { 0 <= item < @size() and matches(item) }
   claim if result is none {
     every item in 0..@size() {
-      if overlaps(@box_of(item), bounds) { not matches(item) }
+      if overlaps(@box_of(item), bounds) { answer(matches, item) == false }
     }
   }
 
@@ -72,17 +72,20 @@ pub inline fn BoundsTree.find(self, bounds: Bounds, matches: fn(Int) -> Bool) ->
   while @next_overlap(bounds, from) is some(at) {
     invariant 0 <= from <= @entries.size
     invariant every done in 0..from {
-      if overlaps(@entries[done].bounds, bounds) { not matches(@entries[done].item) }
+      if overlaps(@entries[done].bounds, bounds) { answer(matches, @entries[done].item) == false }
     }
 
     decreases @entries.size - from
 
-    if matches(@entries[at].item) { return @entries[at].item }
+    if answer(matches, @entries[at].item) == true { return @entries[at].item }
     from = at + 1
   }
 
   none
 }
+
+// To a proof this is none if the test doesn't return, so a claim about it also says that it did.
+fn answer(matches: fn(Int) -> Bool, item: Int) -> Bool? { matches(item) }
 
 // Lists the greater items whose boxes overlap this one's.
 pub fn BoundsTree.partners(self, item: Int) -> List<Int> {
