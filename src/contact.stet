@@ -25,6 +25,8 @@ pub fn doubles_back(a: Point, b: Point, c: Point) -> Bool {
   not Bounds.around(a, c).overlaps(Bounds.around(b, b)) and Triangle { a, b, c }.is_flat()
 }
 
+pub fn Triangle.bounds(self) -> Bounds { Bounds.around(@a, @b).union(Bounds.around(@b, @c)) }
+
 // Whether its corners are in one line.
 pub fn Triangle.is_flat(self) -> Bool { axes.all(axis => turn(@a, @b, @c, axis) == 0) }
 

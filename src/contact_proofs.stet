@@ -66,7 +66,7 @@ pub proof fn no_piercing_is_missed(segment: Segment, triangle: Triangle, weights
 }
 
 // A mean is between the least and the greatest of its values.
-proof fn ranges_overlap(weights: Weights, from: Int, to: Int, a: Int, b: Int, c: Int) {
+pub proof fn ranges_overlap(weights: Weights, from: Int, to: Int, a: Int, b: Int, c: Int) {
   require weights.are_valid(), weights.balance(from, to, a, b, c)
 
   claim min(from, to) <= max(a, max(b, c)) and min(a, min(b, c)) <= max(from, to)

@@ -74,7 +74,7 @@ fn Strands.obstacle(self, corner: Int) -> Int? {
   // No loop doubles back, so this vertex is partway along a straight run, and nothing will move.
   if triangle.is_flat() { return none }
 
-  @tree.find(Bounds.around(a, b).union(Bounds.around(b, c)), other => {
+  @tree.find(triangle.bounds(), other => {
     if other == corner or other == next { return false }
 
     // The edges on either side always touch the triangle at a or c. One that went on into it
