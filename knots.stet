@@ -3,9 +3,10 @@
 pub module
 
 import big { Integer }
+import ./src/cutting { simplifies_to }
 import ./src/diagram
 import ./src/edges
-import ./src/loops { is_link }
+import ./src/loops { is_link, one_loop_is_link, reversing_keeps_link }
 import ./src/projection
 import ./src/simplify
 import ./src/space
@@ -24,6 +25,7 @@ pub type Ambiguity = projection.Ambiguity
 // Closed loops that touch neither themselves nor each other. Each runs through its vertices in
 // order, and then back to the first.
 pub type Link { pub readonly loops: List<List<Point>> }
+  claim is_link(@loops)
 
 // What the coloring test shows about a loop. There's no `unknotted`, because the test can't show
 // that: the figure-eight knot has just as many colorings as a circle.
@@ -45,14 +47,21 @@ pub fn Link.new(take loops: List<List<Point>>) -> Link fails Refusal {
 pub fn Link.reversed(self, loop_index: Int) -> Link {
   require 0 <= loop_index < @loops.size
 
+  claim result.loops == @loops.with_item_at(loop_index, @loops[loop_index].reversed())
+
   var loops = @loops
   loops[loop_index].reverse()
+  proof reversing_keeps_link(@loops, loops, loop_index)
   Link { loops }
 }
 
 // Removes vertices whose corner triangle no strand pierces or touches, until there are no more or
 // their loop is a triangle. The loops keep their indexes, and the other vertices keep their order.
-pub fn Link.simplified(self) -> Link { Link { loops: simplify.simplified(@loops) } }
+pub fn Link.simplified(self) -> Link {
+  claim simplifies_to(@loops, result.loops)
+
+  Link { loops: simplify.simplified(@loops) }
+}
 
 // Finds a view with no ambiguous crossings, and returns its diagram. The same loops always get the
 // same view.
@@ -68,6 +77,8 @@ pub fn Link.diagram_from(self, direction: View) -> Diagram fails Ambiguity {
 pub fn Link.verdict(self, loop_index: Int) -> Verdict {
   require 0 <= loop_index < @loops.size
 
-  count = Link { loops: [@loops[loop_index]] }.simplified().diagram().coloring_count()
+  alone: List<List<Point>> = [@loops[loop_index]]
+  proof one_loop_is_link(@loops, alone, loop_index)
+  count = Link { loops: alone }.simplified().diagram().coloring_count()
   if count.compare(Integer.from_int(3)) > 0 { :knotted } else { :inconclusive }
 }

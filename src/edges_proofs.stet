@@ -128,21 +128,6 @@ proof fn chain_lists(edges: [Edge], loops: [List<Point>], id: EdgeId, first: Int
   if edges[at].id != id { chain_lists(edges, loops, id, first, at + 1) }
 }
 
-// A loop stays at one point from the end of an edge to the start of the next.
-proof fn repeats_stay(points: [Point], from: Int, at: Int, to: Int) {
-  require 0 <= from < points.size, 0 <= at < points.size, 0 <= to < points.size
-  require only_repeats(points, from, to), at == to or is_on_the_way(from, at, to)
-  decreases if from < at { at } else { at + points.size }
-
-  claim points[at] == point_after(points, from)
-
-  before = if at == 0 { points.size - 1 } else { at - 1 }
-  if before != from {
-    prove is_repeated(points, before)
-    repeats_stay(points, from, before, to)
-  }
-}
-
 pub proof fn edges_are_joined(edges: [Edge], loops: [List<Point>]) {
   require are_edges_of(edges, loops)
 
@@ -273,7 +258,7 @@ pub proof fn three_vertices(points: [Point], a: Point, b: Point, c: Point) {
   claim has_three_vertices(points)
 }
 
-proof fn short_loop_lacks_vertices(edges: [Edge], loops: [List<Point>], index: Int) {
+pub proof fn short_loop_lacks_vertices(edges: [Edge], loops: [List<Point>], index: Int) {
   require are_edges_of(edges, loops), 0 <= index < loops.size
   require every at in 0..edges.size {
     if edges[at].id.loop_index == index { edges[edges[at].next].next == at }

@@ -1,8 +1,10 @@
 // What it means for loops to be a link. It's said of the caller's own lists of vertices, and uses
 // none of the code that checks them.
+part loops_proofs
+
 import ./edges { EdgeId }
 import ./space { Point, Segment }
-import ./touching { Joints, touch }
+import ./touching { Joints, reversing_keeps_touch, touch }
 
 pub spec fn is_link(loops: [List<Point>]) -> Bool {
   opaque

@@ -47,6 +47,8 @@ fn Segment.reaches_line(self, line: Segment, view: Vector) -> Bool {
   turn(line.from, line.to, @from, view) * turn(line.from, line.to, @to, view) <= 0
 }
 
+pub spec fn Segment.reversed(self) -> Segment { Segment { from: @to, to: @from } }
+
 pub spec fn arrow(from: Point, to: Point) -> Ideal {
   Ideal { x: to.x - from.x, y: to.y - from.y, z: to.z - from.z }
 }

@@ -71,6 +71,53 @@ pub proof fn touching_is_mutual(first: Segment, second: Segment, joints: Joints)
   }
 }
 
+// Edges that are joined can only be reversed together.
+pub proof fn reversing_keeps_touch(first: Segment, second: Segment, joints: Joints) {
+  swapped = Joints { first_leads: joints.second_leads, second_leads: joints.first_leads }
+  still_touch = touch(first.reversed(), second.reversed(), swapped)
+    and touch(first.reversed(), second, Joints {})
+    and touch(first, second.reversed(), Joints {})
+
+  require first.from != first.to, second.from != second.to
+  require not joints.first_leads or first.to == second.from
+  require not joints.second_leads or second.to == first.from
+
+  claim if touch(first, second, joints) { still_touch }
+
+  prove every places: Places {
+    if touch_at(first, second, joints, places) { still_touch }
+  } by {
+    back = Places {
+      ..places,
+      first: places.whole - places.first,
+      second: places.whole - places.second,
+    }
+
+    if joints.first_leads { joint_ends_both(first, second, places) }
+    if joints.second_leads {
+      joint_ends_both(second, first, Places {
+        ..places,
+        first: places.second,
+        second: places.first,
+      })
+    }
+
+    touches_there(first.reversed(), second.reversed(), swapped, back)
+    touches_there(first.reversed(), second, Joints {}, Places { ..places, first: back.first })
+    touches_there(first, second.reversed(), Joints {}, Places { ..places, second: back.second })
+  }
+}
+
+proof fn joint_ends_both(first: Segment, second: Segment, places: Places) {
+  require meet_at(first, second, places), first.to == second.from, first.from != first.to
+
+  claim if places.second == 0 { places.first == places.whole }
+
+  if places.second == 0 {
+    prove arrow(first.from, first.to).times(places.whole - places.first).is_zero()
+  }
+}
+
 pub proof fn segments_touch_is_exact(first: Segment, second: Segment) {
   claim segments_touch(first, second) == touch(first, second, Joints {})
 
