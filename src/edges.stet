@@ -72,7 +72,7 @@ pub spec fn are_in_order(edges: [Edge]) -> Bool {
   }
 }
 
-pub spec fn EdgeId.is_before(self, other: EdgeId) -> Bool {
+spec fn EdgeId.is_before(self, other: EdgeId) -> Bool {
   @loop_index < other.loop_index or (@loop_index == other.loop_index and @vertex < other.vertex)
 }
 

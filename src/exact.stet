@@ -109,6 +109,10 @@ pub spec fn Vector.ideal(self) -> Ideal { Ideal { x: @x, y: @y, z: @z } }
 
 pub spec fn Ideal.is_zero(self) -> Bool { @x == 0 and @y == 0 and @z == 0 }
 
+pub spec fn Ideal.minus(self, other: Ideal) -> Ideal {
+  Ideal { x: @x - other.x, y: @y - other.y, z: @z - other.z }
+}
+
 pub spec fn Ideal.times(self, n: Int) -> Ideal { Ideal { x: n * @x, y: n * @y, z: n * @z } }
 
 pub spec fn Ideal.dot(self, other: Ideal) -> Int { @x * other.x + @y * other.y + @z * other.z }

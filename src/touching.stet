@@ -151,7 +151,7 @@ pub proof fn segments_touch_is_exact(first: Segment, second: Segment) {
 }
 
 // Where the segments' lines seem to cross, by Cramer's rule. The whole may be negative, or 0.
-spec fn crossing_places(first: Segment, second: Segment, view: Ideal) -> Places {
+pub spec fn crossing_places(first: Segment, second: Segment, view: Ideal) -> Places {
   (u, w) = (arrow(first.from, first.to), arrow(second.from, second.to))
   gap = arrow(first.from, second.from)
   Places {
@@ -161,7 +161,7 @@ spec fn crossing_places(first: Segment, second: Segment, view: Ideal) -> Places 
   }
 }
 
-proof fn areas_follow_places(first: Segment, second: Segment, view: Ideal) {
+pub proof fn areas_follow_places(first: Segment, second: Segment, view: Ideal) {
   places = crossing_places(first, second, view)
 
   claim area(second.from, second.to, first.from, view) == places.first
@@ -170,7 +170,7 @@ proof fn areas_follow_places(first: Segment, second: Segment, view: Ideal) {
   claim area(first.from, first.to, second.to, view) == places.whole - places.second
 }
 
-proof fn coplanar_lines_meet(first: Segment, second: Segment, view: Ideal) {
+pub proof fn coplanar_lines_meet(first: Segment, second: Segment, view: Ideal) {
   places = crossing_places(first, second, view)
   (a, b, c, d) = (first.from, first.to, second.from, second.to)
 

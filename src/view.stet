@@ -1,7 +1,12 @@
 // How points and segments look from far away in one direction.
+part view_proofs
+
 import ./bounds { Bounds }
-import ./exact { Fraction, Vector, determinant, sign_of }
-import ./space { Point, Segment, arrow, offset, side, turn, volume }
+import ./exact { Fraction, Ideal, Vector, determinant, sign_of }
+import ./space { Point, Segment, area, arrow, offset, side, turn, volume }
+import ./touching {
+  Joints, Places, areas_follow_places, coplanar_lines_meet, crossing_places, touch, touches_there,
+}
 
 // The direction from the loops to the viewer, so that (0, 0, 1) looks straight down.
 pub data View { x: Int, y: Int, z: Int }
@@ -10,6 +15,9 @@ pub fn View.new(x: Int, y: Int, z: Int) -> View { View { x, y, z } }
 
 // Whether the point is in front of the segment or behind it.
 internal fn View.lines_up(self, point: Point, segment: Segment) -> Bool {
+  claim result == @hides(segment, point)
+
+  proof when_point_is_hidden(self, segment, point)
   if turn(segment.from, segment.to, point, @vector()) != 0 { return false }
   (p, a, b) = (@shadow(point), @shadow(segment.from), @shadow(segment.to))
   is_between(p.x, a.x, b.x) and is_between(p.y, a.y, b.y) and is_between(p.z, a.z, b.z)
@@ -17,16 +25,26 @@ internal fn View.lines_up(self, point: Point, segment: Segment) -> Bool {
 
 // Whether the segments seem to cross, at a place that's not an end of either.
 internal fn View.shows_crossing(self, first: Segment, second: Segment) -> Bool {
+  claim result == @crosses(first, second)
+
+  proof when_segments_cross(self, first, second)
+  proof areas_follow_places(first, second, @ideal())
   @splits(first, second) and @splits(second, first)
 }
 
 // For segments that seem to cross, whether the first is the nearer one there.
 internal fn View.is_over(self, first: Segment, second: Segment) -> Bool {
+  claim result
+    == (@hand(first, second) == sign_of(volume(first.from, first.to, second.from, second.to)))
+
   determinant(first.direction(), second.direction(), @vector()).sign() == twist(first, second)
 }
 
 // For segments that seem to cross, how far along the first they do, from 0 to 1.
 internal fn View.place_along(self, first: Segment, second: Segment) -> Fraction {
+  claim result.numerator.value() == @line_crossing(first, second).first
+  claim result.denominator.value() == @line_crossing(first, second).whole
+
   Fraction {
     numerator: determinant(offset(first.from, second.from), second.direction(), @vector()),
     denominator: determinant(first.direction(), second.direction(), @vector()),
@@ -41,16 +59,40 @@ pub fn twist(first: Segment, second: Segment) -> Int {
 
 // Returns a box for each segment, such that the boxes of two that seem to meet overlap.
 internal fn View.shadow_boxes(self, segments: [Segment]) -> List<Bounds> {
+  claim result.size == segments.size
+  claim every i in 0..segments.size {
+    every j in 0..segments.size {
+      if @are_near(segments[i], segments[j]) { result[i].overlaps(result[j]) }
+    }
+  }
+
   var largest = i128(0)
-  for segment in segments {
+  for at, segment in segments {
+    invariant largest >= 0 and every done in segments[..at] { @is_within(done, largest) }
+
     largest = max(largest, max(reach(@shadow(segment.from)), reach(@shadow(segment.to))))
   }
 
   // Division never swaps two numbers' order, so it can add overlaps but can't lose any.
   divisor = largest / Int.max_value() + 1
-  segments.map(segment => {
-    Bounds.around(shrunk(@shadow(segment.from), divisor), shrunk(@shadow(segment.to), divisor))
-  })
+  boxes = segments.map(segment => @shadow_box(segment, divisor))
+  prove every i in 0..segments.size {
+    every j in 0..segments.size {
+      if @are_near(segments[i], segments[j]) { boxes[i].overlaps(boxes[j]) }
+    }
+  } by {
+    near_boxes_overlap(self, segments[i], segments[j], divisor, boxes[i], boxes[j])
+  }
+
+  boxes
+}
+
+fn View.shadow_box(self, segment: Segment, divisor: i128) -> Bounds {
+  proved require divisor > 0 and @is_within(segment, divisor * Int.max_value())
+
+  claim @is_shadow_box(result, segment, divisor)
+
+  Bounds.around(shrunk(@shadow(segment.from), divisor), shrunk(@shadow(segment.to), divisor))
 }
 
 fn View.vector(self) -> Vector { Vector { x: @x, y: @y, z: @z } }
@@ -63,6 +105,8 @@ fn View.splits(self, line: Segment, segment: Segment) -> Bool {
 
 // The cross product with the view, which is a projection along it that needs no division.
 fn View.shadow(self, point: Point) -> Vector {
+  claim result.ideal() == @image(point)
+
   Vector {
     x: i128(point.y) * @z - i128(point.z) * @y,
     y: i128(point.z) * @x - i128(point.x) * @z,
@@ -78,49 +122,87 @@ fn shrunk(shadow: Vector, divisor: i128) -> Point {
   Point(Int(shadow.x / divisor), Int(shadow.y / divisor), Int(shadow.z / divisor))
 }
 
-// A crossing's sign is the same whichever edge is named first, and flips if one is reversed.
-pub proof fn reversing_flips_twist(first: Segment, second: Segment) {
-  claim twist(first, second) == twist(second, first)
-  claim twist(Segment { from: first.to, to: first.from }, second) == -twist(first, second)
+// Claims about a view are written in terms of the definitions below.
 
-  original = volume(first.from, first.to, second.from, second.to)
-  prove volume(second.from, second.to, first.from, first.to) == original
-  prove volume(first.to, first.from, second.from, second.to) == -original
+internal spec fn View.ideal(self) -> Ideal { Ideal { x: @x, y: @y, z: @z } }
+
+// Points have the same image exactly if one is in front of the other.
+internal spec fn View.image(self, point: Point) -> Ideal {
+  Ideal { x: point.x, y: point.y, z: point.z }.cross(@ideal())
 }
 
-// Says what "over" means. Take the points that are s / whole along the first segment and t / whole
-// along the second. If the way from the second point to the first is a multiple of the view, the
-// first segment is over exactly when that multiple is positive.
-pub proof fn nearer_is_over(
-  view: View,
+internal spec fn View.seem_to_meet_at(
+  self,
   first: Segment,
   second: Segment,
-  s: Int,
-  t: Int,
-  whole: Int,
-  multiple: Int,
-) {
-  gap = arrow(second.from, first.from)
-  u = arrow(first.from, first.to)
-  w = arrow(second.from, second.to)
-
-  require whole > 0, twist(first, second) != 0
-  require whole * gap.x + s * u.x - t * w.x == multiple * view.x
-  require whole * gap.y + s * u.y - t * w.y == multiple * view.y
-  require whole * gap.z + s * u.z - t * w.z == multiple * view.z
-
-  claim view.is_over(first, second) == (multiple > 0)
-
-  spanned = volume(first.from, first.to, second.from, second.to)
-  facing = u.cross(w).dot(view.vector().ideal())
-
-  // Measured square to both segments, the gap is the same wherever along them the points are.
-  prove whole * u.cross(w).dot(gap) == multiple * facing
-  signs_match(whole, spanned, multiple, facing)
+  places: Places,
+) -> Bool {
+  (a, b, c, d) = (@image(first.from), @image(first.to), @image(second.from), @image(second.to))
+  places.agree(a.x, b.x, c.x, d.x)
+    and places.agree(a.y, b.y, c.y, d.y)
+    and places.agree(a.z, b.z, c.z, d.z)
 }
 
-proof fn signs_match(positive: Int, a: Int, factor: Int, b: Int) {
-  require positive > 0, a != 0, positive * a == factor * b
+// Whether the point seems to be on the segment.
+internal spec fn View.hides(self, segment: Segment, point: Point) -> Bool {
+  opaque
+  any places: Places { @hides_at(segment, point, places) }
+}
 
-  claim (sign_of(a) == sign_of(b)) == (factor > 0)
+spec fn View.hides_at(self, segment: Segment, point: Point, places: Places) -> Bool {
+  opaque
+  places.are_valid() and @seem_to_meet_at(segment, Segment { from: point, to: point }, places)
+}
+
+// It's 1 if the second segment seems to go from right to left as you travel along the first, -1 if
+// it goes the other way, and 0 if they seem to be parallel.
+internal spec fn View.hand(self, first: Segment, second: Segment) -> Int {
+  sign_of(arrow(first.from, first.to).cross(arrow(second.from, second.to)).dot(@ideal()))
+}
+
+internal spec fn View.crosses(self, first: Segment, second: Segment) -> Bool {
+  opaque
+  any places: Places { @crosses_at(first, second, places) }
+}
+
+spec fn View.crosses_at(self, first: Segment, second: Segment, places: Places) -> Bool {
+  opaque
+  are_inside(places) and @seem_to_meet_at(first, second, places) and @hand(first, second) != 0
+}
+
+spec fn are_inside(places: Places) -> Bool {
+  0 < places.first < places.whole and 0 < places.second < places.whole
+}
+
+// Whether the segments seem to cross, and the first is nearer the viewer there.
+internal spec fn View.passes_over(self, first: Segment, second: Segment) -> Bool {
+  opaque
+  any places: Places {
+    @crosses_at(first, second, places) and @rise(first, second, places) > 0
+  }
+}
+
+// How much nearer the viewer the first place is than the second, up to a positive factor.
+spec fn View.rise(self, first: Segment, second: Segment, places: Places) -> Int {
+  opaque
+  places.whole * arrow(second.from, first.from).dot(@ideal())
+    + places.first * arrow(first.from, first.to).dot(@ideal())
+    - places.second * arrow(second.from, second.to).dot(@ideal())
+}
+
+// Whether two segments seem to cross the first at the same place.
+internal spec fn View.crosses_both_at_once(
+  self,
+  first: Segment,
+  second: Segment,
+  third: Segment,
+) -> Bool {
+  opaque
+  any one: Places {
+    any other: Places {
+      @crosses_at(first, second, one)
+        and @crosses_at(first, third, other)
+        and one.first * other.whole == other.first * one.whole
+    }
+  }
 }

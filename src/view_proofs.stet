@@ -1,0 +1,399 @@
+// Proofs that the tests of a view decide just what they're meant to.
+part of view
+
+// A crossing's sign is the same whichever edge is named first, and flips if one is reversed.
+pub proof fn reversing_flips_twist(first: Segment, second: Segment) {
+  claim twist(first, second) == twist(second, first)
+  claim twist(Segment { from: first.to, to: first.from }, second) == -twist(first, second)
+
+  original = volume(first.from, first.to, second.from, second.to)
+  prove volume(second.from, second.to, first.from, first.to) == original
+  prove volume(first.to, first.from, second.from, second.to) == -original
+}
+
+// Says what "over" means. Take the points that are s / whole along the first segment and t / whole
+// along the second. If the way from the second point to the first is a multiple of the view, the
+// first segment is over exactly when that multiple is positive.
+pub proof fn nearer_is_over(
+  view: View,
+  first: Segment,
+  second: Segment,
+  s: Int,
+  t: Int,
+  whole: Int,
+  multiple: Int,
+) {
+  gap = arrow(second.from, first.from)
+  u = arrow(first.from, first.to)
+  w = arrow(second.from, second.to)
+
+  require whole > 0, twist(first, second) != 0
+  require whole * gap.x + s * u.x - t * w.x == multiple * view.x
+  require whole * gap.y + s * u.y - t * w.y == multiple * view.y
+  require whole * gap.z + s * u.z - t * w.z == multiple * view.z
+
+  claim view.is_over(first, second) == (multiple > 0)
+
+  spanned = volume(first.from, first.to, second.from, second.to)
+  facing = u.cross(w).dot(view.vector().ideal())
+
+  // Measured square to both segments, the gap is the same wherever along them the points are.
+  prove whole * u.cross(w).dot(gap) == multiple * facing
+  signs_match(whole, spanned, multiple, facing)
+}
+
+proof fn signs_match(positive: Int, a: Int, factor: Int, b: Int) {
+  require positive > 0, a != 0, positive * a == factor * b
+
+  claim (sign_of(a) == sign_of(b)) == (factor > 0)
+}
+
+proof fn when_point_is_hidden(view: View, segment: Segment, point: Point) {
+  (p, a, b) = (view.image(point), view.image(segment.from), view.image(segment.to))
+  is_hidden = area(segment.from, segment.to, point, view.ideal()) == 0 and is_in_box(p, a, b)
+
+  claim view.hides(segment, point) == is_hidden
+
+  images_line_up(view, segment, point)
+  prove every places: Places {
+    if view.hides_at(segment, point, places) { is_hidden }
+  } by {
+    mean_is_in_line(p, a, b, places)
+  }
+
+  if is_hidden { prove view.hides_at(segment, point, place_in_line(p, a, b)) }
+}
+
+spec fn is_in_box(p: Ideal, a: Ideal, b: Ideal) -> Bool { boxes_overlap(a, b, p, p) }
+
+spec fn boxes_overlap(a: Ideal, b: Ideal, c: Ideal, d: Ideal) -> Bool {
+  ranges_overlap(a.x, b.x, c.x, d.x)
+    and ranges_overlap(a.y, b.y, c.y, d.y)
+    and ranges_overlap(a.z, b.z, c.z, d.z)
+}
+
+spec fn ranges_overlap(a: Int, b: Int, c: Int, d: Int) -> Bool {
+  min(a, b) <= max(c, d) and min(c, d) <= max(a, b)
+}
+
+spec fn is_in_line(p: Ideal, a: Ideal, b: Ideal) -> Bool { b.minus(a).cross(p.minus(a)).is_zero() }
+
+spec fn is_mean(p: Ideal, a: Ideal, b: Ideal, places: Places) -> Bool {
+  places.are_valid()
+    and places.agree(a.x, b.x, p.x, p.x)
+    and places.agree(a.y, b.y, p.y, p.y)
+    and places.agree(a.z, b.z, p.z, p.z)
+}
+
+proof fn images_line_up(view: View, segment: Segment, point: Point) {
+  (p, a, b) = (view.image(point), view.image(segment.from), view.image(segment.to))
+  size = area(segment.from, segment.to, point, view.ideal())
+
+  claim is_in_line(p, a, b) == (size == 0)
+
+  prove b.minus(a).cross(p.minus(a)) == view.ideal().times(size)
+  prove if view.ideal().is_zero() { size == 0 }
+}
+
+proof fn mean_is_in_line(p: Ideal, a: Ideal, b: Ideal, places: Places) {
+  require is_mean(p, a, b, places)
+
+  claim is_in_line(p, a, b) and is_in_box(p, a, b)
+
+  prove b.minus(a).cross(p.minus(a)).times(places.whole).is_zero()
+
+  agreeing_ranges_overlap(places, a.x, b.x, p.x, p.x)
+  agreeing_ranges_overlap(places, a.y, b.y, p.y, p.y)
+  agreeing_ranges_overlap(places, a.z, b.z, p.z, p.z)
+}
+
+proof fn agreeing_ranges_overlap(places: Places, a: Int, b: Int, c: Int, d: Int) {
+  require places.are_valid(), places.agree(a, b, c, d)
+
+  claim ranges_overlap(a, b, c, d)
+
+  mean = places.whole * a + places.first * (b - a)
+  prove places.whole * min(a, b) <= mean <= places.whole * max(a, b)
+  prove places.whole * min(c, d) <= mean <= places.whole * max(c, d)
+}
+
+spec fn place_in_line(p: Ideal, a: Ideal, b: Ideal) -> Places {
+  opaque
+
+  claim if is_in_line(p, a, b) and is_in_box(p, a, b) { is_mean(p, a, b, result) }
+
+  (part, all) = (p.minus(a), b.minus(a))
+  if all.x != 0 {
+    return Places { first: part.x.abs(), second: 0, whole: all.x.abs() }
+  }
+
+  if all.y != 0 {
+    return Places { first: part.y.abs(), second: 0, whole: all.y.abs() }
+  }
+
+  Places { first: part.z.abs(), second: 0, whole: max(all.z.abs(), 1) }
+}
+
+// Where the segments' lines seem to cross. The whole may be negative, or 0.
+internal spec fn View.line_crossing(self, first: Segment, second: Segment) -> Places {
+  crossing_places(first, second, @ideal())
+}
+
+spec fn made_positive(places: Places) -> Places {
+  if places.whole >= 0 { return places }
+  Places { first: -places.first, second: -places.second, whole: -places.whole }
+}
+
+spec fn swapped(places: Places) -> Places {
+  Places { ..places, first: places.second, second: places.first }
+}
+
+proof fn lines_cross_there(view: View, first: Segment, second: Segment) {
+  found = view.line_crossing(first, second)
+
+  claim view.seem_to_meet_at(first, second, found)
+  claim view.hand(first, second) == sign_of(found.whole)
+
+  (u, w) = (arrow(first.from, first.to), arrow(second.from, second.to))
+  meeting_leaves_no_miss(view, first, second, found)
+  cramers_rule(u, w, arrow(first.from, second.from), view.ideal(), found)
+}
+
+// The image of the way between the places, on segments that run along u and w and start a gap
+// apart.
+spec fn miss(u: Ideal, w: Ideal, gap: Ideal, view: Ideal, places: Places) -> Ideal {
+  opaque
+  u.times(places.first).minus(w.times(places.second)).minus(gap.times(places.whole)).cross(view)
+}
+
+proof fn meeting_leaves_no_miss(view: View, first: Segment, second: Segment, places: Places) {
+  (u, w) = (arrow(first.from, first.to), arrow(second.from, second.to))
+  missed = miss(u, w, arrow(first.from, second.from), view.ideal(), places)
+
+  claim view.seem_to_meet_at(first, second, places) == missed.is_zero()
+
+  unfold miss(u, w, arrow(first.from, second.from), view.ideal(), places)
+}
+
+proof fn cramers_rule(u: Ideal, w: Ideal, gap: Ideal, view: Ideal, places: Places) {
+  (first, second, whole) = (gap.cross(w).dot(view), gap.cross(u).dot(view), u.cross(w).dot(view))
+  missed = miss(u, w, gap, view, places)
+
+  claim if places == Places { first, second, whole } { missed.is_zero() }
+  claim missed.dot(w) == first * places.whole - places.first * whole
+  claim missed.dot(u) == second * places.whole - places.second * whole
+
+  unfold miss(u, w, gap, view, places)
+}
+
+pub proof fn hands_are_opposite(view: View, first: Segment, second: Segment) {
+  claim view.hand(second, first) == -view.hand(first, second)
+}
+
+proof fn lines_cross_once(view: View, first: Segment, second: Segment, places: Places) {
+  found = view.line_crossing(first, second)
+
+  require view.seem_to_meet_at(first, second, places)
+
+  claim places.first * found.whole == found.first * places.whole
+  claim places.second * found.whole == found.second * places.whole
+
+  (u, w) = (arrow(first.from, first.to), arrow(second.from, second.to))
+  meeting_leaves_no_miss(view, first, second, places)
+  cramers_rule(u, w, arrow(first.from, second.from), view.ideal(), places)
+}
+
+proof fn when_segments_cross(view: View, first: Segment, second: Segment) {
+  found = made_positive(view.line_crossing(first, second))
+
+  claim view.crosses(first, second) == are_inside(found)
+  claim if are_inside(found) { view.crosses_at(first, second, found) }
+
+  lines_cross_there(view, first, second)
+  if are_inside(found) { prove view.crosses_at(first, second, found) }
+  prove every places: Places {
+    if view.crosses_at(first, second, places) { are_inside(found) }
+  } by {
+    lines_cross_once(view, first, second, places)
+    equal_fraction_is_inside(places.first, places.whole, found.first, found.whole)
+    equal_fraction_is_inside(places.second, places.whole, found.second, found.whole)
+  }
+}
+
+proof fn equal_fraction_is_inside(a: Int, b: Int, c: Int, d: Int) {
+  require 0 < a < b, d > 0, a * d == c * b
+
+  claim 0 < c < d
+}
+
+pub proof fn crossing_is_mutual(view: View, first: Segment, second: Segment) {
+  claim if view.crosses(first, second) { view.crosses(second, first) and first != second }
+
+  when_segments_cross(view, first, second)
+  hands_are_opposite(view, first, second)
+  if view.crosses(first, second) {
+    prove view.crosses_at(second, first, swapped(made_positive(view.line_crossing(first, second))))
+  }
+}
+
+// Of two edges that seem to cross but don't touch, the twist tells which is nearer.
+pub proof fn one_passes_over(view: View, first: Segment, second: Segment, joints: Joints) {
+  spanned = volume(first.from, first.to, second.from, second.to)
+
+  require view.crosses(first, second), not touch(first, second, joints)
+
+  claim spanned != 0 and view.hand(first, second) != 0
+  claim if view.hand(first, second) == sign_of(spanned) {
+    view.passes_over(first, second)
+  } else {
+    view.passes_over(second, first)
+  }
+
+  found = made_positive(view.line_crossing(first, second))
+  when_segments_cross(view, first, second)
+  lines_cross_there(view, first, second)
+  hands_are_opposite(view, first, second)
+  if spanned == 0 {
+    coplanar_lines_meet(first, second, view.ideal())
+    touches_there(first, second, joints, found)
+  }
+
+  rise_follows_volume(view, first, second)
+  rise_is_odd(view, first, second, view.line_crossing(first, second))
+  prove view.crosses_at(second, first, swapped(found))
+}
+
+proof fn rise_is_odd(view: View, first: Segment, second: Segment, places: Places) {
+  rise = view.rise(first, second, made_positive(places))
+
+  claim view.rise(first, second, places) == if places.whole >= 0 { rise } else { -rise }
+  claim view.rise(second, first, swapped(made_positive(places))) == -rise
+}
+
+proof fn rise_follows_volume(view: View, first: Segment, second: Segment) {
+  spanned = volume(first.from, first.to, second.from, second.to)
+  rise = view.rise(first, second, view.line_crossing(first, second))
+
+  require view.hand(first, second) != 0
+
+  claim sign_of(rise) == sign_of(spanned)
+
+  prove not view.ideal().is_zero()
+  unfold view.rise(first, second, view.line_crossing(first, second))
+  scaling_keeps_sign(rise, spanned, view.ideal().dot(view.ideal()))
+}
+
+proof fn scaling_keeps_sign(product: Int, n: Int, positive: Int) {
+  require positive > 0, product == n * positive
+
+  claim sign_of(product) == sign_of(n)
+}
+
+pub proof fn triple_crossing_is_a_tie(view: View, first: Segment, second: Segment, third: Segment) {
+  (p, q) = (view.line_crossing(first, second), view.line_crossing(first, third))
+  is_tie = p.first * q.whole == q.first * p.whole
+
+  claim if view.crosses_both_at_once(first, second, third) { is_tie }
+
+  prove every one: Places {
+    every other: Places {
+      if view.crosses_at(first, second, one)
+          and view.crosses_at(first, third, other)
+          and one.first * other.whole == other.first * one.whole {
+        is_tie
+      }
+    }
+  } by {
+    lines_cross_once(view, first, second, one)
+    lines_cross_once(view, first, third, other)
+    ties_carry_over(one, other, p, q)
+  }
+}
+
+proof fn ties_carry_over(one: Places, other: Places, p: Places, q: Places) {
+  require one.whole > 0, other.whole > 0, one.first * other.whole == other.first * one.whole
+  require one.first * p.whole == p.first * one.whole, other.first * q.whole == q.first * other.whole
+
+  claim p.first * q.whole == q.first * p.whole
+
+  prove one.whole * (p.first * other.whole - other.first * p.whole) == 0
+  prove p.first * other.whole == other.first * p.whole
+  prove other.whole * (p.first * q.whole - q.first * p.whole) == 0
+}
+
+// Whether the boxes around the segments' images overlap.
+internal spec fn View.are_near(self, first: Segment, second: Segment) -> Bool {
+  opaque
+  boxes_overlap(@image(first.from), @image(first.to), @image(second.from), @image(second.to))
+}
+
+pub proof fn far_segments_seem_apart(view: View, first: Segment, second: Segment) {
+  require not view.are_near(first, second) or not view.are_near(second, first)
+
+  claim not view.crosses(first, second) and not view.hides(first, second.from)
+
+  when_point_is_hidden(view, first, second.from)
+  (a, b, c, d) =
+    (view.image(first.from), view.image(first.to), view.image(second.from), view.image(second.to))
+  prove every places: Places { not view.crosses_at(first, second, places) } by {
+    agreeing_ranges_overlap(places, a.x, b.x, c.x, d.x)
+    agreeing_ranges_overlap(places, a.y, b.y, c.y, d.y)
+    agreeing_ranges_overlap(places, a.z, b.z, c.z, d.z)
+  }
+}
+
+spec fn View.is_within(self, segment: Segment, limit: Int) -> Bool {
+  is_at_most(@image(segment.from), limit) and is_at_most(@image(segment.to), limit)
+}
+
+spec fn is_at_most(image: Ideal, limit: Int) -> Bool {
+  -limit <= image.x <= limit and -limit <= image.y <= limit and -limit <= image.z <= limit
+}
+
+spec fn View.is_shadow_box(self, box: Bounds, segment: Segment, divisor: Int) -> Bool {
+  opaque
+  (a, b) = (@image(segment.from), @image(segment.to))
+  is_shrunken(box.low.x, box.high.x, a.x, b.x, divisor)
+    and is_shrunken(box.low.y, box.high.y, a.y, b.y, divisor)
+    and is_shrunken(box.low.z, box.high.z, a.z, b.z, divisor)
+}
+
+spec fn is_shrunken(low: Int, high: Int, a: Int, b: Int, divisor: Int) -> Bool {
+  divisor > 0 and low == min(a / divisor, b / divisor) and high == max(a / divisor, b / divisor)
+}
+
+proof fn near_boxes_overlap(
+  view: View,
+  first: Segment,
+  second: Segment,
+  divisor: Int,
+  one: Bounds,
+  other: Bounds,
+) {
+  require view.is_shadow_box(one, first, divisor),
+    view.is_shadow_box(other, second, divisor),
+    view.are_near(first, second)
+
+  claim one.overlaps(other)
+
+  (a, b, c, d) =
+    (view.image(first.from), view.image(first.to), view.image(second.from), view.image(second.to))
+  shrinking_keeps_overlap(a.x, b.x, c.x, d.x, divisor)
+  shrinking_keeps_overlap(a.y, b.y, c.y, d.y, divisor)
+  shrinking_keeps_overlap(a.z, b.z, c.z, d.z, divisor)
+}
+
+proof fn shrinking_keeps_overlap(a: Int, b: Int, c: Int, d: Int, divisor: Int) {
+  require divisor > 0, ranges_overlap(a, b, c, d)
+
+  claim ranges_overlap(a / divisor, b / divisor, c / divisor, d / divisor)
+
+  division_keeps_order(min(a, b), max(c, d), divisor)
+  division_keeps_order(min(c, d), max(a, b), divisor)
+}
+
+proof fn division_keeps_order(a: Int, b: Int, divisor: Int) {
+  require divisor > 0, a <= b
+
+  claim a / divisor <= b / divisor
+}
