@@ -7,6 +7,7 @@ import ./src/cutting { simplifies_to }
 import ./src/diagram
 import ./src/edges
 import ./src/loops { is_link, one_loop_is_link, reversing_keeps_link }
+import ./src/picture { are_crossings_of, is_clear, is_start_hidden }
 import ./src/projection
 import ./src/simplify
 import ./src/space
@@ -65,10 +66,19 @@ pub fn Link.simplified(self) -> Link {
 
 // Finds a view with no ambiguous crossings, and returns its diagram. The same loops always get the
 // same view.
-pub fn Link.diagram(self) -> Diagram { diagram.draw_from_clear_view(@loops) }
+pub fn Link.diagram(self) -> Diagram {
+  // The view is clear, and each crossing is listed once, with its sign and the nearer edge on top.
+  claim is_clear(@loops, result.view) and are_crossings_of(result.crossings, @loops, result.view)
+
+  diagram.draw_from_clear_view(@loops)
+}
 
 // Returns the diagram for a view of your own, unless that view is ambiguous.
 pub fn Link.diagram_from(self, direction: View) -> Diagram fails Ambiguity {
+  claim if succeeds { result.view == direction and is_clear(@loops, direction) }
+  claim if succeeds { are_crossings_of(result.crossings, @loops, direction) }
+  claim if fails :hidden_vertex(a, b) { is_start_hidden(@loops, direction, a, b) }
+
   diagram.draw(@loops, direction)
 }
 

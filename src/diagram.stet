@@ -2,7 +2,8 @@
 import big { Integer }
 import random
 import ./coloring { count_colorings }
-import ./edges { edges_of }
+import ./loops { is_link }
+import ./picture { are_crossings_of, is_clear, is_start_hidden }
 import ./projection { Ambiguity, Crossing, Pass, Projection, project }
 import ./space { Point }
 import ./view { View }
@@ -23,7 +24,11 @@ pub type Diagram {
 pub data Linking { first: Int, second: Int, number: Int }
 
 pub fn draw(loops: [List<Point>], view: View) -> Diagram fails Ambiguity {
-  Projection { crossings, passes } = project(edges_of(loops), loops.size, view)
+  claim if succeeds { result.view == view and is_clear(loops, view) }
+  claim if succeeds and is_link(loops) { are_crossings_of(result.crossings, loops, view) }
+  claim if fails :hidden_vertex(a, b) { is_start_hidden(loops, view, a, b) }
+
+  Projection { crossings, passes } = project(loops, view)
   Diagram { view, totals: sign_totals(crossings), crossings, passes }
 }
 
@@ -33,6 +38,9 @@ pub fn draw(loops: [List<Point>], view: View) -> Diagram fails Ambiguity {
 // The views keep well away from the axes and diagonals. Along those, a lattice hides its own
 // vertices, and every link of a hanging chain crosses every other.
 pub fn draw_from_clear_view(loops: [List<Point>]) -> Diagram {
+  claim is_clear(loops, result.view)
+  claim if is_link(loops) { are_crossings_of(result.crossings, loops, result.view) }
+
   var rng = random.new(0), grid = 1 << 16
   loop {
     view = View(grid + rng.below(grid), 3 * grid + rng.below(grid), 7 * grid + rng.below(grid))

@@ -20,7 +20,8 @@ pub spec fn touch_in(edges: [Edge], i: Int, j: Int) -> Bool {
   touch(edges[i].segment, edges[j].segment, joints)
 }
 
-spec fn are_apart(edges: [Edge]) -> Bool {
+pub spec fn are_apart(edges: [Edge]) -> Bool {
+  opaque
   every i in 0..edges.size { is_apart_from_later(edges, i) }
 }
 
@@ -197,7 +198,19 @@ proof fn touching_edges_overlap(edges: [Edge], i: Int, j: Int) {
   segments_touch_is_exact(edges[i].segment, edges[j].segment)
 }
 
-proof fn pair_is_apart(edges: [Edge], i: Int, j: Int) {
+pub proof fn link_has_apart_edges(edges: [Edge], loops: [List<Point>]) {
+  require are_edges_of(edges, loops), is_link(loops)
+
+  claim are_apart(edges)
+
+  prove every i in 0..edges.size {
+    every j in i + 1..edges.size { not touch_in(edges, i, j) }
+  } by {
+    touches_match(edges, loops, i, j)
+  }
+}
+
+pub proof fn pair_is_apart(edges: [Edge], i: Int, j: Int) {
   require are_apart(edges), 0 <= i < edges.size, 0 <= j < edges.size
 
   claim i == j or not touch_in(edges, i, j)

@@ -1,7 +1,20 @@
 // Finds where edges cross in a view, and the order in which each loop comes to its crossings.
-import ./bounds_tree { BoundsTree }
-import ./edges { Edge, EdgeId }
-import ./view { View, twist }
+part projection_proofs
+
+import ./edges {
+  Edge, EdgeId, are_edges_of, edges_of, is_true_edge, link_has_apart_edges, next_is_led_to,
+}
+import ./loops { is_link }
+import ./overpasses {
+  Overpass, are_settled, are_true, find_overpasses, have_no_repeat, hides_start, is_settled,
+  names_hidden_start,
+}
+import ./picture {
+  are_crossings_of, has_pair, is_between, is_clear, is_start_hidden, is_true_crossing,
+  seem_to_cross,
+}
+import ./space { Point }
+import ./view { View, crossing_is_mutual }
 
 // The sign is 1 if the lower strand goes from right to left as you travel along the upper one, and
 // otherwise -1.
@@ -28,51 +41,42 @@ pub data Projection { crossings: List<Crossing>, passes: List<List<Pass>> }
 // A pass, with the positions of the edge that makes it and of the edge that it crosses.
 type Encounter { edge: Int, other: Int, pass: Pass }
 
-// No two of the edges may touch in space.
-pub fn project(edges: [Edge], loop_count: Size, view: View) -> Projection fails Ambiguity {
-  var crossings = List<Crossing>(), encounters = List<Encounter>()
-  tree = BoundsTree(view.shadow_boxes(edges.map(edge => edge.segment)))
-  for i in tree.items() {
-    for j in tree.partners(i) {
-      refuse_hidden_start(edges, i, j, view)
-      refuse_hidden_start(edges, j, i, view)
-      (first, second) = (edges[i].segment, edges[j].segment)
-      if not view.shows_crossing(first, second) { continue }
+pub fn project(loops: [List<Point>], view: View) -> Projection fails Ambiguity {
+  claim if succeeds { is_clear(loops, view) }
+  claim if succeeds and is_link(loops) { are_crossings_of(result.crossings, loops, view) }
+  claim if fails :hidden_vertex(a, b) { is_start_hidden(loops, view, a, b) }
 
-      (over, under) = if view.is_over(first, second) { (i, j) } else { (j, i) }
-      crossing = crossings.size
-      sign = twist(first, second)
-      crossings.push(Crossing { over: edges[over].id, under: edges[under].id, sign })
-      encounters.push(Encounter {
-        edge: over,
-        other: under,
-        pass: Pass { crossing, is_over: true },
-      })
+  edges = edges_of(loops)
+  overpasses = find_overpasses(edges, view) catch ambiguity {
+    proof named_start_is_hidden(ambiguity, edges, loops, view)
+    fail ambiguity
+  }
 
-      encounters.push(Encounter {
-        edge: under,
-        other: over,
-        pass: Pass { crossing, is_over: false },
-      })
-    }
+  crossings = overpasses.map(each => Crossing {
+    over: edges[each.over].id,
+    under: edges[each.under].id,
+    sign: each.sign,
+  })
+
+  proof no_start_is_hidden(overpasses, edges, loops, view)
+  proof if is_link(loops) {
+    overpasses_are_the_crossings(crossings, overpasses, edges, loops, view)
+  }
+
+  var encounters = List<Encounter>()
+  for crossing, Overpass { over, under, .. } in overpasses {
+    encounters.push(Encounter { edge: over, other: under, pass: Pass { crossing, is_over: true } })
+    encounters.push(Encounter { edge: under, other: over, pass: Pass { crossing, is_over: false } })
   }
 
   encounters.sort_by_int(encounter => encounter.edge)
-  var passes = List.filled(loop_count, List<Pass>())
+  var passes = List.filled(loops.size, List<Pass>())
   for run in encounters.chunks_by(encounter => encounter.edge) {
     edge = edges[run[0].edge]
     passes[edge.id.loop_index].append(passes_along(edge, run, edges, view))
   }
 
   Projection { crossings, passes }
-}
-
-// Every vertex starts some edge, so this also catches edges that seem to overlap, and an edge
-// that's seen end on, whose start lines up with the next edge.
-fn refuse_hidden_start(edges: [Edge], edge: Int, other: Int, view: View) fails Ambiguity {
-  if edges[other].next != edge and view.lines_up(edges[edge].segment.from, edges[other].segment) {
-    fail :hidden_vertex(edges[edge].id, edges[other].id)
-  }
 }
 
 // Puts one edge's encounters in order from its start to its end.

@@ -1,0 +1,59 @@
+// What it means for a view of some loops to be clear, and which crossings it shows.
+import ./edges { EdgeId }
+import ./loops { is_edge, leads_to, segment_at }
+import ./projection { Crossing }
+import ./space { Point }
+import ./view { View }
+
+pub spec fn is_clear(loops: [List<Point>], view: View) -> Bool {
+  every a: EdgeId {
+    every b: EdgeId { not is_start_hidden(loops, view, a, b) }
+  }
+}
+
+// Whether one edge's start seems to be on another edge, which doesn't end there.
+pub spec fn is_start_hidden(loops: [List<Point>], view: View, edge: EdgeId, other: EdgeId) -> Bool {
+  opaque
+  is_edge(loops, edge)
+    and is_edge(loops, other)
+    and edge != other
+    and not leads_to(loops, other, edge)
+    and view.hides(segment_at(loops, other), segment_at(loops, edge).from)
+}
+
+// Whether the list has each pair of edges that seem to cross, once, and nothing else.
+pub spec fn are_crossings_of(crossings: [Crossing], loops: [List<Point>], view: View) -> Bool {
+  (every crossing in crossings { is_true_crossing(crossing, loops, view) })
+    and (every a: EdgeId {
+      every b: EdgeId {
+        if seem_to_cross(loops, view, a, b) { has_pair(crossings, a, b) }
+      }
+    })
+    and every j in 0..crossings.size {
+      every i in 0..j {
+        not is_between(crossings[i], crossings[j].over, crossings[j].under)
+      }
+    }
+}
+
+pub spec fn is_true_crossing(crossing: Crossing, loops: [List<Point>], view: View) -> Bool {
+  opaque
+  if not is_edge(loops, crossing.over) or not is_edge(loops, crossing.under) { return false }
+  (over, under) = (segment_at(loops, crossing.over), segment_at(loops, crossing.under))
+  view.passes_over(over, under) and crossing.sign == view.hand(over, under)
+}
+
+pub spec fn seem_to_cross(loops: [List<Point>], view: View, a: EdgeId, b: EdgeId) -> Bool {
+  opaque
+  is_edge(loops, a)
+    and is_edge(loops, b)
+    and view.crosses(segment_at(loops, a), segment_at(loops, b))
+}
+
+pub spec fn has_pair(crossings: [Crossing], a: EdgeId, b: EdgeId) -> Bool {
+  any crossing in crossings { is_between(crossing, a, b) }
+}
+
+pub spec fn is_between(crossing: Crossing, a: EdgeId, b: EdgeId) -> Bool {
+  (crossing.over == a and crossing.under == b) or (crossing.over == b and crossing.under == a)
+}

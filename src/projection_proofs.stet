@@ -1,0 +1,109 @@
+// Proofs that what's found among the edges is true of the loops that they came from.
+part of projection
+
+spec fn position_of(edges: [Edge], id: EdgeId) -> Int? { edges.find_where(edge => edge.id == id) }
+
+spec fn are_all_settled(found: [Overpass], edges: [Edge], view: View) -> Bool {
+  every i in 0..edges.size { is_settled(found, edges, view, i) }
+}
+
+spec fn names(crossing: Crossing, overpass: Overpass, edges: [Edge]) -> Bool {
+  0 <= overpass.over < edges.size
+    and 0 <= overpass.under < edges.size
+    and crossing.over == edges[overpass.over].id
+    and crossing.under == edges[overpass.under].id
+    and crossing.sign == overpass.sign
+}
+
+proof fn no_start_is_hidden(found: [Overpass], edges: [Edge], loops: [List<Point>], view: View) {
+  require are_edges_of(edges, loops), are_all_settled(found, edges, view)
+
+  claim every a: EdgeId {
+    every b: EdgeId { not is_start_hidden(loops, view, a, b) }
+  } by {
+    if position_of(edges, a) is some(i) and position_of(edges, b) is some(j) {
+      prove is_true_edge(edges, loops, i) and is_true_edge(edges, loops, j)
+      next_is_led_to(edges, loops, j, i)
+      pair_is_settled(found, edges, view, i, j)
+    }
+  }
+}
+
+proof fn named_start_is_hidden(
+  ambiguity: Ambiguity,
+  edges: [Edge],
+  loops: [List<Point>],
+  view: View,
+) {
+  require are_edges_of(edges, loops), names_hidden_start(ambiguity, edges, view)
+
+  claim ambiguity is :hidden_vertex(a, b) and is_start_hidden(loops, view, a, b)
+
+  prove every i in 0..edges.size {
+    every j in 0..edges.size {
+      if i != j and hides_start(edges, view, i, j) {
+        is_start_hidden(loops, view, edges[i].id, edges[j].id)
+      }
+    }
+  } by {
+    prove is_true_edge(edges, loops, i) and is_true_edge(edges, loops, j)
+    next_is_led_to(edges, loops, j, i)
+  }
+}
+
+proof fn pair_is_settled(found: [Overpass], edges: [Edge], view: View, i: Int, j: Int) {
+  require are_all_settled(found, edges, view), 0 <= i < edges.size, 0 <= j < edges.size
+
+  claim i == j or not hides_start(edges, view, i, j)
+  claim if view.crosses(edges[i].segment, edges[j].segment) {
+    any overpass in found { overpass.joins(min(i, j), max(i, j)) }
+  }
+
+  crossing_is_mutual(view, edges[i].segment, edges[j].segment)
+  prove is_settled(found, edges, view, i) and is_settled(found, edges, view, j)
+  if i < j { prove are_settled(found, edges, view, i, j) }
+  if j < i { prove are_settled(found, edges, view, j, i) }
+}
+
+proof fn overpasses_are_the_crossings(
+  crossings: [Crossing],
+  found: [Overpass],
+  edges: [Edge],
+  loops: [List<Point>],
+  view: View,
+) {
+  require is_link(loops), are_edges_of(edges, loops)
+  require are_all_settled(found, edges, view), are_true(found, edges, view), have_no_repeat(found)
+  require crossings.size == found.size,
+    every at in 0..found.size { names(crossings[at], found[at], edges) }
+
+  claim are_crossings_of(crossings, loops, view)
+
+  link_has_apart_edges(edges, loops)
+  prove every at in 0..found.size { is_true_crossing(crossings[at], loops, view) } by {
+    prove found[at].is_true(edges, view) and names(crossings[at], found[at], edges)
+    prove is_true_edge(edges, loops, found[at].over) and is_true_edge(edges, loops, found[at].under)
+  }
+
+  prove every a: EdgeId {
+    every b: EdgeId {
+      if seem_to_cross(loops, view, a, b) { has_pair(crossings, a, b) }
+    }
+  } by {
+    if position_of(edges, a) is some(i) and position_of(edges, b) is some(j) {
+      prove is_true_edge(edges, loops, i) and is_true_edge(edges, loops, j)
+      pair_is_settled(found, edges, view, i, j)
+      if found.find_where(overpass => overpass.joins(min(i, j), max(i, j))) is some(at) {
+        prove is_between(crossings[at], a, b)
+      }
+    }
+  }
+
+  prove every j in 0..found.size {
+    every i in 0..j {
+      not is_between(crossings[i], crossings[j].over, crossings[j].under)
+    }
+  } by {
+    prove names(crossings[i], found[i], edges) and names(crossings[j], found[j], edges)
+  }
+}
