@@ -7,8 +7,27 @@ import ./view { View }
 
 pub spec fn is_clear(loops: [List<Point>], view: View) -> Bool {
   every a: EdgeId {
-    every b: EdgeId { not is_start_hidden(loops, view, a, b) }
+    every b: EdgeId {
+      not is_start_hidden(loops, view, a, b)
+        and every c: EdgeId { not is_triple_crossing(loops, view, a, b, c) }
+    }
   }
+}
+
+// Whether b and c seem to cross a at the same place.
+pub spec fn is_triple_crossing(
+  loops: [List<Point>],
+  view: View,
+  a: EdgeId,
+  b: EdgeId,
+  c: EdgeId,
+) -> Bool {
+  opaque
+  is_edge(loops, a)
+    and is_edge(loops, b)
+    and is_edge(loops, c)
+    and b != c
+    and view.crosses_both_at_once(segment_at(loops, a), segment_at(loops, b), segment_at(loops, c))
 }
 
 // Whether one edge's start seems to be on another edge, which doesn't end there.

@@ -9,12 +9,13 @@ import ./overpasses {
   Overpass, are_settled, are_true, find_overpasses, have_no_repeat, hides_start, is_settled,
   names_hidden_start,
 }
+import ./passes { has_no_triple, is_triple, passes_of }
 import ./picture {
-  are_crossings_of, has_pair, is_between, is_clear, is_start_hidden, is_true_crossing,
-  seem_to_cross,
+  are_crossings_of, has_pair, is_between, is_clear, is_start_hidden, is_triple_crossing,
+  is_true_crossing, seem_to_cross,
 }
 import ./space { Point }
-import ./view { View, crossing_is_mutual }
+import ./view { View, crossing_is_mutual, triple_crossing_is_a_tie }
 
 // The sign is 1 if the lower strand goes from right to left as you travel along the upper one, and
 // otherwise -1.
@@ -38,9 +39,6 @@ Ambiguity is Shown {
 // There's a list of passes for each loop.
 pub data Projection { crossings: List<Crossing>, passes: List<List<Pass>> }
 
-// A pass, with the positions of the edge that makes it and of the edge that it crosses.
-type Encounter { edge: Int, other: Int, pass: Pass }
-
 pub fn project(loops: [List<Point>], view: View) -> Projection fails Ambiguity {
   claim if succeeds { is_clear(loops, view) }
   claim if succeeds and is_link(loops) { are_crossings_of(result.crossings, loops, view) }
@@ -63,34 +61,7 @@ pub fn project(loops: [List<Point>], view: View) -> Projection fails Ambiguity {
     overpasses_are_the_crossings(crossings, overpasses, edges, loops, view)
   }
 
-  var encounters = List<Encounter>()
-  for crossing, Overpass { over, under, .. } in overpasses {
-    encounters.push(Encounter { edge: over, other: under, pass: Pass { crossing, is_over: true } })
-    encounters.push(Encounter { edge: under, other: over, pass: Pass { crossing, is_over: false } })
-  }
-
-  encounters.sort_by_int(encounter => encounter.edge)
-  var passes = List.filled(loops.size, List<Pass>())
-  for run in encounters.chunks_by(encounter => encounter.edge) {
-    edge = edges[run[0].edge]
-    passes[edge.id.loop_index].append(passes_along(edge, run, edges, view))
-  }
-
+  passes = passes_of(overpasses, edges, loops.size, view)
+  proof no_crossing_is_triple(overpasses, edges, loops, view)
   Projection { crossings, passes }
-}
-
-// Puts one edge's encounters in order from its start to its end.
-fn passes_along(edge: Edge, encounters: [Encounter], edges: [Edge], view: View) -> List<Pass> {
-  places = encounters.map(each => view.place_along(edge.segment, edges[each.other].segment))
-  var order = List.filled_by(encounters.size, at => at)
-  order.sort_with((a, b) => places[a].compare(places[b]) < 0)
-  for at in 1..order.size {
-    (a, b) = (order[at - 1], order[at])
-    if places[a].compare(places[b]) == 0 {
-      (second, third) = (edges[encounters[a].other], edges[encounters[b].other])
-      fail Ambiguity.triple_crossing(edge.id, second.id, third.id)
-    }
-  }
-
-  order.map(at => encounters[at].pass)
 }

@@ -107,3 +107,26 @@ proof fn overpasses_are_the_crossings(
     prove names(crossings[i], found[i], edges) and names(crossings[j], found[j], edges)
   }
 }
+
+proof fn no_crossing_is_triple(found: [Overpass], edges: [Edge], loops: [List<Point>], view: View) {
+  require are_edges_of(edges, loops),
+    are_all_settled(found, edges, view),
+    has_no_triple(found, edges, view)
+
+  claim every a: EdgeId {
+    every b: EdgeId {
+      every c: EdgeId { not is_triple_crossing(loops, view, a, b, c) }
+    }
+  } by {
+    if position_of(edges, a) is some(i)
+        and position_of(edges, b) is some(j)
+        and position_of(edges, c) is some(k) {
+      prove is_true_edge(edges, loops, i) and is_true_edge(edges, loops, j)
+      prove is_true_edge(edges, loops, k)
+      triple_crossing_is_a_tie(view, edges[i].segment, edges[j].segment, edges[k].segment)
+      pair_is_settled(found, edges, view, i, j)
+      pair_is_settled(found, edges, view, i, k)
+      prove is_triple(found, edges, view, i, j, k)
+    }
+  }
+}

@@ -42,8 +42,7 @@ internal fn View.is_over(self, first: Segment, second: Segment) -> Bool {
 
 // For segments that seem to cross, how far along the first they do, from 0 to 1.
 internal fn View.place_along(self, first: Segment, second: Segment) -> Fraction {
-  claim result.numerator.value() == @line_crossing(first, second).first
-  claim result.denominator.value() == @line_crossing(first, second).whole
+  claim @is_place_along(result, first, second)
 
   Fraction {
     numerator: determinant(offset(first.from, second.from), second.direction(), @vector()),

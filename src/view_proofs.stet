@@ -139,6 +139,17 @@ internal spec fn View.line_crossing(self, first: Segment, second: Segment) -> Pl
   crossing_places(first, second, @ideal())
 }
 
+internal spec fn View.is_place_along(
+  self,
+  place: Fraction,
+  first: Segment,
+  second: Segment,
+) -> Bool {
+  opaque
+  found = @line_crossing(first, second)
+  place.numerator.value() == found.first and place.denominator.value() == found.whole
+}
+
 spec fn made_positive(places: Places) -> Places {
   if places.whole >= 0 { return places }
   Places { first: -places.first, second: -places.second, whole: -places.whole }
@@ -293,7 +304,9 @@ pub proof fn triple_crossing_is_a_tie(view: View, first: Segment, second: Segmen
   (p, q) = (view.line_crossing(first, second), view.line_crossing(first, third))
   is_tie = p.first * q.whole == q.first * p.whole
 
-  claim if view.crosses_both_at_once(first, second, third) { is_tie }
+  claim if view.crosses_both_at_once(first, second, third) {
+    is_tie and view.crosses(first, second) and view.crosses(first, third)
+  }
 
   prove every one: Places {
     every other: Places {

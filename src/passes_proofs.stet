@@ -1,0 +1,187 @@
+// Proofs that comparing each edge's neighboring crossings finds any two that are at one place.
+part of passes
+
+spec fn Encounter.is_in_range(self, edge_count: Int, crossing_count: Int) -> Bool {
+  0 <= @edge < edge_count and 0 <= @other < edge_count and 0 <= @pass.crossing < crossing_count
+}
+
+spec fn Encounter.ties(self, rival: Encounter, edges: [Edge], view: View) -> Bool {
+  @edge == rival.edge and cross_at_once(edges, view, @edge, @other, rival.other)
+}
+
+spec fn have_no_tie(encounters: [Encounter], edges: [Edge], view: View) -> Bool {
+  every a in encounters {
+    every b in encounters { not a.ties(b, edges, view) }
+  }
+}
+
+spec fn are_sorted(encounters: [Encounter]) -> Bool {
+  every j in 0..encounters.size {
+    every i in 0..j { encounters[i].edge <= encounters[j].edge }
+  }
+}
+
+spec fn has_encounter(encounters: [Encounter], edge: Int, other: Int) -> Bool {
+  any each in encounters { each.edge == edge and each.other == other }
+}
+
+spec fn have_both_sides(encounters: [Encounter], overpasses: [Overpass]) -> Bool {
+  every each in overpasses {
+    has_encounter(encounters, each.over, each.under)
+      and has_encounter(encounters, each.under, each.over)
+  }
+}
+
+proof fn run_adds_no_tie(encounters: [Encounter], edges: [Edge], view: View, start: Int, end: Int) {
+  require are_sorted(encounters), 0 <= start < end <= encounters.size
+  require start == 0 or encounters[start - 1].edge < encounters[start].edge
+  require have_no_tie(encounters[..start], edges, view),
+    have_no_tie(encounters[start..end], edges, view)
+
+  claim have_no_tie(encounters[..end], edges, view)
+
+  prove every a in 0..start {
+    every b in start..end { encounters[a].edge < encounters[b].edge }
+  }
+}
+
+proof fn no_tie_means_no_triple(
+  encounters: [Encounter],
+  overpasses: [Overpass],
+  edges: [Edge],
+  view: View,
+) {
+  require have_no_tie(encounters, edges, view), have_both_sides(encounters, overpasses)
+
+  claim has_no_triple(overpasses, edges, view)
+
+  prove every i in 0..edges.size {
+    every j in 0..edges.size {
+      if is_listed(overpasses, i, j) { has_encounter(encounters, i, j) }
+    }
+  }
+}
+
+proof fn shuffling_keeps_ordering(order: [Int], unsorted: [Int]) {
+  require is_permutation(order, unsorted), every at in 0..unsorted.size { unsorted[at] == at }
+
+  claim is_ordering(order)
+
+  prove every at in 0..order.size { order.has(at) } by {
+    prove unsorted[at] == at
+    prove unsorted.has(at)
+  }
+}
+
+// The numerator of the first fraction less the second.
+spec fn excess(first: Fraction, second: Fraction) -> Int {
+  first.numerator.value() * second.denominator.value()
+    - second.numerator.value() * first.denominator.value()
+}
+
+spec fn is_less(first: Fraction, second: Fraction) -> Bool {
+  opaque
+  sign_of(excess(first, second)) * sign_of(first.denominator.value())
+      * sign_of(second.denominator.value())
+    < 0
+}
+
+// Whether each of the first places in the order is less than the next.
+spec fn rise(places: [Fraction], order: [Int], end: Int) -> Bool {
+  require end <= order.size, every at in order { 0 <= at < places.size }
+
+  every at in 1..end { is_less(places[order[at - 1]], places[order[at]]) }
+}
+
+proof fn rising_places_have_no_tie(
+  encounters: [Encounter],
+  edges: [Edge],
+  view: View,
+  places: [Fraction],
+  order: [Int],
+) {
+  require order.size == places.size, is_ordering(order), rise(places, order, order.size)
+  require places.size == encounters.size
+  require every at, each in encounters {
+    0 <= each.edge < edges.size
+      and 0 <= each.other < edges.size
+      and view.is_place_along(places[at], edges[each.edge].segment, edges[each.other].segment)
+  }
+
+  claim have_no_tie(encounters, edges, view)
+
+  prove every a in 0..encounters.size {
+    every b in 0..encounters.size { not encounters[a].ties(encounters[b], edges, view) }
+  } by {
+    first = edges[encounters[a].edge].segment
+    (second, third) = (edges[encounters[a].other].segment, edges[encounters[b].other].segment)
+    triple_has_equal_places(view, first, second, third, places[a], places[b])
+    rising_places_differ(places, order, a, b)
+  }
+}
+
+proof fn triple_has_equal_places(
+  view: View,
+  first: Segment,
+  second: Segment,
+  third: Segment,
+  p: Fraction,
+  q: Fraction,
+) {
+  require view.crosses_both_at_once(first, second, third)
+  require view.is_place_along(p, first, second), view.is_place_along(q, first, third)
+
+  claim excess(p, q) == 0
+
+  triple_crossing_is_a_tie(view, first, second, third)
+}
+
+proof fn rising_places_differ(places: [Fraction], order: [Int], a: Int, b: Int) {
+  require order.size == places.size, is_ordering(order), rise(places, order, order.size)
+  require 0 <= a < places.size, 0 <= b < places.size
+
+  claim a == b or excess(places[a], places[b]) != 0
+
+  prove order.has(a) and order.has(b)
+
+  if a != b and order.find(a) is some(i) and order.find(b) is some(j) {
+    rise_goes_on(places, order, min(i, j), max(i, j))
+  }
+}
+
+proof fn rise_goes_on(places: [Fraction], order: [Int], i: Int, j: Int) {
+  require order.size == places.size, is_ordering(order), rise(places, order, order.size)
+  require 0 <= i < j < order.size
+  decreases j
+
+  claim is_less(places[order[i]], places[order[j]])
+
+  (first, middle, last) = (places[order[i]], places[order[j - 1]], places[order[j]])
+  prove is_less(middle, last)
+  if i < j - 1 {
+    rise_goes_on(places, order, i, j - 1)
+    less_is_transitive(first, middle, last)
+  }
+}
+
+proof fn less_is_transitive(a: Fraction, b: Fraction, c: Fraction) {
+  require is_less(a, b), is_less(b, c)
+
+  claim is_less(a, c)
+
+  excesses_add_up(
+    excess(a, b),
+    excess(b, c),
+    excess(a, c),
+    a.denominator.value(),
+    b.denominator.value(),
+    c.denominator.value(),
+  )
+}
+
+proof fn excesses_add_up(ab: Int, bc: Int, ac: Int, a: Int, b: Int, c: Int) {
+  require sign_of(ab) * sign_of(a) * sign_of(b) < 0, sign_of(bc) * sign_of(b) * sign_of(c) < 0
+  require ac * b == ab * c + bc * a
+
+  claim sign_of(ac) * sign_of(a) * sign_of(c) < 0
+}
