@@ -7,7 +7,7 @@ import ./src/cutting { simplifies_to }
 import ./src/diagram
 import ./src/edges
 import ./src/loops { is_link, one_loop_is_link, reversing_keeps_link }
-import ./src/picture { are_crossings_of, is_clear, is_start_hidden }
+import ./src/picture { is_start_hidden }
 import ./src/projection
 import ./src/simplify
 import ./src/space
@@ -68,15 +68,14 @@ pub fn Link.simplified(self) -> Link {
 // same view.
 pub fn Link.diagram(self) -> Diagram {
   // The view is clear, and each crossing is listed once, with its sign and the nearer edge on top.
-  claim is_clear(@loops, result.view) and are_crossings_of(result.crossings, @loops, result.view)
+  claim result.shows(@loops)
 
   diagram.draw_from_clear_view(@loops)
 }
 
 // Returns the diagram for a view of your own, unless that view is ambiguous.
 pub fn Link.diagram_from(self, direction: View) -> Diagram fails Ambiguity {
-  claim if succeeds { result.view == direction and is_clear(@loops, direction) }
-  claim if succeeds { are_crossings_of(result.crossings, @loops, direction) }
+  claim if succeeds { result.view == direction and result.shows(@loops) }
   claim if fails :hidden_vertex(a, b) { is_start_hidden(@loops, direction, a, b) }
 
   diagram.draw(@loops, direction)
@@ -86,6 +85,10 @@ pub fn Link.diagram_from(self, direction: View) -> Diagram fails Ambiguity {
 // their own. A circle has only the three that use one color, so a loop with more is knotted.
 pub fn Link.verdict(self, loop_index: Int) -> Verdict {
   require 0 <= loop_index < @loops.size
+
+  claim any diagram.Diagram.coloring_count returned colorings {
+    (result == :knotted) == (colorings.value() > 3)
+  }
 
   alone: List<List<Point>> = [@loops[loop_index]]
   proof one_loop_is_link(@loops, alone, loop_index)

@@ -19,17 +19,38 @@ pub type Diagram {
   // The sum of the signs for each pair of loops that cross, with the lesser index first.
   totals: Map<(Int, Int), Int>,
 }
+  claim every pair, _ in @totals { 0 <= pair.0 < pair.1 < @passes.size }
+  claim every pair: (Int, Int) {
+    if pair.0 < pair.1 { (@totals.get(pair) else 0) == signed_total(@crossings, pair) }
+  }
+
+// Whether its view of the loops is clear, and it lists just the crossings in that view.
+pub spec fn Diagram.shows(self, loops: [List<Point>]) -> Bool {
+  @passes.size == loops.size
+    and is_clear(loops, @view)
+    and are_crossings_of(@crossings, loops, @view)
+}
+
+// The sum of the signs between two loops, of which the lesser is first.
+pub spec fn signed_total(crossings: [Crossing], pair: (Int, Int)) -> Int {
+  crossings.sum(each => if pair_of(each.over.loop_index, each.under.loop_index) == pair {
+    each.sign
+  } else {
+    0
+  })
+}
 
 // Two loops' indexes, and their linking number.
 pub data Linking { first: Int, second: Int, number: Int }
 
 pub fn draw(loops: [List<Point>], view: View) -> Diagram fails Ambiguity {
-  claim if succeeds { result.view == view and is_clear(loops, view) }
-  claim if succeeds and is_link(loops) { are_crossings_of(result.crossings, loops, view) }
+  proved require is_link(loops)
+
+  claim if succeeds { result.view == view and result.shows(loops) }
   claim if fails :hidden_vertex(a, b) { is_start_hidden(loops, view, a, b) }
 
   Projection { crossings, passes } = project(loops, view)
-  Diagram { view, totals: sign_totals(crossings), crossings, passes }
+  Diagram { view, totals: sign_totals(crossings, loops.size), crossings, passes }
 }
 
 // Tries a fixed series of views until one is clear. If no strands touch, the ambiguous directions
@@ -38,8 +59,9 @@ pub fn draw(loops: [List<Point>], view: View) -> Diagram fails Ambiguity {
 // The views keep well away from the axes and diagonals. Along those, a lattice hides its own
 // vertices, and every link of a hanging chain crosses every other.
 pub fn draw_from_clear_view(loops: [List<Point>]) -> Diagram {
-  claim is_clear(loops, result.view)
-  claim if is_link(loops) { are_crossings_of(result.crossings, loops, result.view) }
+  proved require is_link(loops)
+
+  claim result.shows(loops)
 
   var rng = random.new(0), grid = 1 << 16
   loop {
@@ -56,6 +78,8 @@ pub fn draw_from_clear_view(loops: [List<Point>]) -> Diagram {
 // pulled apart, but 0 doesn't show that they can.
 pub fn Diagram.linking_number(self, first: Int, second: Int) -> Int {
   require 0 <= first < @passes.size, 0 <= second < @passes.size, first != second
+
+  claim 2 * result == signed_total(@crossings, pair_of(first, second))
 
   total = @totals.get(pair_of(first, second)) else 0
   if total % 2 != 0 { panic("two closed loops cross an even number of times") }
@@ -75,9 +99,26 @@ pub fn Diagram.linking_numbers(self) -> List<Linking> {
 // for 40 separate rings is already too large for an Int.
 pub fn Diagram.coloring_count(self) -> Integer { count_colorings(@passes, @crossings.size) }
 
-fn sign_totals(crossings: [Crossing]) -> Map<(Int, Int), Int> {
+fn sign_totals(crossings: [Crossing], _loop_count: Size) -> Map<(Int, Int), Int> {
+  proved require every crossing in crossings { crossing.is_in_range(_loop_count) }
+
+  claim every pair, _ in result { 0 <= pair.0 < pair.1 < _loop_count }
+  claim every pair: (Int, Int) {
+    if pair.0 < pair.1 { (result.get(pair) else 0) == signed_total(crossings, pair) }
+  }
+
   var totals = Map<(Int, Int), Int>()
-  for crossing in crossings {
+  for at, crossing in crossings {
+    invariant every pair, total in totals {
+      0 <= pair.0 < pair.1 < _loop_count and -at <= total <= at
+    }
+
+    invariant every pair: (Int, Int) {
+      if pair.0 < pair.1 {
+        (totals.get(pair) else 0) == signed_total(crossings[..at], pair)
+      }
+    }
+
     (over, under) = (crossing.over.loop_index, crossing.under.loop_index)
     if over != under {
       totals.get_or_insert(pair_of(over, under), 0) += crossing.sign

@@ -21,6 +21,10 @@ import ./view { View, crossing_is_mutual, triple_crossing_is_a_tie }
 // otherwise -1.
 pub data Crossing { over: EdgeId, under: EdgeId, sign: Int }
 
+internal spec fn Crossing.is_in_range(self, loop_count: Int) -> Bool {
+  0 <= @over.loop_index < loop_count and 0 <= @under.loop_index < loop_count and -1 <= @sign <= 1
+}
+
 // One of the two times that a strand goes through a crossing, which is given by its index.
 pub data Pass { crossing: Int, is_over: Bool }
 
@@ -40,6 +44,11 @@ Ambiguity is Shown {
 pub data Projection { crossings: List<Crossing>, passes: List<List<Pass>> }
 
 pub fn project(loops: [List<Point>], view: View) -> Projection fails Ambiguity {
+  claim if succeeds { result.passes.size == loops.size }
+  claim if succeeds {
+    every crossing in result.crossings { crossing.is_in_range(loops.size) }
+  }
+
   claim if succeeds { is_clear(loops, view) }
   claim if succeeds and is_link(loops) { are_crossings_of(result.crossings, loops, view) }
   claim if fails :hidden_vertex(a, b) { is_start_hidden(loops, view, a, b) }
