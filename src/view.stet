@@ -169,7 +169,7 @@ spec fn View.crosses_at(self, first: Segment, second: Segment, places: Places) -
   are_inside(places) and @seem_to_meet_at(first, second, places) and @hand(first, second) != 0
 }
 
-spec fn are_inside(places: Places) -> Bool {
+pub spec fn are_inside(places: Places) -> Bool {
   0 < places.first < places.whole and 0 < places.second < places.whole
 }
 

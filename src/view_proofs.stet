@@ -150,7 +150,7 @@ internal spec fn View.is_place_along(
   place.numerator.value() == found.first and place.denominator.value() == found.whole
 }
 
-spec fn made_positive(places: Places) -> Places {
+pub spec fn made_positive(places: Places) -> Places {
   if places.whole >= 0 { return places }
   Places { first: -places.first, second: -places.second, whole: -places.whole }
 }
@@ -214,7 +214,7 @@ proof fn lines_cross_once(view: View, first: Segment, second: Segment, places: P
   cramers_rule(u, w, arrow(first.from, second.from), view.ideal(), places)
 }
 
-proof fn when_segments_cross(view: View, first: Segment, second: Segment) {
+pub proof fn when_segments_cross(view: View, first: Segment, second: Segment) {
   found = made_positive(view.line_crossing(first, second))
 
   claim view.crosses(first, second) == are_inside(found)
@@ -235,6 +235,106 @@ proof fn equal_fraction_is_inside(a: Int, b: Int, c: Int, d: Int) {
   require 0 < a < b, d > 0, a * d == c * b
 
   claim 0 < c < d
+}
+
+pub proof fn end_on_line_is_hidden(view: View, first: Segment, second: Segment) {
+  found = made_positive(view.line_crossing(first, second))
+
+  claim if found.are_valid() and not are_inside(found) {
+    view.hides(first, second.from)
+      or view.hides(first, second.to)
+      or view.hides(second, first.from)
+      or view.hides(second, first.to)
+  }
+
+  lines_cross_there(view, first, second)
+  if found.are_valid() {
+    meeting_at_end_hides_it(view, first, second, found)
+    meeting_at_end_hides_it(view, second, first, swapped(found))
+  }
+}
+
+proof fn meeting_at_end_hides_it(view: View, first: Segment, second: Segment, places: Places) {
+  require places.are_valid(), view.seem_to_meet_at(first, second, places)
+
+  claim if places.second == 0 { view.hides(first, second.from) } by {
+    prove view.hides_at(first, second.from, places)
+  }
+
+  claim if places.second == places.whole { view.hides(first, second.to) } by {
+    prove view.hides_at(first, second.to, places)
+  }
+}
+
+// Here p and q are the arrows between the point and the edge's ends, whose heights are given.
+pub proof fn level_point_is_hidden(
+  view: View,
+  edge: Segment,
+  point: Point,
+  p: Ideal,
+  q: Ideal,
+  from: Int,
+  to: Int,
+) {
+  require (p == arrow(point, edge.from) and q == arrow(point, edge.to))
+    or (p == arrow(edge.from, point) and q == arrow(edge.to, point))
+  require from <= 0 < to or to <= 0 < from,
+    q.times(from).minus(p.times(to)).cross(view.ideal()).is_zero()
+
+  claim view.hides(edge, point)
+
+  places = Places { first: from, second: 0, whole: from - to }
+  prove view.seem_to_meet_at(edge, Segment { from: point, to: point }, places)
+  prove view.hides_at(edge, point, made_positive(places))
+}
+
+pub proof fn parallel_view_shows_crossing(one: View, other: View, first: Segment, second: Segment) {
+  require one.ideal().cross(other.ideal()).is_zero(), not other.hides(first, second.from)
+
+  claim if one.crosses(first, second) { other.crosses(first, second) }
+
+  if not one.crosses(first, second) { return }
+  prove not other.hides_at(first, second.from, Places { first: 0, second: 0, whole: 1 })
+  prove not other.ideal().is_zero()
+  when_segments_cross(one, first, second)
+  when_segments_cross(other, first, second)
+  prove not one.ideal().is_zero()
+  (m, n) = if one.x != 0 {
+    (one.x, other.x)
+  } else if one.y != 0 {
+    (one.y, other.y)
+  } else {
+    (one.z, other.z)
+  }
+
+  prove one.ideal().times(n) == other.ideal().times(m)
+  prove m != 0 and n != 0
+  (u, w) = (arrow(first.from, first.to), arrow(second.from, second.to))
+  gap = arrow(first.from, second.from)
+  dots_scale(gap.cross(w), one.ideal(), other.ideal(), m, n)
+  dots_scale(gap.cross(u), one.ideal(), other.ideal(), m, n)
+  dots_scale(u.cross(w), one.ideal(), other.ideal(), m, n)
+  scaled_places_are_inside(
+    one.line_crossing(first, second),
+    other.line_crossing(first, second),
+    m,
+    n,
+  )
+}
+
+proof fn dots_scale(normal: Ideal, one: Ideal, other: Ideal, m: Int, n: Int) {
+  require one.times(n) == other.times(m)
+
+  claim normal.dot(one) * n == normal.dot(other) * m
+}
+
+proof fn scaled_places_are_inside(p: Places, q: Places, m: Int, n: Int) {
+  require m != 0, n != 0, are_inside(made_positive(p))
+  require p.first * n == q.first * m, p.second * n == q.second * m, p.whole * n == q.whole * m
+
+  claim are_inside(made_positive(q))
+
+  cases m > 0, n > 0, p.whole > 0
 }
 
 pub proof fn crossing_is_mutual(view: View, first: Segment, second: Segment) {
