@@ -39,13 +39,13 @@ spec fn is_reversal(before: [List<Point>], after: [List<Point>], index: Int) -> 
     and every other in 0..before.size { other == index or after[other] == before[other] }
 }
 
-spec fn are_opposite(forward: [Point], backward: [Point]) -> Bool {
+pub spec fn are_opposite(forward: [Point], backward: [Point]) -> Bool {
   forward.size == backward.size
     and every at in 0..forward.size { backward[at] == forward[forward.size - 1 - at] }
 }
 
 // The number that an edge has when its loop runs the other way.
-spec fn mirrored(vertex: Int, size: Int) -> Int {
+pub spec fn mirrored(vertex: Int, size: Int) -> Int {
   if vertex == size - 1 { vertex } else { size - 2 - vertex }
 }
 

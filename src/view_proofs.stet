@@ -337,6 +337,20 @@ proof fn scaled_places_are_inside(p: Places, q: Places, m: Int, n: Int) {
   cases m > 0, n > 0, p.whole > 0
 }
 
+pub proof fn reversing_keeps_crossing(view: View, first: Segment, second: Segment) {
+  claim if view.crosses(first, second) { view.crosses(first.reversed(), second) }
+
+  prove view.hand(first.reversed(), second) == -view.hand(first, second)
+  prove every places: Places {
+    if view.crosses_at(first, second, places) { view.crosses(first.reversed(), second) }
+  } by {
+    prove view.crosses_at(first.reversed(), second, Places {
+      ..places,
+      first: places.whole - places.first,
+    })
+  }
+}
+
 pub proof fn crossing_is_mutual(view: View, first: Segment, second: Segment) {
   claim if view.crosses(first, second) { view.crosses(second, first) and first != second }
 

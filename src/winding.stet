@@ -9,8 +9,8 @@ import ./exact { Ideal, sign_of }
 import ./space { Point, Segment, arrow, volume }
 import ./touching { Places }
 import ./view {
-  View, are_inside, end_on_line_is_hidden, made_positive, when_segments_cross,
-  level_point_is_hidden, parallel_view_shows_crossing,
+  View, are_inside, crossing_is_mutual, reversing_keeps_crossing, end_on_line_is_hidden,
+  made_positive, when_segments_cross, level_point_is_hidden, parallel_view_shows_crossing,
 }
 
 // Whether neither edge hides an end of the other.
@@ -87,12 +87,16 @@ pub proof fn change_of_sign_is_flow(one: View, other: View, first: Segment, seco
   gate = Gate.wedges(one.ideal(), other.ideal())
   up = one.ideal().cross(other.ideal())
 
-  require show_their_ends(one, first, second),
-    show_their_ends(other, first, second),
-    not up.is_zero()
+  require show_their_ends(one, first, second), show_their_ends(other, first, second)
 
   claim crossing_sign(other, first, second) - crossing_sign(one, first, second)
     == gate.flow_round_rim(first, second)
+
+  if up.is_zero() {
+    parallel_views_agree(one, other, first, second)
+    prove gate.flow_round_rim(first, second) == 0
+    return
+  }
 
   shape = shape_of(first, second)
   (p, q, heights) = (shape.places(one.ideal()), shape.places(other.ideal()), shape.heights(up))
@@ -110,7 +114,7 @@ pub proof fn change_of_sign_is_flow(one: View, other: View, first: Segment, seco
   rim_tells_change(p, q, heights, shape.volume())
 }
 
-pub proof fn parallel_views_agree(one: View, other: View, first: Segment, second: Segment) {
+proof fn parallel_views_agree(one: View, other: View, first: Segment, second: Segment) {
   require one.ideal().cross(other.ideal()).is_zero()
   require show_their_ends(one, first, second), show_their_ends(other, first, second)
 
@@ -118,4 +122,22 @@ pub proof fn parallel_views_agree(one: View, other: View, first: Segment, second
 
   parallel_view_shows_crossing(one, other, first, second)
   parallel_view_shows_crossing(other, one, first, second)
+}
+
+pub proof fn reversing_flips_sign(view: View, first: Segment, second: Segment) {
+  claim crossing_sign(view, first.reversed(), second) == -crossing_sign(view, first, second)
+
+  reversing_keeps_crossing(view, first, second)
+  reversing_keeps_crossing(view, first.reversed(), second)
+  prove volume(first.to, first.from, second.from, second.to)
+    == -volume(first.from, first.to, second.from, second.to)
+}
+
+pub proof fn sign_is_mutual(view: View, first: Segment, second: Segment) {
+  claim crossing_sign(view, first, second) == crossing_sign(view, second, first)
+
+  crossing_is_mutual(view, first, second)
+  crossing_is_mutual(view, second, first)
+  prove volume(second.from, second.to, first.from, first.to)
+    == volume(first.from, first.to, second.from, second.to)
 }
