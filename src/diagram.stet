@@ -6,6 +6,7 @@ import ./loops { is_link }
 import ./picture { are_crossings_of, is_clear, is_start_hidden }
 import ./projection { Ambiguity, Crossing, Pass, Projection, project }
 import ./space { Point }
+import ./totals { signed_total }
 import ./view { View }
 
 // A picture in which no vertex lines up with another strand, and just two edges meet at a crossing.
@@ -21,7 +22,9 @@ pub type Diagram {
 }
   claim every pair, _ in @totals { 0 <= pair.0 < pair.1 < @passes.size }
   claim every pair: (Int, Int) {
-    if pair.0 < pair.1 { (@totals.get(pair) else 0) == signed_total(@crossings, pair) }
+    if pair.0 < pair.1 {
+      (@totals.get(pair) else 0) == signed_total(@crossings, pair.0, pair.1)
+    }
   }
 
 // Whether its view of the loops is clear, and it lists just the crossings in that view.
@@ -29,15 +32,6 @@ pub spec fn Diagram.shows(self, loops: [List<Point>]) -> Bool {
   @passes.size == loops.size
     and is_clear(loops, @view)
     and are_crossings_of(@crossings, loops, @view)
-}
-
-// The sum of the signs between two loops, of which the lesser is first.
-pub spec fn signed_total(crossings: [Crossing], pair: (Int, Int)) -> Int {
-  crossings.sum(each => if pair_of(each.over.loop_index, each.under.loop_index) == pair {
-    each.sign
-  } else {
-    0
-  })
 }
 
 // Two loops' indexes, and their linking number.
@@ -79,7 +73,8 @@ pub fn draw_from_clear_view(loops: [List<Point>]) -> Diagram {
 pub fn Diagram.linking_number(self, first: Int, second: Int) -> Int {
   require 0 <= first < @passes.size, 0 <= second < @passes.size, first != second
 
-  claim 2 * result == signed_total(@crossings, pair_of(first, second))
+  claim 2 * result == signed_total(@crossings, first, second)
+  claim 2 * result == signed_total(@crossings, second, first)
 
   total = @totals.get(pair_of(first, second)) else 0
   if total % 2 != 0 { panic("two closed loops cross an even number of times") }
@@ -104,7 +99,9 @@ fn sign_totals(crossings: [Crossing], _loop_count: Size) -> Map<(Int, Int), Int>
 
   claim every pair, _ in result { 0 <= pair.0 < pair.1 < _loop_count }
   claim every pair: (Int, Int) {
-    if pair.0 < pair.1 { (result.get(pair) else 0) == signed_total(crossings, pair) }
+    if pair.0 < pair.1 {
+      (result.get(pair) else 0) == signed_total(crossings, pair.0, pair.1)
+    }
   }
 
   var totals = Map<(Int, Int), Int>()
@@ -115,7 +112,7 @@ fn sign_totals(crossings: [Crossing], _loop_count: Size) -> Map<(Int, Int), Int>
 
     invariant every pair: (Int, Int) {
       if pair.0 < pair.1 {
-        (totals.get(pair) else 0) == signed_total(crossings[..at], pair)
+        (totals.get(pair) else 0) == signed_total(crossings[..at], pair.0, pair.1)
       }
     }
 

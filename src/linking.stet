@@ -3,7 +3,7 @@
 import ./exact { Ideal }
 import ./loops { are_opposite, mirrored, point_after }
 import ./space { Point, Segment }
-import ./view { View }
+import ./view { View, reversing_keeps_crossing, reversing_keeps_hiding }
 import ./winding {
   Gate, change_of_sign_is_flow, crossing_hand, crossing_sign, hand_is_flow, reversing_flips_sign,
   show_their_ends,
@@ -147,6 +147,37 @@ pub proof fn reversing_flips_total(
   }
 }
 
+pub proof fn reversing_keeps_clear(
+  view: View,
+  forward: [Point],
+  backward: [Point],
+  other: [Point],
+) {
+  require are_opposite(forward, backward), are_seen_clearly(view, forward, other)
+
+  claim are_seen_clearly(view, backward, other)
+
+  prove every i in 0..backward.size {
+    every j in 0..other.size { is_clear_pair(view, edge_at(backward, i), edge_at(other, j)) }
+  } by {
+    edge = edge_at(forward, mirrored(i, forward.size))
+    prove edge_at(backward, i) == edge.reversed() and is_seen_clearly(view, edge, other)
+    reversed_pair_is_clear(view, edge, edge_at(other, j))
+  }
+}
+
+proof fn reversed_pair_is_clear(view: View, first: Segment, second: Segment) {
+  require is_clear_pair(view, first, second)
+
+  claim is_clear_pair(view, first.reversed(), second)
+
+  reversing_flips_sign(view, first, second)
+  reversing_keeps_crossing(view, first, second)
+  reversing_keeps_crossing(view, first.reversed(), second)
+  reversing_keeps_hiding(view, first, second.from)
+  reversing_keeps_hiding(view, first, second.to)
+}
+
 proof fn reversing_flips_edge_total(view: View, edge: Segment, points: [Point]) {
   claim edge_total(view, edge.reversed(), points) == -edge_total(view, edge, points)
 
@@ -188,7 +219,7 @@ proof fn edge_flow_is_a_change(gate: Gate, edge: Segment, points: [Point]) {
   changes_cancel(points, point => gate.flow_along_first(edge, point))
 }
 
-spec fn sum_up_to(points: [Point], end: Int, term: fn(Segment) -> Int) -> Int {
+pub spec fn sum_up_to(points: [Point], end: Int, term: fn(Segment) -> Int) -> Int {
   require 0 <= end <= points.size
 
   range_list(0, end).sum(vertex => term(edge_at(points, vertex)))

@@ -4,6 +4,7 @@ import ./edges { Edge, are_apart, pair_is_apart }
 import ./projection { Ambiguity }
 import ./touching { Joints }
 import ./view { View, far_segments_seem_apart, hands_are_opposite, one_passes_over, twist }
+import ./winding { crossing_sign, sign_is_mutual }
 
 // A crossing whose edges are given by their positions.
 pub data Overpass { over: Int, under: Int, sign: Int }
@@ -86,6 +87,7 @@ fn overpass_between(edges: [Edge], view: View, i: Int, j: Int) -> Overpass? fail
     joints = Joints { first_leads: edges[i].next == j, second_leads: edges[j].next == i }
     one_passes_over(view, first, second, joints)
     hands_are_opposite(view, first, second)
+    sign_is_mutual(view, first, second)
   }
 
   (over, under) = if view.is_over(first, second) { (i, j) } else { (j, i) }
@@ -145,7 +147,10 @@ pub spec fn Overpass.is_true(self, edges: [Edge], view: View) -> Bool {
   }
 
   (over, under) = (edges[@over].segment, edges[@under].segment)
-  not are_apart(edges) or (view.passes_over(over, under) and @sign == view.hand(over, under))
+  not are_apart(edges)
+    or (view.passes_over(over, under)
+      and @sign == view.hand(over, under)
+      and @sign == crossing_sign(view, over, under))
 }
 
 pub spec fn have_no_repeat(found: [Overpass]) -> Bool {

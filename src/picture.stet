@@ -4,6 +4,7 @@ import ./loops { is_edge, leads_to, segment_at }
 import ./projection { Crossing }
 import ./space { Point }
 import ./view { View }
+import ./winding { crossing_sign }
 
 pub spec fn is_clear(loops: [List<Point>], view: View) -> Bool {
   every a: EdgeId {
@@ -59,7 +60,9 @@ pub spec fn is_true_crossing(crossing: Crossing, loops: [List<Point>], view: Vie
   opaque
   if not is_edge(loops, crossing.over) or not is_edge(loops, crossing.under) { return false }
   (over, under) = (segment_at(loops, crossing.over), segment_at(loops, crossing.under))
-  view.passes_over(over, under) and crossing.sign == view.hand(over, under)
+  view.passes_over(over, under)
+    and crossing.sign == view.hand(over, under)
+    and crossing.sign == crossing_sign(view, over, under)
 }
 
 pub spec fn seem_to_cross(loops: [List<Point>], view: View, a: EdgeId, b: EdgeId) -> Bool {

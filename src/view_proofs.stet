@@ -339,6 +339,7 @@ proof fn scaled_places_are_inside(p: Places, q: Places, m: Int, n: Int) {
 
 pub proof fn reversing_keeps_crossing(view: View, first: Segment, second: Segment) {
   claim if view.crosses(first, second) { view.crosses(first.reversed(), second) }
+  claim view.hand(first.reversed(), second) == -view.hand(first, second)
 
   prove view.hand(first.reversed(), second) == -view.hand(first, second)
   prove every places: Places {
@@ -348,6 +349,31 @@ pub proof fn reversing_keeps_crossing(view: View, first: Segment, second: Segmen
       ..places,
       first: places.whole - places.first,
     })
+  }
+}
+
+pub proof fn reversing_keeps_hiding(view: View, edge: Segment, point: Point) {
+  claim if view.hides(edge.reversed(), point) { view.hides(edge, point) }
+
+  prove every places: Places {
+    if view.hides_at(edge.reversed(), point, places) { view.hides(edge, point) }
+  } by {
+    prove view.hides_at(edge, point, Places { ..places, first: places.whole - places.first })
+  }
+}
+
+pub proof fn longer_edge_hides_too(view: View, edge: Segment, point: Point) {
+  start = Segment { from: edge.from, to: edge.from }
+
+  claim if view.hides(start, point) { view.hides(edge, point) } by {
+    when_point_is_hidden(view, start, point)
+    prove view.hides_at(edge, point, Places { first: 0, second: 0, whole: 1 })
+  }
+}
+
+pub proof fn point_crosses_nothing(view: View, first: Segment, second: Segment) {
+  claim if view.crosses(first, second) { first.from != first.to and second.from != second.to } by {
+    prove view.hand(first, second) != 0
   }
 }
 
