@@ -2,11 +2,12 @@
 import big { Integer }
 import random
 import ./coloring { count_colorings }
+import ./linking { total_is_even }
 import ./loops { is_link }
 import ./picture { are_crossings_of, is_clear, is_start_hidden }
 import ./projection { Ambiguity, Crossing, Pass, Projection, project }
 import ./space { Point }
-import ./totals { signed_total }
+import ./totals { crossings_add_up, loops_are_seen_clearly, signed_total }
 import ./view { View }
 
 // A picture in which no vertex lines up with another strand, and just two edges meet at a crossing.
@@ -20,6 +21,7 @@ pub type Diagram {
   // The sum of the signs for each pair of loops that cross, with the lesser index first.
   totals: Map<(Int, Int), Int>,
 }
+  claim every _, total in @totals { total % 2 == 0 }
   claim every pair, _ in @totals { 0 <= pair.0 < pair.1 < @passes.size }
   claim every pair: (Int, Int) {
     if pair.0 < pair.1 {
@@ -44,7 +46,15 @@ pub fn draw(loops: [List<Point>], view: View) -> Diagram fails Ambiguity {
   claim if fails :hidden_vertex(a, b) { is_start_hidden(loops, view, a, b) }
 
   Projection { crossings, passes } = project(loops, view)
-  Diagram { view, totals: sign_totals(crossings, loops.size), crossings, passes }
+  totals = sign_totals(crossings, loops.size)
+  prove every pair, total in totals { total % 2 == 0 } by {
+    (a, b) = pair
+    crossings_add_up(crossings, loops, view, a, b)
+    loops_are_seen_clearly(loops, view, a, b)
+    total_is_even(view, loops[a], loops[b])
+  }
+
+  Diagram { view, totals, crossings, passes }
 }
 
 // Tries a fixed series of views until one is clear. If no strands touch, the ambiguous directions
@@ -76,9 +86,7 @@ pub fn Diagram.linking_number(self, first: Int, second: Int) -> Int {
   claim 2 * result == signed_total(@crossings, first, second)
   claim 2 * result == signed_total(@crossings, second, first)
 
-  total = @totals.get(pair_of(first, second)) else 0
-  if total % 2 != 0 { panic("two closed loops cross an even number of times") }
-  total / 2
+  (@totals.get(pair_of(first, second)) else 0) / 2
 }
 
 // Lists every pair of loops whose linking number isn't 0, in order, with the lesser index first.
