@@ -2,6 +2,8 @@
 
 pub module
 
+must only panic explicitly
+
 import big { Integer }
 import ./src/cutting { simplifies_to }
 import ./src/diagram
@@ -39,6 +41,7 @@ pub fn Link.new(take loops: List<List<Point>>) -> Link fails Refusal {
   claim succeeds == is_link(old loops)
   claim if succeeds { result.loops == old loops }
   claim if fails refusal { refusal.is_true_of(old loops) }
+  claim terminates
 
   edges.validate(loops)
   Link { loops }
@@ -60,6 +63,7 @@ pub fn Link.reversed(self, loop_index: Int) -> Link {
 // their loop is a triangle. The loops keep their indexes, and the other vertices keep their order.
 pub fn Link.simplified(self) -> Link {
   claim simplifies_to(@loops, result.loops)
+  claim terminates
 
   Link { loops: simplify.simplified(@loops) }
 }
@@ -77,6 +81,7 @@ pub fn Link.diagram(self) -> Diagram {
 pub fn Link.diagram_from(self, direction: View) -> Diagram fails Ambiguity {
   claim if succeeds { result.view == direction and result.shows(@loops) }
   claim if fails :hidden_vertex(a, b) { is_start_hidden(@loops, direction, a, b) }
+  claim terminates
 
   diagram.draw(@loops, direction)
 }

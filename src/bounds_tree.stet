@@ -24,6 +24,13 @@ pub spec fn BoundsTree.box_of(self, item: Int) -> Bounds? {
   (try @entries.get(try @entry_of_item.get(item))).bounds
 }
 
+// An item's rank is its position in `items()`.
+pub data Found { item: Int, rank: Int }
+
+pub spec fn BoundsTree.ranks_below(self, item: Int, rank: Int) -> Bool {
+  @entry_of_item.get(item) is some(own) and 0 <= own < rank
+}
+
 pub fn overlaps(own: Bounds?, other: Bounds) -> Bool { own is some(box) and box.overlaps(other) }
 
 pub fn BoundsTree.new(boxes: [Bounds]) -> BoundsTree {
@@ -59,33 +66,20 @@ pub fn BoundsTree.items(self) -> List<Int> {
   items
 }
 
-// Returns an item whose box overlaps the given one and that passes the test, if there is one.
-pub inline fn BoundsTree.find(self, bounds: Bounds, matches: fn(Int) -> Bool) -> Int? {
-  claim if result is some(item) { 0 <= item < @size() and matches(item) }
-  claim if result is none {
-    every item in 0..@size() {
-      if overlaps(@box_of(item), bounds) { answer(matches, item) == false }
+// Returns the first item whose box overlaps the given one, of those whose rank is `from` or more.
+pub fn BoundsTree.find(self, bounds: Bounds, from: Int) -> Found? {
+  proved require 0 <= from <= @size()
+
+  claim if result is some(found) { 0 <= found.item < @size() and from <= found.rank < @size() }
+  claim every item in 0..@size() {
+    if overlaps(@box_of(item), bounds) and not @ranks_below(item, from) {
+      result is some(found) and (found.item == item or not @ranks_below(item, found.rank + 1))
     }
   }
 
-  var from = 0
-  while @next_overlap(bounds, from) is some(at) {
-    invariant 0 <= from <= @entries.size
-    invariant every done in 0..from {
-      if overlaps(@entries[done].bounds, bounds) { answer(matches, @entries[done].item) == false }
-    }
-
-    decreases @entries.size - from
-
-    if answer(matches, @entries[at].item) == true { return @entries[at].item }
-    from = at + 1
-  }
-
-  none
+  rank = try @next_overlap(bounds, from)
+  Found { item: @entries[rank].item, rank }
 }
-
-// To a proof this is none if the test doesn't return, so a claim about it also says that it did.
-fn answer(matches: fn(Int) -> Bool, item: Int) -> Bool? { matches(item) }
 
 // Lists the greater items whose boxes overlap this one's.
 pub fn BoundsTree.partners(self, item: Int) -> List<Int> {

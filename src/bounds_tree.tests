@@ -32,11 +32,16 @@ test "it finds the pairs that comparing them all does, as boxes are moved and re
   }
 }
 
-test "find returns only an item that overlaps and passes the test" {
+test "find goes through just the items that overlap" {
   tree = BoundsTree(List.filled_by(50, x => Bounds.around(Point(x, 0, 0), Point(x, 1, 1))))
   wanted = Bounds.around(Point(20, 0, 0), Point(29, 0, 0))
-  expect tree.find(wanted, item => item % 10 == 7) == 27
-  expect tree.find(wanted, item => item == 30) is none
+  var items = List<Int>(), from = 0
+  while tree.find(wanted, from) is some(found) {
+    items.push(found.item)
+    from = found.rank + 1
+  }
+
+  expect items.sorted() == List.filled_by(10, at => 20 + at)
 }
 
 test "near boxes are grouped into the same leaf" {

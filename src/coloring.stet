@@ -4,19 +4,29 @@
 // three colors, so that the three arcs at a crossing are all alike or all different. With the
 // colors 0, 1 and 2, that's the same as adding up to a multiple of 3.
 import big { Integer }
-import ./mod3 { free_unknowns }
+import ./mod3 { are_below, free_unknowns }
+import ./passes { are_well_formed }
 import ./projection { Pass }
 
 pub fn count_colorings(loops: [List<Pass>], crossing_count: Size) -> Integer {
+  proved require are_well_formed(loops, crossing_count) and crossing_count <= 1 << 48
+
   // For each crossing, the arc that goes over it, the one that ends there and the one that starts.
   var arcs_at = List.filled(crossing_count, [0; 3]), arc_count = 0
-  for passes in loops {
+  for at, passes in loops {
+    invariant at <= arc_count <= at + loops[..at].sum(done => done.size)
+    invariant arcs_at.size == crossing_count
+    invariant every triple in arcs_at { are_below(triple, max(arc_count, 1)) }
+
     // A loop that never goes under anything is one arc.
     first = arc_count
     arc_count += max(1, passes.count(pass => not pass.is_over))
 
     var arc = first
     for pass in passes {
+      invariant first <= arc < arc_count and arcs_at.size == crossing_count
+      invariant every triple in arcs_at { are_below(triple, arc_count) }
+
       edit arcs = arcs_at[pass.crossing]
       if pass.is_over {
         arcs[0] = arc

@@ -4,6 +4,7 @@ import random
 import ./coloring { count_colorings }
 import ./linking { total_is_even }
 import ./loops { is_link }
+import ./passes { are_well_formed }
 import ./picture { are_crossings_of, is_clear, is_start_hidden }
 import ./projection { Ambiguity, Crossing, Pass, Projection, project }
 import ./space { Point }
@@ -21,6 +22,7 @@ pub type Diagram {
   // The sum of the signs for each pair of loops that cross, with the lesser index first.
   totals: Map<(Int, Int), Int>,
 }
+  claim are_well_formed(@passes, @crossings.size)
   claim every _, total in @totals { total % 2 == 0 }
   claim every pair, _ in @totals { 0 <= pair.0 < pair.1 < @passes.size }
   claim every pair: (Int, Int) {

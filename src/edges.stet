@@ -178,8 +178,11 @@ fn find_touch(edges: [Edge]) -> (Int, Int)? {
   for at, i in items {
     invariant every done in items[..at] { is_apart_from_later(edges, done) }
 
-    if tree.find(edges[i].bounds(), j => i < j and edges_touch(edges, i, j)) is some(j) {
-      return (i, j)
+    partners = tree.partners(i)
+    for count, j in partners {
+      invariant every done in partners[..count] { not touch_in(edges, i, done) }
+
+      if edges_touch(edges, i, j) { return (i, j) }
     }
 
     prove every j in i + 1..edges.size { not touch_in(edges, i, j) } by {

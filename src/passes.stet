@@ -24,7 +24,7 @@ pub fn passes_of(
 
   claim if succeeds { has_no_triple(overpasses, edges, view) }
   claim if succeeds {
-    result.size == loop_count and every passes in result { are_among(passes, overpasses.size) }
+    result.size == loop_count and are_well_formed(result, overpasses.size)
   }
 
   claim never fails :hidden_vertex(_, _)
@@ -38,6 +38,7 @@ pub fn passes_of(
       and (start == 0
         or start == encounters.size
         or encounters[start - 1].edge < encounters[start].edge)
+    invariant passes.sum(listed => listed.size) == start
     invariant have_no_tie(encounters[..start], edges, view)
 
     edge = encounters[start].edge
@@ -64,11 +65,13 @@ fn sorted_encounters(overpasses: [Overpass], _edge_count: Size) -> List<Encounte
     0 <= each.over < _edge_count and 0 <= each.under < _edge_count
   }
 
+  claim result.size == 2 * overpasses.size
   claim are_sorted(result) and have_both_sides(result, overpasses)
   claim every each in result { each.is_in_range(_edge_count, overpasses.size) }
 
   var encounters = List<Encounter>()
   for crossing, Overpass { over, under, .. } in overpasses {
+    invariant encounters.size == 2 * crossing
     invariant have_both_sides(encounters, overpasses[..crossing])
     invariant every each in encounters { each.is_in_range(_edge_count, overpasses.size) }
 
@@ -86,7 +89,10 @@ fn passes_along(edge: Int, encounters: [Encounter], edges: [Edge], view: View) -
   require 0 <= edge < edges.size
   proved require every each in encounters { each.edge == edge and 0 <= each.other < edges.size }
 
-  claim if succeeds { have_no_tie(encounters, edges, view) }
+  claim if succeeds {
+    result.size == encounters.size and have_no_tie(encounters, edges, view)
+  }
+
   claim if succeeds {
     every pass in result {
       any each in encounters { each.pass == pass }
@@ -133,7 +139,13 @@ fn find_tie(places: [Fraction], order: [Int]) -> (Int, Int)? {
   none
 }
 
-pub spec fn are_among(passes: [Pass], crossing_count: Int) -> Bool {
+// Whether each pass names a crossing, and there are twice as many passes as crossings.
+pub spec fn are_well_formed(loops: [List<Pass>], crossing_count: Int) -> Bool {
+  loops.sum(passes => passes.size) == 2 * crossing_count
+    and every passes in loops { are_among(passes, crossing_count) }
+}
+
+spec fn are_among(passes: [Pass], crossing_count: Int) -> Bool {
   every pass in passes { 0 <= pass.crossing < crossing_count }
 }
 

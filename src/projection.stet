@@ -9,7 +9,7 @@ import ./overpasses {
   Overpass, are_settled, are_true, find_overpasses, have_no_repeat, hides_start, is_settled,
   names_hidden_start,
 }
-import ./passes { has_no_triple, is_triple, passes_of }
+import ./passes { are_well_formed, has_no_triple, is_triple, passes_of }
 import ./picture {
   are_crossings_of, has_pair, is_between, is_clear, is_start_hidden, is_triple_crossing,
   is_true_crossing, seem_to_cross,
@@ -44,6 +44,7 @@ Ambiguity is Shown {
 pub data Projection { crossings: List<Crossing>, passes: List<List<Pass>> }
 
 pub fn project(loops: [List<Point>], view: View) -> Projection fails Ambiguity {
+  claim if succeeds { are_well_formed(result.passes, result.crossings.size) }
   claim if succeeds { result.passes.size == loops.size }
   claim if succeeds {
     every crossing in result.crossings { crossing.is_in_range(loops.size) }

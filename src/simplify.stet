@@ -1,6 +1,6 @@
 // Removes the vertices whose corner triangle nothing pierces. The two edges at such a corner can
 // slide across the triangle to its third side without meeting any strand.
-import ./bounds_tree { BoundsTree }
+import ./bounds_tree { BoundsTree, overlaps }
 import ./contact { Triangle }
 import ./cutting {
   Cuts, Tangle, cut_stays_sound, flat_corner_is_clear, link_starts_sound, other_keeps_off,
@@ -128,16 +128,31 @@ fn Strands.obstacle(self, corner: Int) -> Int? {
     return none
   }
 
-  found = @tree.find(triangle.bounds(), other => @is_in_the_way(other, corner, triangle))
-  prove every other in 0..@edges.size {
-    if found is none and tangle.is_sound() and tangle.is_live(other) {
-      not tangle.blocks(other, corner)
+  bounds = triangle.bounds()
+  var searched = 0
+  while @tree.find(bounds, searched) is some(found) {
+    invariant 0 <= searched <= @edges.size
+    invariant every other in 0..@edges.size {
+      if tangle.is_sound()
+          and @tree.ranks_below(other, searched)
+          and overlaps(@tree.box_of(other), bounds) {
+        not tangle.blocks(other, corner)
+      }
     }
+
+    decreases @tree.size() - searched
+
+    if @is_in_the_way(found.item, corner, triangle) { return found.item }
+    searched = found.rank + 1
+  }
+
+  prove every other in 0..@edges.size {
+    if tangle.is_sound() { not tangle.blocks(other, corner) }
   } by {
     piercing_is_near(@edges[other].segment, triangle, tangle.joints(other, corner))
   }
 
-  found
+  none
 }
 
 fn Strands.is_in_the_way(self, other: Int, corner: Int, triangle: Triangle) -> Bool {

@@ -115,9 +115,15 @@ fn View.shadow(self, point: Point) -> Vector {
 
 fn is_between(n: i128, a: i128, b: i128) -> Bool { min(a, b) <= n <= max(a, b) }
 
-fn reach(shadow: Vector) -> i128 { max(shadow.x.abs(), max(shadow.y.abs(), shadow.z.abs())) }
+fn reach(shadow: Vector) -> i128 {
+  proved require is_at_most(shadow.ideal(), i128.max_value())
+
+  max(shadow.x.abs(), max(shadow.y.abs(), shadow.z.abs()))
+}
 
 fn shrunk(shadow: Vector, divisor: i128) -> Point {
+  proved require divisor > 0 and is_at_most(shadow.ideal(), divisor * Int.max_value())
+
   Point(Int(shadow.x / divisor), Int(shadow.y / divisor), Int(shadow.z / divisor))
 }
 
