@@ -7,6 +7,8 @@ import ./space { Point, offset }
 
 const leaf_size = 8
 
+type Width = Int where it >= 1
+
 // An item is a box's position in the list that the tree was made from. The bounds are none once it
 // has been removed.
 type Entry { item: Int, bounds: Bounds? }
@@ -18,7 +20,7 @@ pub type BoundsTree { nodes: List<Bounds?>, entries: List<Entry>, entry_of_item:
   claim every node in 1..@nodes.size { is_fitted(@nodes, @entries, node) }
   claim is_indexed(@entries, @entry_of_item)
 
-pub fn BoundsTree.size(self) -> Size { @entry_of_item.size }
+pub fn BoundsTree.size(self) -> Size { @entries.size }
 
 pub spec fn BoundsTree.box_of(self, item: Int) -> Bounds? {
   (try @entries.get(try @entry_of_item.get(item))).bounds
@@ -68,9 +70,10 @@ pub fn BoundsTree.items(self) -> List<Int> {
 
 // Returns the first item whose box overlaps the given one, of those whose rank is `from` or more.
 pub fn BoundsTree.find(self, bounds: Bounds, from: Int) -> Found? {
-  proved require 0 <= from <= @size()
+  require 0 <= from <= @size()
 
-  claim if result is some(found) { 0 <= found.item < @size() and from <= found.rank < @size() }
+  claim if result is some(found) { from <= found.rank < @size() }
+  claim if result is some(found) { 0 <= found.item < @size() }
   claim every item in 0..@size() {
     if overlaps(@box_of(item), bounds) and not @ranks_below(item, from) {
       result is some(found) and (found.item == item or not @ranks_below(item, found.rank + 1))
@@ -133,7 +136,7 @@ pub fn BoundsTree.set(edit self, item: Int, bounds: Bounds?) {
 
 // Returns the position of the first entry, at `from` or later, whose box overlaps the given one.
 fn BoundsTree.next_overlap(self, bounds: Bounds, from: Int) -> Int? {
-  proved require 0 <= from <= @entries.size
+  require 0 <= from <= @entries.size
 
   claim if result is some(at) {
     from <= at < @entries.size and overlaps(@entries[at].bounds, bounds)
@@ -141,44 +144,52 @@ fn BoundsTree.next_overlap(self, bounds: Bounds, from: Int) -> Int? {
 
   claim all_miss(@entries, bounds, from, result else @entries.size)
 
-  if from == @entries.size { return none }
   first_leaf = @nodes.size / 2
-  var node = if from == 0 { 1 } else { first_leaf + from / leaf_size }
-  proof level_spans_all(first_leaf, 1)
-  loop {
-    invariant 1 <= node < @nodes.size
-    invariant all_miss(@entries, bounds, from, span_start(first_leaf, node))
-    decreases (first_leaf * leaf_size - span_start(first_leaf, node), @nodes.size - node)
 
+  // The node is above `width` leaves, which come after `skipped` others.
+  var skipped = from / leaf_size
+  var node = if from == 0 { 1 } else { first_leaf + skipped }
+  var width: Width = if from == 0 { first_leaf } else { 1 }
+  spec var level = if from == 0 { 1 } else { first_leaf }
+  while skipped * leaf_size < @entries.size {
+    invariant 0 <= skipped <= first_leaf and all_miss(@entries, bounds, from, skipped * leaf_size)
+    invariant skipped == first_leaf or Span { node, level, skipped, width }.is_in_tree(first_leaf)
+    decreases (max(@entries.size - skipped, 0), width)
+
+    spec span = Span { node, level, skipped, width }
+    proof span_is_in_range(span, first_leaf)
     if overlaps(@nodes[node], bounds) {
-      if node < first_leaf {
+      if width > 1 {
+        proof halves_are_in_tree(span, first_leaf)
         node *= 2
+        width /= 2
+        spec level *= 2
         continue
       }
 
-      start = (node - first_leaf) * leaf_size
+      start = skipped * leaf_size
       for at in max(start, from)..min(start + leaf_size, @entries.size) {
         invariant all_miss(@entries, bounds, from, at)
 
         if overlaps(@entries[at].bounds, bounds) { return at }
       }
     } else {
-      proof subtree_misses(self, bounds, node)
+      proof subtree_misses(self, bounds, span)
     }
 
-    // Climb out of the subtrees that are finished, and go on to the next one.
-    spec searched = span_end(first_leaf, node)
-    prove all_miss(@entries, bounds, from, searched)
-    while node % 2 == 1 {
-      invariant 1 <= node < @nodes.size and span_end(first_leaf, node) == searched
-
-      if node == 1 { return none }
-      node /= 2
-    }
-
-    proof spans_adjoin(first_leaf, node)
+    // Go on to the largest subtree that starts where this one ends.
+    skipped += width
     node += 1
+    while node % 2 == 0 and width < first_leaf {
+      invariant skipped == first_leaf or Span { node, level, skipped, width }.is_in_tree(first_leaf)
+
+      node /= 2
+      width *= 2
+      spec level /= 2
+    }
   }
+
+  none
 }
 
 fn refit(edit nodes: [Bounds?], entries: [Entry], node: Int) {

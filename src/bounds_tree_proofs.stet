@@ -60,72 +60,59 @@ spec fn all_miss(entries: [Entry], bounds: Bounds, from: Int, to: Int) -> Bool {
   }
 }
 
-// The entries below a node are those from `span_start` up to `span_end`.
-spec fn span_start(first_leaf: Int, node: Int) -> Int {
-  require 1 <= node < 2 * first_leaf
-  decreases 2 * first_leaf - node
+// A node, the first node of its level, and the leaves below it.
+spec data Span { node: Int, level: Int, skipped: Int, width: Int }
 
-  claim 0 <= result < first_leaf * leaf_size
-
-  if node < first_leaf { span_start(first_leaf, 2 * node) } else { (node - first_leaf) * leaf_size }
+spec fn Span.is_in_tree(self, leaf_count: Int) -> Bool {
+  1 <= @level <= @node < 2 * @level
+    and @width >= 1
+    and is_power_of_two(@level)
+    and is_power_of_two(@width)
+    and @level * @width == leaf_count
+    and (@node - @level) * @width == @skipped
 }
 
-spec fn span_end(first_leaf: Int, node: Int) -> Int {
-  require 1 <= node < 2 * first_leaf
-  decreases 2 * first_leaf - node
+spec fn Span.left(self) -> Span {
+  Span { ..self, node: 2 * @node, level: 2 * @level, width: @width / 2 }
+}
 
-  if node < first_leaf {
-    span_end(first_leaf, 2 * node + 1)
+spec fn Span.right(self) -> Span {
+  Span { ..@left(), node: 2 * @node + 1, skipped: @skipped + @width / 2 }
+}
+
+proof fn span_is_in_range(span: Span, leaf_count: Int) {
+  require span.is_in_tree(leaf_count)
+
+  claim 0 <= span.skipped and span.skipped + span.width <= leaf_count
+  claim if span.width == 1 {
+    span.node == leaf_count + span.skipped
   } else {
-    (node + 1 - first_leaf) * leaf_size
+    span.node < leaf_count
   }
 }
 
-proof fn subtree_misses(tree: BoundsTree, bounds: Bounds, node: Int) {
-  first_leaf = tree.nodes.size / 2
+proof fn halves_are_in_tree(span: Span, leaf_count: Int) {
+  require span.is_in_tree(leaf_count), span.width > 1
 
-  require 1 <= node < tree.nodes.size, not overlaps(tree.nodes[node], bounds)
-  decreases tree.nodes.size - node
+  claim span.width % 2 == 0
+  claim span.left().is_in_tree(leaf_count) and span.right().is_in_tree(leaf_count)
+}
 
-  claim span_start(first_leaf, node) < span_end(first_leaf, node)
-  claim all_miss(tree.entries, bounds, span_start(first_leaf, node), span_end(first_leaf, node))
+proof fn subtree_misses(tree: BoundsTree, bounds: Bounds, span: Span) {
+  leaf_count = tree.nodes.size / 2
+  (start, end) = (span.skipped * leaf_size, (span.skipped + span.width) * leaf_size)
 
-  prove is_fitted(tree.nodes, tree.entries, node)
-  if node < first_leaf {
-    subtree_misses(tree, bounds, 2 * node)
-    subtree_misses(tree, bounds, 2 * node + 1)
-    spans_adjoin(first_leaf, 2 * node)
+  require span.is_in_tree(leaf_count), span.node < tree.nodes.size
+  require not overlaps(tree.nodes[span.node], bounds)
+  decreases span.width
+
+  claim all_miss(tree.entries, bounds, start, end)
+
+  span_is_in_range(span, leaf_count)
+  prove is_fitted(tree.nodes, tree.entries, span.node)
+  if span.width > 1 {
+    halves_are_in_tree(span, leaf_count)
+    subtree_misses(tree, bounds, span.left())
+    subtree_misses(tree, bounds, span.right())
   }
-}
-
-// Each level of the tree starts at a power of two.
-proof fn spans_adjoin(first_leaf: Int, node: Int) {
-  require is_power_of_two(first_leaf), 1 <= node < 2 * first_leaf - 1, not is_power_of_two(node + 1)
-  decreases 2 * first_leaf - node
-
-  claim span_end(first_leaf, node) == span_start(first_leaf, node + 1)
-
-  if node + 1 < first_leaf { spans_adjoin(first_leaf, 2 * node + 1) }
-}
-
-proof fn level_spans_all(first_leaf: Int, leftmost: Int) {
-  require is_power_of_two(first_leaf), is_power_of_two(leftmost), 1 <= leftmost <= first_leaf
-  decreases first_leaf - leftmost
-
-  claim span_start(first_leaf, leftmost) == 0
-  claim span_end(first_leaf, 2 * leftmost - 1) == first_leaf * leaf_size
-
-  if leftmost < first_leaf {
-    powers_double(leftmost, first_leaf)
-    level_spans_all(first_leaf, 2 * leftmost)
-  }
-}
-
-proof fn powers_double(small: Int, large: Int) {
-  require is_power_of_two(small), is_power_of_two(large), 1 <= small < large
-  decreases small
-
-  claim 2 * small <= large
-
-  if small > 1 { powers_double(small / 2, large / 2) }
 }

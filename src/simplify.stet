@@ -49,12 +49,13 @@ pub fn simplified(loops: [List<Point>]) -> List<List<Point>> {
   // A blocked corner isn't tried again until it changes, or the edge that's in its way does.
   var blocked_by = List.filled(count, List<Int>())
   var round = List.filled_by(count, corner => corner)
-  while not round.is_empty() {
+  for rounds_done in 0..count + 1 {
     invariant strands.edges.size == count and are_below(round, count)
     invariant blocked_by.size == count and every corners in blocked_by { are_below(corners, count) }
     invariant strands.tangle().is_sound() and start.after(cuts) == strands.tangle()
-    decreases (strands.is_removed.count_of(false), round.size)
+    invariant round.is_empty() or strands.is_removed.count_of(false) + rounds_done <= count
 
+    if round.is_empty() { break }
     spec edges_left = strands.is_removed.count_of(false)
     var next_round = Set<Int>()
     for corner in round {
@@ -83,6 +84,9 @@ pub fn simplified(loops: [List<Point>]) -> List<List<Point>> {
 
     round = next_round.keys()
   }
+
+  // Each round but the last removes an edge, so no corner is left waiting.
+  prove round.is_empty()
 
   simpler = strands.loops()
   proof sound_tangle_is_link(strands.tangle(), simpler)
