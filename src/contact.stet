@@ -6,7 +6,7 @@ part contact_proofs
 
 import ./bounds { Bounds }
 import ./exact { Ideal, Vector }
-import ./space { Point, Segment, area, side, turn, volume }
+import ./space { Point, Segment, area, arrow, side, turn, volume }
 
 const axes = [Vector { x: 1, y: 0, z: 0 }, Vector { x: 0, y: 1, z: 0 }, Vector { x: 0, y: 0, z: 1 }]
 

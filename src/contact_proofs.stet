@@ -104,6 +104,8 @@ proof fn reaches_plane(segment: Segment, triangle: Triangle, weights: Weights) {
 
   claim min(from, to) <= 0 <= max(from, to)
 
+  volumes_balance(segment, triangle, weights, triangle.a, triangle.b, triangle.c)
+  corners_span_nothing(triangle.a, triangle.b, triangle.c)
   ranges_overlap(weights, from, to, 0, 0, 0)
 }
 
@@ -118,6 +120,66 @@ proof fn volumes_follow_weights(segment: Segment, triangle: Triangle, weights: W
   claim weights.b * ab == weights.c * ca
   claim weights.c * bc == weights.a * ab
   claim weights.a * ca == weights.b * bc
+
+  (from, to) = (segment.from, segment.to)
+  Triangle { a, b, c } = triangle
+  volumes_balance(segment, triangle, weights, from, to, a)
+  volumes_balance(segment, triangle, weights, from, to, b)
+  volumes_balance(segment, triangle, weights, from, to, c)
+  corners_span_nothing(from, to, a)
+  corners_span_nothing(from, to, b)
+  corners_span_nothing(from, to, c)
+  swapping_flips_volume(from, to, a, b)
+  swapping_flips_volume(from, to, b, c)
+  swapping_flips_volume(from, to, c, a)
+}
+
+// The common point is at one height above the plane through p, q and r.
+proof fn volumes_balance(
+  segment: Segment,
+  triangle: Triangle,
+  weights: Weights,
+  p: Point,
+  q: Point,
+  r: Point,
+) {
+  require share_point(segment, triangle, weights)
+
+  claim weights.balance(
+    volume(p, q, r, segment.from),
+    volume(p, q, r, segment.to),
+    volume(p, q, r, triangle.a),
+    volume(p, q, r, triangle.b),
+    volume(p, q, r, triangle.c),
+  )
+
+  heights_balance(segment, triangle, weights, p, arrow(p, q).cross(arrow(p, r)))
+}
+
+proof fn heights_balance(
+  segment: Segment,
+  triangle: Triangle,
+  weights: Weights,
+  base: Point,
+  up: Ideal,
+) {
+  require share_point(segment, triangle, weights)
+
+  claim weights.balance(
+    up.dot(arrow(base, segment.from)),
+    up.dot(arrow(base, segment.to)),
+    up.dot(arrow(base, triangle.a)),
+    up.dot(arrow(base, triangle.b)),
+    up.dot(arrow(base, triangle.c)),
+  )
+}
+
+proof fn corners_span_nothing(p: Point, q: Point, r: Point) {
+  claim volume(p, q, r, p) == 0 and volume(p, q, r, q) == 0 and volume(p, q, r, r) == 0
+}
+
+proof fn swapping_flips_volume(p: Point, q: Point, r: Point, s: Point) {
+  claim volume(p, q, s, r) == -volume(p, q, r, s)
 }
 
 proof fn hands_agree(segment: Segment, triangle: Triangle, weights: Weights) {

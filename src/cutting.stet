@@ -7,8 +7,8 @@ import ./edges {
   three_vertices, touch_in, touches_match,
 }
 import ./loops {
-  has_three_vertices, is_edge, is_link, is_on_the_way, is_repeated, is_vertex, leads_to, segment_at,
-  strands_touch,
+  can_be_numbered, has_three_vertices, is_edge, is_link, is_on_the_way, is_repeated, is_vertex,
+  leads_to, segment_at, strands_touch,
 }
 import ./piercing { keeps_off, pierces, shortcut_is_untouched, straight_run_is_clear }
 import ./space { Point, Segment, arrow }

@@ -39,6 +39,7 @@ spec fn Tangle.has_edge(self, loop_index: Int) -> Bool {
 pub proof fn link_starts_sound(tangle: Tangle, loops: [List<Point>]) {
   edges = tangle.edges
 
+  require can_be_numbered(loops)
   require tangle.is_fresh_from(loops), is_link(loops), edges.size <= 1 << 48
 
   claim tangle.is_sound()

@@ -5,8 +5,8 @@ import ./bounds { Bounds }
 import ./bounds_tree { BoundsTree }
 import ./contact { doubles_back, segments_touch }
 import ./loops {
-  has_three_vertices, is_edge, is_link, is_on_the_way, is_repeated, leads_to, only_repeats,
-  point_after, repeats_stay, segment_at, strands_touch,
+  can_be_numbered, has_three_vertices, is_edge, is_link, is_on_the_way, is_repeated, leads_to,
+  only_repeats, point_after, repeats_stay, segment_at, strands_touch,
 }
 import ./space { Point, Segment }
 import ./touching {

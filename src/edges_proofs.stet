@@ -272,6 +272,7 @@ pub proof fn three_vertices(points: [Point], a: Point, b: Point, c: Point) {
 }
 
 pub proof fn short_loop_lacks_vertices(edges: [Edge], loops: [List<Point>], index: Int) {
+  require can_be_numbered(loops)
   require are_edges_of(edges, loops), 0 <= index < loops.size
   require every at in 0..edges.size {
     if edges[at].id.loop_index == index { edges[edges[at].next].next == at }

@@ -1,6 +1,11 @@
 // Proofs that a link stays one when a loop is reversed, or is taken by itself.
 part of loops
 
+// A proof's lists have no limit, so this says that an EdgeId can name each of their vertices.
+pub spec fn can_be_numbered(loops: [List<Point>]) -> Bool {
+  loops.size <= Int.max_value() and every points in loops { points.size <= Int.max_value() }
+}
+
 // A loop stays at one point from the end of an edge to the start of the next.
 pub proof fn repeats_stay(points: [Point], from: Int, at: Int, to: Int) {
   require 0 <= from < points.size, 0 <= at < points.size, 0 <= to < points.size
@@ -17,6 +22,7 @@ pub proof fn repeats_stay(points: [Point], from: Int, at: Int, to: Int) {
 }
 
 pub proof fn one_loop_is_link(loops: [List<Point>], alone: [List<Point>], loop_index: Int) {
+  require can_be_numbered(loops)
   require is_link(loops),
     0 <= loop_index < loops.size,
     alone.size == 1,

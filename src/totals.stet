@@ -2,8 +2,8 @@
 import ./edges { EdgeId }
 import ./linking { are_seen_clearly, crossing_total, edge_at, edge_total, is_clear_pair, sum_up_to }
 import ./loops {
-  has_three_vertices, is_edge, is_link, is_repeated, is_vertex, point_after, segment_at,
-  strands_touch,
+  can_be_numbered, has_three_vertices, is_edge, is_link, is_repeated, is_vertex, point_after,
+  segment_at, strands_touch,
 }
 import ./picture {
   are_crossings_of, has_pair, is_between, is_clear, is_start_hidden, is_true_crossing,
@@ -28,12 +28,8 @@ spec fn vertices_of(crossing: Crossing, a: Int, b: Int) -> (Int, Int)? {
   none
 }
 
-// A proof's lists have no limit, so this also says that an EdgeId can name each of their vertices.
 spec fn are_two_loops(loops: [List<Point>], a: Int, b: Int) -> Bool {
-  0 <= a < loops.size
-    and 0 <= b < loops.size
-    and a != b
-    and max(loops.size, max(loops[a].size, loops[b].size)) <= Int.max_value()
+  can_be_numbered(loops) and 0 <= a < loops.size and 0 <= b < loops.size and a != b
 }
 
 pub proof fn loops_are_seen_clearly(loops: [List<Point>], view: View, a: Int, b: Int) {
@@ -58,6 +54,7 @@ pub proof fn loops_are_seen_clearly(loops: [List<Point>], view: View, a: Int, b:
 proof fn pair_is_clear(loops: [List<Point>], view: View, first: EdgeId, second: EdgeId) {
   (one, other) = (segment_at(loops, first), segment_at(loops, second))
 
+  require can_be_numbered(loops)
   require is_link(loops), is_clear(loops, view), is_vertex(loops, first), is_vertex(loops, second)
   require first.loop_index != second.loop_index
 

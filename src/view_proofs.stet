@@ -431,7 +431,26 @@ proof fn rise_follows_volume(view: View, first: Segment, second: Segment) {
 
   prove not view.ideal().is_zero()
   unfold view.rise(first, second, view.line_crossing(first, second))
+  (u, w) = (arrow(first.from, first.to), arrow(second.from, second.to))
+  gap = arrow(first.from, second.from)
+  prove spanned == u.cross(gap).dot(w)
+  gap_is_along_view(u, w, gap, view.ideal(), view.line_crossing(first, second), spanned)
   scaling_keeps_sign(rise, spanned, view.ideal().dot(view.ideal()))
+}
+
+proof fn gap_is_along_view(
+  u: Ideal,
+  w: Ideal,
+  gap: Ideal,
+  view: Ideal,
+  places: Places,
+  spanned: Int,
+) {
+  require places.first == gap.cross(w).dot(view), places.second == gap.cross(u).dot(view)
+  require places.whole == u.cross(w).dot(view), spanned == u.cross(gap).dot(w)
+
+  claim places.first * u.dot(view) - places.second * w.dot(view) - places.whole * gap.dot(view)
+    == spanned * view.dot(view)
 }
 
 proof fn scaling_keeps_sign(product: Int, n: Int, positive: Int) {
