@@ -93,8 +93,27 @@ pub fn Diagram.linking_number(self, first: Int, second: Int) -> Int {
 
 // Lists every pair of loops whose linking number isn't 0, in order, with the lesser index first.
 pub fn Diagram.linking_numbers(self) -> List<Linking> {
-  @totals.keys()
-    .sorted()
+  claim every pair in result {
+    pair.number != 0 and 2 * pair.number == signed_total(@crossings, pair.first, pair.second)
+  }
+
+  claim every second in 0..@passes.size {
+    every first in 0..second {
+      signed_total(@crossings, first, second) == 0
+        or any pair in result { pair.first == first and pair.second == second }
+    }
+  }
+
+  pairs = @totals.keys().sorted()
+  prove every second in 0..@passes.size {
+    every first in 0..second {
+      signed_total(@crossings, first, second) == 0 or pairs.has((first, second))
+    }
+  } by {
+    prove @totals.has((first, second))
+  }
+
+  pairs
     .map(((first, second)) => Linking { first, second, number: @linking_number(first, second) })
     .filter(linking => linking.number != 0)
 }
