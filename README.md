@@ -1,7 +1,7 @@
 # knots
 A Stet package that finds out how closed loops in space are tangled. It projects them to a crossing diagram, computes linking numbers and three-coloring counts, and removes vertices without passing one strand through another. A coordinate can be any `Int`, and nothing is rounded.
 
-Add it to your project with `stet add DIR local/knots`, where DIR is this folder.
+Add it to your project with `stet add DIR local/knots`, where DIR is this folder. Your first release takes up to a minute longer, while it proves that the package's indexes and arithmetic can't fail.
 
 ```stet
 import local/knots { Link, Point }
@@ -52,15 +52,22 @@ These are seconds on one core, from bench/main.stet, which peaks at about 800 MB
 Coordinates that differ by more than about 2^40 need big integers, which are several times slower.
 
 ## What's proved and what's tested
-These are proved for all coordinates. Each is about one pair of shapes.
-- The determinants and fraction comparisons behind the geometry are exact.
-- Two segments with a point in common are always found to touch. A segment with a point in common with a triangle is always found to meet it.
-- Where two edges cross in a view, the test of which is over picks the one nearer the viewer.
-- A crossing's sign is the same whichever edge is named first, and flips when one is reversed.
+These are proved of the public calls, for all loops and coordinates. The claims are in knots.stet, proved.stet and src/diagram.stet. Their words are defined in src/loops.stet, src/cutting.stet and src/picture.stet, in terms of the points that edges share or seem to share.
 
-The rest is only tested.
-- That a near miss isn't taken for a touch is tested against a model of convex hulls. Finding the pairs to compare, edges that double back and refusing ambiguous views have tests of their own.
-- Linking numbers and coloring counts are tested from many views, against those of closed braids, which are worked out from the braid's word. Linking numbers are also tested against Gauss's integral, and coloring counts and verdicts against well-known knots.
-- That reversing a loop flips its linking numbers is tested on random braids. That simplifying keeps both invariants is tested on those, and on tangles crowded into small grids.
+| Proved | Where the proof stops |
+|-|-|
+| `Link(loops)` accepts loops exactly if each has three different vertices and no two strands touch. A refusal names a real fault. No `Link` has a touch, even after it's reversed or simplified. | "Touch" means sharing a rational point, which edges with integer ends do if they share any. |
+| Simplifying only cuts corners, one at a time, whose triangle no strand meets. So it never passes one strand through another. | That such cuts keep linking numbers and coloring counts is a theorem of knot theory, and is only tested here. So is that it cuts every corner that it can. |
+| No diagram has a vertex that lines up with another edge, or three edges that cross at one point. A view that's refused for a hidden vertex has one. | That a view refused for a triple crossing has one is only tested. |
+| `crossings` has every pair of edges that cross, once, and no others. Each has the nearer edge over, and the right sign. | That `passes` has the right crossings in the right order is only tested. |
+| A linking number is exactly half the total of the signed crossings, and is the same from every view. Reversing a loop flips its linking numbers, and changes no others. `linking_numbers()` has every pair whose number isn't 0, and no other. | That this list is in order, with no pair twice, is only tested. |
+| A verdict is `knotted` exactly if the count that it's based on is more than 3. | Coloring counts are only tested, and so is that a verdict counts the right loop by itself. |
+| No index is out of range, nothing overflows, and the package never calls `panic`. | It panics if you give it a loop index that's out of range, or ask for a loop's linking number with itself. Stet's own libraries are trusted, and memory can run out. |
+| Checking, simplifying and `diagram_from` always finish, and so does the elimination behind a coloring count. | The search for a clear view, in `diagram` and `verdict`, isn't proved to end. It's the one loop that `stet add` warns of. Nearly every view is clear, and it's tested on a link that spoils 29 of its choices in a row. |
 
-A loop index that's out of range panics, as does asking for a loop's linking number with itself. That two loops' signed crossings have an even total is checked on every call.
+The tests compare the package with models that share no code with it.
+- Refusals, ambiguous views, Gauss codes and the corners that simplifying leaves are tested against a model that compares every pair of edges, on tangles crowded into small grids.
+- Linking numbers, coloring counts and verdicts are tested against those of closed braids, which are worked out from the braid's word, and against well-known knots. The numbers and counts are tested from many views, and linking numbers also against Gauss's integral.
+- That simplifying keeps both invariants is tested on random braids, crowded tangles and large random knots.
+
+slow/importer.sh checks that a new program can add the package and be released. It takes over a minute, so `stet test` doesn't run it.

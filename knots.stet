@@ -2,6 +2,7 @@
 
 pub module
 
+// Importers' releases prove this again, so run slow/importer.sh after changing a proof.
 must only panic explicitly
 
 import big { Integer }
@@ -62,6 +63,7 @@ pub fn Link.reversed(self, loop_index: Int) -> Link {
 // Removes vertices whose corner triangle no strand pierces or touches, until there are no more or
 // their loop is a triangle. The loops keep their indexes, and the other vertices keep their order.
 pub fn Link.simplified(self) -> Link {
+  // The result comes from cutting corners one at a time, each while no strand met its triangle.
   claim simplifies_to(@loops, result.loops)
   claim terminates
 
