@@ -11,6 +11,8 @@ pub fn linking_number_ignores_view(link: Link, view: View, a: Int, b: Int) -> Bo
 
   own = link.diagram()
   chosen = link.diagram_from(view) catch _ { return true }
+
+  // Each diagram's crossings add up to its view's total, and clear views have the same total.
   proof {
     crossings_add_up(own.crossings, link.loops, own.view, a, b)
     crossings_add_up(chosen.crossings, link.loops, view, a, b)
@@ -30,6 +32,8 @@ pub fn reversing_flips_linking_number(link: Link, index: Int, a: Int, b: Int) ->
 
   reversed = link.reversed(index)
   (before, after) = (link.diagram(), reversed.diagram())
+
+  // The total flips in the first diagram's view, and the second's view has the same total.
   proof {
     (first, second) = if index == b { (b, a) } else { (a, b) }
     crossings_add_up(before.crossings, link.loops, before.view, first, second)

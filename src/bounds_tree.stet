@@ -50,7 +50,6 @@ pub fn BoundsTree.new(boxes: [Bounds]) -> BoundsTree {
   entries = items.map(item => Entry { item, bounds: boxes[item] })
   var nodes = List<Bounds?>.filled(2 * leaf_count, none)
   for node in reverse 1..2 * leaf_count {
-    invariant nodes.size == 2 * leaf_count
     invariant every done in node..nodes.size { is_fitted(nodes, entries, done) }
 
     refit(edit nodes, entries, node)
@@ -63,9 +62,7 @@ pub fn BoundsTree.new(boxes: [Bounds]) -> BoundsTree {
 pub fn BoundsTree.items(self) -> List<Int> {
   claim result.size == @size() and is_ordering(result)
 
-  items = @entries.map(entry => entry.item)
-  prove every item in 0..@size() { items[@entry_of_item[item]] == item }
-  items
+  @entries.map(entry => entry.item)
 }
 
 // Returns the first item whose box overlaps the given one, of those whose rank is `from` or more.
@@ -97,8 +94,6 @@ pub fn BoundsTree.partners(self, item: Int) -> List<Int> {
   bounds = @entries[@entry_of_item[item]].bounds else return []
   var partners = List<Int>(), from = 0
   while @next_overlap(bounds, from) is some(at) {
-    invariant 0 <= from <= @entries.size
-    invariant are_distinct(partners)
     invariant every other in partners { item < other < @size() and @entry_of_item[other] < from }
     invariant every done in 0..from {
       if overlaps(@entries[done].bounds, bounds) and item < @entries[done].item {
@@ -126,7 +121,6 @@ pub fn BoundsTree.set(edit self, item: Int, bounds: Bounds?) {
   @entries[at].bounds = bounds
   var node = @nodes.size / 2 + at / leaf_size
   while node > 0 {
-    invariant @nodes.size == old @nodes.size and 0 <= node < @nodes.size
     invariant every other in 1..@nodes.size { other == node or is_fitted(@nodes, @entries, other) }
 
     refit(edit @nodes, @entries, node)
@@ -152,6 +146,7 @@ fn BoundsTree.next_overlap(self, bounds: Bounds, from: Int) -> Int? {
   var width: Width = if from == 0 { first_leaf } else { 1 }
   spec var level = if from == 0 { 1 } else { first_leaf }
   while skipped * leaf_size < @entries.size {
+    // Nothing that has been skipped overlaps the box.
     invariant 0 <= skipped <= first_leaf and all_miss(@entries, bounds, from, skipped * leaf_size)
     invariant skipped == first_leaf or Span { node, level, skipped, width }.is_in_tree(first_leaf)
     decreases (max(@entries.size - skipped, 0), width)
@@ -160,7 +155,6 @@ fn BoundsTree.next_overlap(self, bounds: Bounds, from: Int) -> Int? {
     proof span_is_in_range(span, first_leaf)
     if overlaps(@nodes[node], bounds) {
       if width > 1 {
-        proof halves_are_in_tree(span, first_leaf)
         node *= 2
         width /= 2
         spec level *= 2
@@ -169,8 +163,6 @@ fn BoundsTree.next_overlap(self, bounds: Bounds, from: Int) -> Int? {
 
       start = skipped * leaf_size
       for at in max(start, from)..min(start + leaf_size, @entries.size) {
-        invariant all_miss(@entries, bounds, from, at)
-
         if overlaps(@entries[at].bounds, bounds) { return at }
       }
     } else {
@@ -210,10 +202,6 @@ fn refit(edit nodes: [Bounds?], entries: [Entry], node: Int) {
     // The last leaves may have fewer entries than the others, or none.
     start = (node - first_leaf) * leaf_size
     for at in start..min(start + leaf_size, entries.size) {
-      invariant every done in start..min(at, entries.size) {
-        encloses(around, entries[done].bounds)
-      }
-
       around = union(around, entries[at].bounds)
     }
   }
@@ -235,13 +223,7 @@ fn positions_in(items: [Int]) -> List<Int> {
   }
 
   var positions = List.filled(items.size, 0)
-  for at, item in items {
-    invariant positions.size == items.size
-    invariant every done in 0..at { positions[items[done]] == done }
-
-    positions[item] = at
-  }
-
+  for at, item in items { positions[item] = at }
   positions
 }
 
@@ -263,8 +245,6 @@ fn has_each_position_once(items: [Int]) -> Bool {
 
   var is_seen = List.filled(items.size, false)
   for at, item in items {
-    invariant is_seen.size == items.size and are_distinct(items[..at])
-    invariant every done in items[..at] { 0 <= done < items.size }
     invariant every other in 0..items.size { is_seen[other] == items[..at].has(other) }
 
     if is_seen.get(item) != false { return false }

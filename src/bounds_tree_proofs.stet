@@ -91,13 +91,6 @@ proof fn span_is_in_range(span: Span, leaf_count: Int) {
   }
 }
 
-proof fn halves_are_in_tree(span: Span, leaf_count: Int) {
-  require span.is_in_tree(leaf_count), span.width > 1
-
-  claim span.width % 2 == 0
-  claim span.left().is_in_tree(leaf_count) and span.right().is_in_tree(leaf_count)
-}
-
 proof fn subtree_misses(tree: BoundsTree, bounds: Bounds, span: Span) {
   leaf_count = tree.nodes.size / 2
   (start, end) = (span.skipped * leaf_size, (span.skipped + span.width) * leaf_size)
@@ -108,10 +101,7 @@ proof fn subtree_misses(tree: BoundsTree, bounds: Bounds, span: Span) {
 
   claim all_miss(tree.entries, bounds, start, end)
 
-  span_is_in_range(span, leaf_count)
-  prove is_fitted(tree.nodes, tree.entries, span.node)
   if span.width > 1 {
-    halves_are_in_tree(span, leaf_count)
     subtree_misses(tree, bounds, span.left())
     subtree_misses(tree, bounds, span.right())
   }

@@ -106,7 +106,6 @@ proof fn reaches_plane(segment: Segment, triangle: Triangle, weights: Weights) {
 
   volumes_balance(segment, triangle, weights, triangle.a, triangle.b, triangle.c)
   corners_span_nothing(triangle.a, triangle.b, triangle.c)
-  ranges_overlap(weights, from, to, 0, 0, 0)
 }
 
 // The volume that the segment spans with each side is in proportion to the far corner's weight.
@@ -123,6 +122,8 @@ proof fn volumes_follow_weights(segment: Segment, triangle: Triangle, weights: W
 
   (from, to) = (segment.from, segment.to)
   Triangle { a, b, c } = triangle
+
+  // The common point is in each plane through the segment and a corner.
   volumes_balance(segment, triangle, weights, from, to, a)
   volumes_balance(segment, triangle, weights, from, to, b)
   volumes_balance(segment, triangle, weights, from, to, c)
@@ -152,26 +153,6 @@ proof fn volumes_balance(
     volume(p, q, r, triangle.b),
     volume(p, q, r, triangle.c),
   )
-
-  heights_balance(segment, triangle, weights, p, arrow(p, q).cross(arrow(p, r)))
-}
-
-proof fn heights_balance(
-  segment: Segment,
-  triangle: Triangle,
-  weights: Weights,
-  base: Point,
-  up: Ideal,
-) {
-  require share_point(segment, triangle, weights)
-
-  claim weights.balance(
-    up.dot(arrow(base, segment.from)),
-    up.dot(arrow(base, segment.to)),
-    up.dot(arrow(base, triangle.a)),
-    up.dot(arrow(base, triangle.b)),
-    up.dot(arrow(base, triangle.c)),
-  )
 }
 
 proof fn corners_span_nothing(p: Point, q: Point, r: Point) {
@@ -200,6 +181,4 @@ proof fn touching_segments_are_coplanar(segment: Segment, sliver: Triangle, weig
   claim volume(segment.from, segment.to, sliver.a, sliver.b) == 0
 
   volumes_follow_weights(segment, sliver, weights)
-  prove volume(segment.from, segment.to, sliver.c, sliver.a)
-    == -volume(segment.from, segment.to, sliver.a, sliver.b)
 }

@@ -45,22 +45,6 @@ pub proof fn link_starts_sound(tangle: Tangle, loops: [List<Point>]) {
   claim tangle.is_sound()
 
   edges_are_joined(edges, loops)
-  prove tangle.is_in_range()
-  prove every at in 0..edges.size { tangle.is_chained(at) } by {
-    prove is_true_edge(edges, loops, at) and is_joined(edges, at)
-    prove every other in 0..edges.size {
-      if tangle.is_in_loop(other, edges[at].id.loop_index) {
-        not is_on_the_way(at, other, edges[at].next)
-      }
-    } by {
-      prove is_true_edge(edges, loops, other)
-      prove not is_on_the_way(
-        edges[at].id.vertex,
-        edges[other].id.vertex,
-        edges[edges[at].next].id.vertex,
-      )
-    }
-  }
 
   prove every i in 0..edges.size {
     every j in 0..edges.size { tangle.are_apart(i, j) }
@@ -69,26 +53,9 @@ pub proof fn link_starts_sound(tangle: Tangle, loops: [List<Point>]) {
   }
 
   prove every index in 0..loops.size { tangle.has_edge(index) } by {
-    prove has_three_vertices(loops[index])
-    if edges.find_where(edge => edge.id.loop_index == index) is some(at) {
-      prove tangle.is_in_loop(at, index)
-    } else {
+    if edges.find_where(edge => edge.id.loop_index == index) is some(at) {} else {
       short_loop_lacks_vertices(edges, loops, index)
     }
-  }
-}
-
-proof fn one_edge_leads_in(tangle: Tangle, i: Int, j: Int) {
-  require tangle.is_sound(), tangle.is_live(i), tangle.is_live(j)
-
-  claim tangle.is_live(tangle.next(i))
-  claim i == j or tangle.next(i) != tangle.next(j)
-
-  prove tangle.is_chained(i) and tangle.is_chained(j)
-
-  if tangle.next(i) == tangle.next(j) {
-    prove not is_on_the_way(i, j, tangle.next(i))
-    prove not is_on_the_way(j, i, tangle.next(j))
   }
 }
 
@@ -125,13 +92,9 @@ pub proof fn other_keeps_off(tangle: Tangle, other: Int, corner: Int) {
   )
 
   next = tangle.next(corner)
-  corner_is_open(tangle, corner)
-  one_edge_leads_in(tangle, other, corner)
   prove tangle.is_chained(other)
     and tangle.are_apart(other, corner)
     and tangle.are_apart(other, next)
-  prove is_joined(tangle.edges, other)
-  prove not touch_in(tangle.edges, other, corner) and not touch_in(tangle.edges, other, next)
 }
 
 pub proof fn flat_corner_is_clear(tangle: Tangle, corner: Int) {
@@ -157,11 +120,8 @@ pub proof fn cut_stays_sound(tangle: Tangle, corner: Int) {
 
   corner_is_open(tangle, corner)
   (cut, size) = (tangle.cut(corner), tangle.edges.size)
-  prove cut.is_in_range()
   prove every at in 0..size {
     if cut.is_live(at) { cut.is_chained(at) }
-  } by {
-    cut_stays_chained(tangle, corner, at)
   }
 
   prove every i in 0..size {
@@ -169,34 +129,6 @@ pub proof fn cut_stays_sound(tangle: Tangle, corner: Int) {
   } by {
     cut_stays_apart(tangle, corner, i, j)
   }
-
-  prove every index in 0..tangle.loop_count { cut.has_edge(index) } by {
-    cut_keeps_loop(tangle, corner, index)
-  }
-}
-
-proof fn cut_keeps_loop(tangle: Tangle, corner: Int, index: Int) {
-  require tangle.is_sound(), tangle.can_spare(corner), 0 <= index < tangle.loop_count
-
-  claim tangle.cut(corner).has_edge(index)
-
-  prove tangle.has_edge(index) and tangle.is_chained(corner)
-  prove every at in 0..tangle.edges.size {
-    if tangle.is_in_loop(at, index) { tangle.cut(corner).has_edge(index) }
-  } by {
-    prove tangle.cut(corner).is_in_loop(if at == tangle.next(corner) { corner } else { at }, index)
-  }
-}
-
-proof fn cut_stays_chained(tangle: Tangle, corner: Int, at: Int) {
-  require tangle.is_sound(), tangle.can_spare(corner), tangle.cut(corner).is_live(at)
-
-  claim tangle.cut(corner).is_chained(at)
-
-  corner_is_open(tangle, corner)
-  one_edge_leads_in(tangle, at, corner)
-  prove tangle.is_chained(at) and tangle.is_chained(tangle.next(corner))
-  cases at == corner
 }
 
 proof fn cut_stays_apart(tangle: Tangle, corner: Int, i: Int, j: Int) {
@@ -214,15 +146,11 @@ proof fn cut_stays_apart(tangle: Tangle, corner: Int, i: Int, j: Int) {
   other = if i == corner { j } else { i }
   (segment, joints) = (tangle.edges[other].segment, tangle.joints(other, corner))
   corner_is_open(tangle, corner)
-  prove not tangle.blocks(other, corner)
   shortcut_is_untouched(segment, tangle.triangle(corner), joints)
-  prove not touch_in(cut.edges, other, corner)
   touching_is_mutual(cut.edges[corner].segment, segment, Joints {
     first_leads: joints.second_leads,
     second_leads: joints.first_leads,
   })
-
-  prove not touch_in(cut.edges, corner, other)
 }
 
 pub proof fn sound_tangle_is_link(tangle: Tangle, loops: [List<Point>]) {
@@ -254,14 +182,6 @@ proof fn next_is_kept_next(tangle: Tangle, index: Int, vertex: Int) {
 
   claim tangle.is_in_loop(kept[vertex], index)
   claim tangle.next(kept[vertex]) == kept[following] and is_joined(tangle.edges, kept[vertex])
-
-  at = kept[vertex]
-  prove tangle.is_in_loop(at, index) and tangle.is_in_loop(kept[following], index)
-  prove tangle.is_chained(at)
-  prove tangle.is_in_loop(tangle.next(at), index)
-  prove not is_on_the_way(at, kept[following], tangle.next(at))
-  prove kept.has(tangle.next(at))
-  if kept.find(tangle.next(at)) is some(found) { prove found == following }
 }
 
 proof fn vertex_starts_edge(tangle: Tangle, loops: [List<Point>], id: EdgeId) {
@@ -271,7 +191,6 @@ proof fn vertex_starts_edge(tangle: Tangle, loops: [List<Point>], id: EdgeId) {
 
   claim tangle.is_in_loop(at, id.loop_index) and segment_at(loops, id) == tangle.edges[at].segment
 
-  prove tangle.start_at(tangle.kept(id.loop_index, tangle.edges.size), loops[id.loop_index])
   next_is_kept_next(tangle, id.loop_index, id.vertex)
 }
 
@@ -290,12 +209,8 @@ proof fn next_leads_on(tangle: Tangle, loops: [List<Point>], first: EdgeId, seco
   (index, points) = (first.loop_index, loops[first.loop_index])
   following = if first.vertex + 1 < points.size { first.vertex + 1 } else { 0 }
   prove tangle.start_at(tangle.kept(index, tangle.edges.size), points)
-  vertex_starts_edge(tangle, loops, second)
   next_is_kept_next(tangle, index, first.vertex)
   next_is_kept_next(tangle, index, following)
-  prove not is_repeated(points, following)
-  prove leads_to(loops, first, second)
-    == (second.loop_index == index and second.vertex == following)
 }
 
 proof fn kept_edges_are_apart(tangle: Tangle, loops: [List<Point>], first: EdgeId, second: EdgeId) {
@@ -305,13 +220,10 @@ proof fn kept_edges_are_apart(tangle: Tangle, loops: [List<Point>], first: EdgeI
 
   if not is_vertex(loops, first) or not is_vertex(loops, second) { return }
   vertex_starts_edge(tangle, loops, first)
-  vertex_starts_edge(tangle, loops, second)
-  next_leads_on(tangle, loops, first, second)
   next_leads_on(tangle, loops, second, first)
   i = tangle.position(first.loop_index, first.vertex)
   j = tangle.position(second.loop_index, second.vertex)
   prove tangle.are_apart(i, j)
-  prove i == j or not touch_in(tangle.edges, i, j)
 }
 
 proof fn loop_keeps_three(tangle: Tangle, loops: [List<Point>], index: Int) {
@@ -321,10 +233,6 @@ proof fn loop_keeps_three(tangle: Tangle, loops: [List<Point>], index: Int) {
 
   (kept, points) = (tangle.kept(index, tangle.edges.size), loops[index])
   prove tangle.has_edge(index) and tangle.start_at(kept, points)
-  prove kept.size > 0
   next_is_kept_next(tangle, index, 0)
   corner_is_open(tangle, kept[0])
-  next_is_kept_next(tangle, index, 1)
-  prove kept.size > 2
-  three_vertices(points, points[0], points[1], points[2])
 }

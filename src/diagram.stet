@@ -109,8 +109,6 @@ pub fn Diagram.linking_numbers(self) -> List<Linking> {
     every first in 0..second {
       signed_total(@crossings, first, second) == 0 or pairs.has((first, second))
     }
-  } by {
-    prove @totals.has((first, second))
   }
 
   pairs
@@ -123,6 +121,7 @@ pub fn Diagram.linking_numbers(self) -> List<Linking> {
 // for 40 separate rings is already too large for an Int.
 pub fn Diagram.coloring_count(self) -> Integer { count_colorings(@passes, @crossings.size) }
 
+// Only the claims use the number of loops.
 fn sign_totals(crossings: [Crossing], _loop_count: Size) -> Map<(Int, Int), Int> {
   proved require every crossing in crossings { crossing.is_in_range(_loop_count) }
 
@@ -137,12 +136,6 @@ fn sign_totals(crossings: [Crossing], _loop_count: Size) -> Map<(Int, Int), Int>
   for at, crossing in crossings {
     invariant every pair, total in totals {
       0 <= pair.0 < pair.1 < _loop_count and -at <= total <= at
-    }
-
-    invariant every pair: (Int, Int) {
-      if pair.0 < pair.1 {
-        (totals.get(pair) else 0) == signed_total(crossings[..at], pair.0, pair.1)
-      }
     }
 
     (over, under) = (crossing.over.loop_index, crossing.under.loop_index)

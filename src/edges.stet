@@ -81,11 +81,7 @@ pub fn edges_of(loops: [List<Point>]) -> List<Edge> {
   claim are_edges_of(result, loops)
 
   var edges = List<Edge>()
-  for loop_index in 0..loops.size {
-    invariant lists_first_loops(edges, loops, loop_index)
-
-    add_loop(edit edges, loops, loop_index)
-  }
+  for loop_index in 0..loops.size { add_loop(edit edges, loops, loop_index) }
 
   edges
 }
@@ -99,8 +95,8 @@ fn add_loop(edit edges: List<Edge>, loops: [List<Point>], loop_index: Int) {
   points = loops[loop_index]
   first = edges.size
   for vertex, from in points {
-    invariant first <= edges.size and edges[..first] == old edges
-    invariant is_open_chain(edges, loops, loop_index, first, vertex)
+    // Each edge leads to the one after it, until the last is joined to the first below.
+    invariant first <= edges.size and is_open_chain(edges, loops, loop_index, first, vertex)
 
     to = points[if vertex + 1 < points.size { vertex + 1 } else { 0 }]
     if from == to { continue }
@@ -131,10 +127,7 @@ pub fn validate(loops: [List<Point>]) fails Refusal {
   edges = edges_of(loops)
   if find_short_loop(edges, loops) is some(index) { fail :too_few_vertices(index) }
   proof edges_are_joined(edges, loops)
-  if find_touch(edges) is some((i, j)) {
-    proof touches_match(edges, loops, i, j)
-    fail :touching(edges[i].id, edges[j].id)
-  }
+  if find_touch(edges) is some((i, j)) { fail :touching(edges[i].id, edges[j].id) }
 
   proof apart_edges_make_link(edges, loops)
 }
@@ -153,7 +146,6 @@ fn find_short_loop(edges: [Edge], loops: [List<Point>]) -> Int? {
 
   var is_short = List.filled(loops.size, true)
   for at, edge in edges {
-    invariant is_short.size == loops.size
     invariant every index in 0..loops.size { is_short[index] or has_edge(edges, index) }
     invariant every done in 0..at {
       if is_short[edges[done].id.loop_index] { edges[edges[done].next].next == done }

@@ -97,24 +97,10 @@ proof fn closing_lists_loop(
 
   claim lists_first_loops(closed, loops, loop_index + 1)
 
-  prove every at in 0..first {
-    is_true_edge(closed, loops, at) and closed[at].id.loop_index < loop_index
-  } by {
-    prove is_true_edge(open[..first], loops, at)
-  }
-
-  prove every at in first..open.size { is_true_edge(closed, loops, at) }
-  prove are_in_order(closed)
   prove every id: EdgeId {
     if is_edge(loops, id) and id.loop_index <= loop_index { lists(closed, id) }
   } by {
-    if id.loop_index == loop_index {
-      chain_lists(open, loops, id, first, first)
-    } else {
-      prove lists(open[..first], id)
-    }
-
-    prove lists(open, id)
+    if id.loop_index == loop_index { chain_lists(open, loops, id, first, first) }
   }
 }
 
@@ -136,8 +122,6 @@ pub proof fn edges_are_joined(edges: [Edge], loops: [List<Point>]) {
 
   prove every at in 0..edges.size { is_joined(edges, at) } by {
     Edge { id, next, .. } = edges[at]
-    prove is_true_edge(edges, loops, at)
-    prove is_true_edge(edges, loops, next)
     repeats_stay(loops[id.loop_index], id.vertex, edges[next].id.vertex, edges[next].id.vertex)
   }
 }
@@ -147,20 +131,12 @@ pub proof fn next_is_led_to(edges: [Edge], loops: [List<Point>], i: Int, j: Int)
 
   claim (edges[i].next == j) == leads_to(loops, edges[i].id, edges[j].id)
   claim (i == j) == (edges[i].id == edges[j].id)
-
-  prove is_true_edge(edges, loops, i) and is_true_edge(edges, loops, j)
-  prove is_true_edge(edges, loops, edges[i].next)
 }
 
 pub proof fn touches_match(edges: [Edge], loops: [List<Point>], i: Int, j: Int) {
   require are_edges_of(edges, loops), 0 <= i < edges.size, 0 <= j < edges.size
 
   claim strands_touch(loops, edges[i].id, edges[j].id) == (i != j and touch_in(edges, i, j))
-
-  prove is_true_edge(edges, loops, i) and is_true_edge(edges, loops, j)
-
-  next_is_led_to(edges, loops, i, j)
-  next_is_led_to(edges, loops, j, i)
 }
 
 proof fn ways_to_touch(first: Segment, second: Segment, first_leads: Bool, second_leads: Bool) {
@@ -177,13 +153,11 @@ proof fn ways_to_touch(first: Segment, second: Segment, first_leads: Bool, secon
   claim if not (first_leads or second_leads) { touches == segments_touch(first, second) }
 
   doubles_back_is_exact(first.from, first.to, second.to)
-  doubles_back_is_exact(second.from, second.to, first.to)
   segments_touch_is_exact(first, second)
   touching_is_mutual(first, second, Joints { second_leads: true })
   touching_is_mutual(second, first, Joints { first_leads: true })
   if first_leads and second_leads {
     middles = Places { first: 1, second: 1, whole: 2 }
-    touches_there(first, second, Joints { first_leads, second_leads }, middles)
     touches_there(first, second, Joints { first_leads }, middles)
   }
 }
@@ -192,8 +166,6 @@ proof fn touching_edges_overlap(edges: [Edge], i: Int, j: Int) {
   require are_joined(edges), 0 <= i < edges.size, 0 <= j < edges.size
 
   claim if touch_in(edges, i, j) { edges[j].bounds().overlaps(edges[i].bounds()) }
-
-  prove is_joined(edges, i) and is_joined(edges, j)
 
   segments_touch_is_exact(edges[i].segment, edges[j].segment)
 }
@@ -215,11 +187,8 @@ pub proof fn pair_is_apart(edges: [Edge], i: Int, j: Int) {
 
   claim i == j or not touch_in(edges, i, j)
 
-  prove is_apart_from_later(edges, i) and is_apart_from_later(edges, j)
-
   joints = Joints { first_leads: edges[i].next == j, second_leads: edges[j].next == i }
   touching_is_mutual(edges[i].segment, edges[j].segment, joints)
-  if j < i { prove not touch_in(edges, j, i) }
 }
 
 proof fn apart_edges_make_link(edges: [Edge], loops: [List<Point>]) {
@@ -229,7 +198,6 @@ proof fn apart_edges_make_link(edges: [Edge], loops: [List<Point>]) {
   claim is_link(loops)
 
   prove every index in 0..loops.size { has_three_vertices(loops[index]) } by {
-    prove has_edge(edges, index)
     if edges.find_where(edge => edge.id.loop_index == index) is some(at) {
       corner_has_three_vertices(edges, loops, at)
     }
@@ -282,8 +250,6 @@ pub proof fn short_loop_lacks_vertices(edges: [Edge], loops: [List<Point>], inde
 
   points = loops[index]
   if edges.find_where(edge => edge.id.loop_index == index) is some(at) {
-    prove is_true_edge(edges, loops, at)
-    prove is_true_edge(edges, loops, edges[at].next)
     two_edges_have_two_vertices(points, edges[at].id.vertex, edges[edges[at].next].id.vertex)
   } else if not points.is_empty() {
     prove every vertex in 0..points.size { is_repeated(points, vertex) } by {

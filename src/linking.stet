@@ -161,7 +161,6 @@ pub proof fn reversing_keeps_clear(
     every j in 0..other.size { is_clear_pair(view, edge_at(backward, i), edge_at(other, j)) }
   } by {
     edge = edge_at(forward, mirrored(i, forward.size))
-    prove edge_at(backward, i) == edge.reversed() and is_seen_clearly(view, edge, other)
     reversed_pair_is_clear(view, edge, edge_at(other, j))
   }
 }
@@ -172,10 +171,8 @@ proof fn reversed_pair_is_clear(view: View, first: Segment, second: Segment) {
   claim is_clear_pair(view, first.reversed(), second)
 
   reversing_flips_sign(view, first, second)
-  reversing_keeps_crossing(view, first, second)
   reversing_keeps_crossing(view, first.reversed(), second)
   reversing_keeps_hiding(view, first, second.from)
-  reversing_keeps_hiding(view, first, second.to)
 }
 
 proof fn reversing_flips_edge_total(view: View, edge: Segment, points: [Point]) {

@@ -15,10 +15,7 @@ pub proof fn repeats_stay(points: [Point], from: Int, at: Int, to: Int) {
   claim points[at] == point_after(points, from)
 
   before = if at == 0 { points.size - 1 } else { at - 1 }
-  if before != from {
-    prove is_repeated(points, before)
-    repeats_stay(points, from, before, to)
-  }
+  if before != from { repeats_stay(points, from, before, to) }
 }
 
 pub proof fn one_loop_is_link(loops: [List<Point>], alone: [List<Point>], loop_index: Int) {
@@ -70,23 +67,10 @@ pub proof fn reversing_keeps_link(before: [List<Point>], after: [List<Point>], i
 
   claim is_link(after)
 
-  prove has_three_vertices(before[index])
-
-  reversing_keeps_vertices(before[index], after[index])
   prove every first: EdgeId {
     every second: EdgeId { not strands_touch(after, first, second) }
   } by {
     touch_was_there_before(before, after, index, first, second)
-  }
-}
-
-proof fn reversing_keeps_vertices(forward: [Point], backward: [Point]) {
-  require are_opposite(forward, backward), has_three_vertices(forward)
-
-  claim has_three_vertices(backward)
-
-  prove every at in 0..forward.size { backward.has(forward[at]) } by {
-    prove backward[forward.size - 1 - at] == forward[at]
   }
 }
 
@@ -129,7 +113,6 @@ proof fn touch_was_there_before(
   reversing_keeps_touch(one, other, joints)
   if first.loop_index == index and second.loop_index == index {
     reversing_keeps_repeats(before[index], points, first.vertex, second.vertex)
-    reversing_keeps_repeats(before[index], points, second.vertex, first.vertex)
   }
 }
 
@@ -140,12 +123,4 @@ proof fn reversing_keeps_repeats(forward: [Point], backward: [Point], from: Int,
 
   claim only_repeats(backward, from, to)
     == only_repeats(forward, mirrored(to, size), mirrored(from, size))
-
-  prove every at in 0..size {
-    is_repeated(backward, at) == is_repeated(forward, mirrored(at, size))
-  }
-
-  prove every at in 0..size {
-    is_repeated(forward, at) == is_repeated(backward, mirrored(at, size))
-  }
 }

@@ -104,9 +104,7 @@ fn System.cost(self, unknown: Int, pivot: Int) -> i128 {
   claim result < ample_budget
 
   var total = i128(0)
-  for at, row in @rows_with[unknown] {
-    invariant 0 <= total <= i128(at) * (1 << 49)
-
+  for row in @rows_with[unknown] {
     if row != pivot { total += @rows[row].size + @rows[pivot].size }
   }
 

@@ -20,7 +20,6 @@ pub fn find_overpasses(edges: [Edge], view: View) -> List<Overpass> fails Ambigu
   items = tree.items()
   var found = List<Overpass>()
   for at, i in items {
-    invariant are_true(found, edges, view) and have_no_repeat(found)
     invariant every overpass in found { items[..at].has(overpass.lesser()) }
     invariant every done in items[..at] { is_settled(found, edges, view, done) }
 
@@ -55,13 +54,9 @@ fn add_overpasses(edit found: List<Overpass>, edges: [Edge], view: View, i: Int,
   claim every at in old found.size..found.size { found[at].lesser() == i }
 
   for at, j in partners {
-    invariant are_true(found, edges, view) and have_no_repeat(found)
-    invariant (old found).is_prefix_of(found)
     invariant every new in old found.size..found.size {
       found[new].lesser() == i and partners[..at].has(found[new].greater())
     }
-
-    invariant every done in partners[..at] { are_settled(found, edges, view, i, done) }
 
     if overpass_between(edges, view, i, j) is some(overpass) { found.push(overpass) }
   }
@@ -83,7 +78,6 @@ fn overpass_between(edges: [Edge], view: View, i: Int, j: Int) -> Overpass? fail
   if not view.shows_crossing(first, second) { return none }
 
   proof if are_apart(edges) {
-    pair_is_apart(edges, i, j)
     joints = Joints { first_leads: edges[i].next == j, second_leads: edges[j].next == i }
     one_passes_over(view, first, second, joints)
     hands_are_opposite(view, first, second)

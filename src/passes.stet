@@ -51,15 +51,14 @@ pub fn passes_of(
     }
 
     along = passes_along(edge, encounters[start..end], edges, view)
-    proof run_adds_no_tie(encounters, edges, view, start, end)
     passes[edges[edge].id.loop_index].append(along)
     start = end
   }
 
-  proof no_tie_means_no_triple(encounters, overpasses, edges, view)
   passes
 }
 
+// Only the claims use the number of edges.
 fn sorted_encounters(overpasses: [Overpass], _edge_count: Size) -> List<Encounter> {
   proved require every each in overpasses {
     0 <= each.over < _edge_count and 0 <= each.under < _edge_count
@@ -71,10 +70,6 @@ fn sorted_encounters(overpasses: [Overpass], _edge_count: Size) -> List<Encounte
 
   var encounters = List<Encounter>()
   for crossing, Overpass { over, under, .. } in overpasses {
-    invariant encounters.size == 2 * crossing
-    invariant have_both_sides(encounters, overpasses[..crossing])
-    invariant every each in encounters { each.is_in_range(_edge_count, overpasses.size) }
-
     encounters.push(Encounter { edge: over, other: under, pass: Pass { crossing, is_over: true } })
     encounters.push(Encounter { edge: under, other: over, pass: Pass { crossing, is_over: false } })
   }
@@ -116,9 +111,7 @@ fn ascending_order(places: [Fraction]) -> List<Int> {
   claim result.size == places.size and is_ordering(result)
 
   var order = List.filled_by(places.size, at => at)
-  spec unsorted = order
   order.sort_with((a, b) => places[a].compare(places[b]) < 0)
-  proof shuffling_keeps_ordering(order, unsorted)
   order
 }
 
@@ -130,8 +123,6 @@ fn find_tie(places: [Fraction], order: [Int]) -> (Int, Int)? {
   claim if result is none { rise(places, order, order.size) }
 
   for at in 1..order.size {
-    invariant rise(places, order, min(at, order.size))
-
     (a, b) = (order[at - 1], order[at])
     if places[a].compare(places[b]) >= 0 { return (a, b) }
   }

@@ -32,47 +32,6 @@ spec fn have_both_sides(encounters: [Encounter], overpasses: [Overpass]) -> Bool
   }
 }
 
-proof fn run_adds_no_tie(encounters: [Encounter], edges: [Edge], view: View, start: Int, end: Int) {
-  require are_sorted(encounters), 0 <= start < end <= encounters.size
-  require start == 0 or encounters[start - 1].edge < encounters[start].edge
-  require have_no_tie(encounters[..start], edges, view),
-    have_no_tie(encounters[start..end], edges, view)
-
-  claim have_no_tie(encounters[..end], edges, view)
-
-  prove every a in 0..start {
-    every b in start..end { encounters[a].edge < encounters[b].edge }
-  }
-}
-
-proof fn no_tie_means_no_triple(
-  encounters: [Encounter],
-  overpasses: [Overpass],
-  edges: [Edge],
-  view: View,
-) {
-  require have_no_tie(encounters, edges, view), have_both_sides(encounters, overpasses)
-
-  claim has_no_triple(overpasses, edges, view)
-
-  prove every i in 0..edges.size {
-    every j in 0..edges.size {
-      if is_listed(overpasses, i, j) { has_encounter(encounters, i, j) }
-    }
-  }
-}
-
-proof fn shuffling_keeps_ordering(order: [Int], unsorted: [Int]) {
-  require is_permutation(order, unsorted), every at in 0..unsorted.size { unsorted[at] == at }
-
-  claim is_ordering(order)
-
-  prove every at in 0..order.size { order.has(at) } by {
-    prove unsorted[at] == at
-    prove unsorted.has(at)
-  }
-}
-
 // The numerator of the first fraction less the second.
 spec fn excess(first: Fraction, second: Fraction) -> Int {
   first.numerator.value() * second.denominator.value()
@@ -157,7 +116,6 @@ proof fn rise_goes_on(places: [Fraction], order: [Int], i: Int, j: Int) {
   claim is_less(places[order[i]], places[order[j]])
 
   (first, middle, last) = (places[order[i]], places[order[j - 1]], places[order[j]])
-  prove is_less(middle, last)
   if i < j - 1 {
     rise_goes_on(places, order, i, j - 1)
     less_is_transitive(first, middle, last)

@@ -66,7 +66,6 @@ pub fn project(loops: [List<Point>], view: View) -> Projection fails Ambiguity {
     sign: each.sign,
   })
 
-  proof no_start_is_hidden(overpasses, edges, loops, view)
   proof if is_link(loops) {
     overpasses_are_the_crossings(crossings, overpasses, edges, loops, view)
   }

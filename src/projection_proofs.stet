@@ -15,20 +15,6 @@ spec fn names(crossing: Crossing, overpass: Overpass, edges: [Edge]) -> Bool {
     and crossing.sign == overpass.sign
 }
 
-proof fn no_start_is_hidden(found: [Overpass], edges: [Edge], loops: [List<Point>], view: View) {
-  require are_edges_of(edges, loops), are_all_settled(found, edges, view)
-
-  claim every a: EdgeId {
-    every b: EdgeId { not is_start_hidden(loops, view, a, b) }
-  } by {
-    if position_of(edges, a) is some(i) and position_of(edges, b) is some(j) {
-      prove is_true_edge(edges, loops, i) and is_true_edge(edges, loops, j)
-      next_is_led_to(edges, loops, j, i)
-      pair_is_settled(found, edges, view, i, j)
-    }
-  }
-}
-
 proof fn named_start_is_hidden(
   ambiguity: Ambiguity,
   edges: [Edge],
@@ -38,17 +24,6 @@ proof fn named_start_is_hidden(
   require are_edges_of(edges, loops), names_hidden_start(ambiguity, edges, view)
 
   claim ambiguity is :hidden_vertex(a, b) and is_start_hidden(loops, view, a, b)
-
-  prove every i in 0..edges.size {
-    every j in 0..edges.size {
-      if i != j and hides_start(edges, view, i, j) {
-        is_start_hidden(loops, view, edges[i].id, edges[j].id)
-      }
-    }
-  } by {
-    prove is_true_edge(edges, loops, i) and is_true_edge(edges, loops, j)
-    next_is_led_to(edges, loops, j, i)
-  }
 }
 
 proof fn pair_is_settled(found: [Overpass], edges: [Edge], view: View, i: Int, j: Int) {
@@ -60,9 +35,6 @@ proof fn pair_is_settled(found: [Overpass], edges: [Edge], view: View, i: Int, j
   }
 
   crossing_is_mutual(view, edges[i].segment, edges[j].segment)
-  prove is_settled(found, edges, view, i) and is_settled(found, edges, view, j)
-  if i < j { prove are_settled(found, edges, view, i, j) }
-  if j < i { prove are_settled(found, edges, view, j, i) }
 }
 
 proof fn overpasses_are_the_crossings(
@@ -80,10 +52,6 @@ proof fn overpasses_are_the_crossings(
   claim are_crossings_of(crossings, loops, view)
 
   link_has_apart_edges(edges, loops)
-  prove every at in 0..found.size { is_true_crossing(crossings[at], loops, view) } by {
-    prove found[at].is_true(edges, view) and names(crossings[at], found[at], edges)
-    prove is_true_edge(edges, loops, found[at].over) and is_true_edge(edges, loops, found[at].under)
-  }
 
   prove every a: EdgeId {
     every b: EdgeId {
@@ -91,11 +59,7 @@ proof fn overpasses_are_the_crossings(
     }
   } by {
     if position_of(edges, a) is some(i) and position_of(edges, b) is some(j) {
-      prove is_true_edge(edges, loops, i) and is_true_edge(edges, loops, j)
       pair_is_settled(found, edges, view, i, j)
-      if found.find_where(overpass => overpass.joins(min(i, j), max(i, j))) is some(at) {
-        prove is_between(crossings[at], a, b)
-      }
     }
   }
 
@@ -103,8 +67,6 @@ proof fn overpasses_are_the_crossings(
     every i in 0..j {
       not is_between(crossings[i], crossings[j].over, crossings[j].under)
     }
-  } by {
-    prove names(crossings[i], found[i], edges) and names(crossings[j], found[j], edges)
   }
 }
 
@@ -121,8 +83,6 @@ proof fn no_crossing_is_triple(found: [Overpass], edges: [Edge], loops: [List<Po
     if position_of(edges, a) is some(i)
         and position_of(edges, b) is some(j)
         and position_of(edges, c) is some(k) {
-      prove is_true_edge(edges, loops, i) and is_true_edge(edges, loops, j)
-      prove is_true_edge(edges, loops, k)
       triple_crossing_is_a_tie(view, edges[i].segment, edges[j].segment, edges[k].segment)
       pair_is_settled(found, edges, view, i, j)
       pair_is_settled(found, edges, view, i, k)

@@ -135,7 +135,6 @@ fn Strands.obstacle(self, corner: Int) -> Int? {
   bounds = triangle.bounds()
   var searched = 0
   while @tree.find(bounds, searched) is some(found) {
-    invariant 0 <= searched <= @edges.size
     invariant every other in 0..@edges.size {
       if tangle.is_sound()
           and @tree.ranks_below(other, searched)

@@ -63,7 +63,6 @@ proof fn pair_is_clear(loops: [List<Point>], view: View, first: EdgeId, second: 
   vertex_is_shown(loops, view, first, second.loop_index, other.from)
   vertex_is_shown(loops, view, first, second.loop_index, other.to)
   vertex_is_shown(loops, view, second, first.loop_index, one.from)
-  vertex_is_shown(loops, view, second, first.loop_index, one.to)
   if view.crosses(one, other) {
     point_crosses_nothing(view, one, other)
     prove not strands_touch(loops, first, second)
@@ -131,7 +130,6 @@ proof fn loop_never_leaves(points: [Point], start: Int, at: Int) {
   if at == start { return }
   before = if at == 0 { points.size - 1 } else { at - 1 }
   loop_never_leaves(points, start, before)
-  prove point_after(points, before) == points[start]
 }
 
 pub proof fn crossings_add_up(
@@ -147,9 +145,7 @@ pub proof fn crossings_add_up(
 
   all = Block { a, b, rows: (0, loops[a].size), columns: (0, loops[b].size) }
   rows_add_up(crossings, loops, view, all)
-  prove every each in crossings { all.has(each) == (vertices_of(each, a, b) is not none) } by {
-    prove is_true_crossing(each, loops, view)
-  }
+  prove every each in crossings { all.has(each) == (vertices_of(each, a, b) is not none) }
 }
 
 // The pairs of edges whose numbers are in one range in loop a, and in another in loop b.
@@ -187,7 +183,6 @@ proof fn rows_add_up(crossings: [Crossing], loops: [List<Point>], view: View, bl
   (earlier, last) = (Block { ..block, rows: (0, end - 1) }, Block { ..block, rows: (end - 1, end) })
   rows_add_up(crossings, loops, view, earlier)
   row_adds_up(crossings, loops, view, last)
-  block_splits(crossings, block, earlier, last)
 }
 
 proof fn row_adds_up(crossings: [Crossing], loops: [List<Point>], view: View, block: Block) {
@@ -239,11 +234,6 @@ proof fn pair_adds_up(
   sign_is_mutual(view, one, other)
   point_crosses_nothing(view, one, other)
   if crossings.find_where(each => is_between(each, first, second)) is some(at) {
-    prove is_true_crossing(crossings[at], loops, view)
     prove every i in 0..crossings.size { i == at or not block.has(crossings[i]) }
-    sum_differs_at(crossings, at, each => if block.has(each) { each.sign } else { 0 }, _ => 0)
-  } else {
-    prove not has_pair(crossings, first, second)
-    prove not seem_to_cross(loops, view, first, second)
   }
 }

@@ -51,8 +51,6 @@ pub proof fn touches_there(first: Segment, second: Segment, joints: Joints, plac
   require not (joints.second_leads and places.second == places.whole)
 
   claim touch(first, second, joints)
-
-  prove touch_at(first, second, joints, places)
 }
 
 pub proof fn touching_is_mutual(first: Segment, second: Segment, joints: Joints) {
@@ -94,13 +92,6 @@ pub proof fn reversing_keeps_touch(first: Segment, second: Segment, joints: Join
     }
 
     if joints.first_leads { joint_ends_both(first, second, places) }
-    if joints.second_leads {
-      joint_ends_both(second, first, Places {
-        ..places,
-        first: places.second,
-        second: places.first,
-      })
-    }
 
     touches_there(first.reversed(), second.reversed(), swapped, back)
     touches_there(first.reversed(), second, Joints {}, Places { ..places, first: back.first })
@@ -112,10 +103,6 @@ proof fn joint_ends_both(first: Segment, second: Segment, places: Places) {
   require meet_at(first, second, places), first.to == second.from, first.from != first.to
 
   claim if places.second == 0 { places.first == places.whole }
-
-  if places.second == 0 {
-    prove arrow(first.from, first.to).times(places.whole - places.first).is_zero()
-  }
 }
 
 pub proof fn segments_touch_is_exact(first: Segment, second: Segment) {
@@ -270,9 +257,6 @@ proof fn agreement_spreads(
   require u * other_w == other_u * w, gap * other_u == other_gap * u, gap * other_w == other_gap * w
 
   claim miss == 0
-
-  prove u * miss == 0
-  prove w * miss == 0
 }
 
 pub proof fn doubles_back_is_exact(a: Point, b: Point, c: Point) {
@@ -327,6 +311,4 @@ proof fn multiples_are_parallel(u: Ideal, w: Ideal, m: Int, n: Int) {
 
   claim u.cross(w).is_zero()
   claim same_sign(u.x, w.x) or same_sign(u.y, w.y) or same_sign(u.z, w.z)
-
-  prove u.cross(w).times(m).is_zero()
 }

@@ -101,20 +101,12 @@ proof fn mean_is_in_line(p: Ideal, a: Ideal, b: Ideal, places: Places) {
   claim is_in_line(p, a, b) and is_in_box(p, a, b)
 
   prove b.minus(a).cross(p.minus(a)).times(places.whole).is_zero()
-
-  agreeing_ranges_overlap(places, a.x, b.x, p.x, p.x)
-  agreeing_ranges_overlap(places, a.y, b.y, p.y, p.y)
-  agreeing_ranges_overlap(places, a.z, b.z, p.z, p.z)
 }
 
 proof fn agreeing_ranges_overlap(places: Places, a: Int, b: Int, c: Int, d: Int) {
   require places.are_valid(), places.agree(a, b, c, d)
 
   claim ranges_overlap(a, b, c, d)
-
-  mean = places.whole * a + places.first * (b - a)
-  prove places.whole * min(a, b) <= mean <= places.whole * max(a, b)
-  prove places.whole * min(c, d) <= mean <= places.whole * max(c, d)
 }
 
 spec fn place_in_line(p: Ideal, a: Ideal, b: Ideal) -> Places {
@@ -166,7 +158,6 @@ proof fn lines_cross_there(view: View, first: Segment, second: Segment) {
   claim view.hand(first, second) == sign_of(found.whole)
 
   (u, w) = (arrow(first.from, first.to), arrow(second.from, second.to))
-  meeting_leaves_no_miss(view, first, second, found)
   cramers_rule(u, w, arrow(first.from, second.from), view.ideal(), found)
 }
 
@@ -182,8 +173,6 @@ proof fn meeting_leaves_no_miss(view: View, first: Segment, second: Segment, pla
   missed = miss(u, w, arrow(first.from, second.from), view.ideal(), places)
 
   claim view.seem_to_meet_at(first, second, places) == missed.is_zero()
-
-  unfold miss(u, w, arrow(first.from, second.from), view.ideal(), places)
 }
 
 proof fn cramers_rule(u: Ideal, w: Ideal, gap: Ideal, view: Ideal, places: Places) {
@@ -193,8 +182,6 @@ proof fn cramers_rule(u: Ideal, w: Ideal, gap: Ideal, view: Ideal, places: Place
   claim if places == Places { first, second, whole } { missed.is_zero() }
   claim missed.dot(w) == first * places.whole - places.first * whole
   claim missed.dot(u) == second * places.whole - places.second * whole
-
-  unfold miss(u, w, gap, view, places)
 }
 
 pub proof fn hands_are_opposite(view: View, first: Segment, second: Segment) {
@@ -257,13 +244,9 @@ pub proof fn end_on_line_is_hidden(view: View, first: Segment, second: Segment) 
 proof fn meeting_at_end_hides_it(view: View, first: Segment, second: Segment, places: Places) {
   require places.are_valid(), view.seem_to_meet_at(first, second, places)
 
-  claim if places.second == 0 { view.hides(first, second.from) } by {
-    prove view.hides_at(first, second.from, places)
-  }
+  claim if places.second == 0 { view.hides(first, second.from) }
 
-  claim if places.second == places.whole { view.hides(first, second.to) } by {
-    prove view.hides_at(first, second.to, places)
-  }
+  claim if places.second == places.whole { view.hides(first, second.to) }
 }
 
 // Here p and q are the arrows between the point and the edge's ends, whose heights are given.
@@ -333,15 +316,12 @@ proof fn scaled_places_are_inside(p: Places, q: Places, m: Int, n: Int) {
   require p.first * n == q.first * m, p.second * n == q.second * m, p.whole * n == q.whole * m
 
   claim are_inside(made_positive(q))
-
-  cases m > 0, n > 0, p.whole > 0
 }
 
 pub proof fn reversing_keeps_crossing(view: View, first: Segment, second: Segment) {
   claim if view.crosses(first, second) { view.crosses(first.reversed(), second) }
   claim view.hand(first.reversed(), second) == -view.hand(first, second)
 
-  prove view.hand(first.reversed(), second) == -view.hand(first, second)
   prove every places: Places {
     if view.crosses_at(first, second, places) { view.crosses(first.reversed(), second) }
   } by {
@@ -366,22 +346,18 @@ pub proof fn longer_edge_hides_too(view: View, edge: Segment, point: Point) {
   start = Segment { from: edge.from, to: edge.from }
 
   claim if view.hides(start, point) { view.hides(edge, point) } by {
-    when_point_is_hidden(view, start, point)
     prove view.hides_at(edge, point, Places { first: 0, second: 0, whole: 1 })
   }
 }
 
 pub proof fn point_crosses_nothing(view: View, first: Segment, second: Segment) {
-  claim if view.crosses(first, second) { first.from != first.to and second.from != second.to } by {
-    prove view.hand(first, second) != 0
-  }
+  claim if view.crosses(first, second) { first.from != first.to and second.from != second.to }
 }
 
 pub proof fn crossing_is_mutual(view: View, first: Segment, second: Segment) {
   claim if view.crosses(first, second) { view.crosses(second, first) and first != second }
 
   when_segments_cross(view, first, second)
-  hands_are_opposite(view, first, second)
   if view.crosses(first, second) {
     prove view.crosses_at(second, first, swapped(made_positive(view.line_crossing(first, second))))
   }
@@ -403,7 +379,6 @@ pub proof fn one_passes_over(view: View, first: Segment, second: Segment, joints
   found = made_positive(view.line_crossing(first, second))
   when_segments_cross(view, first, second)
   lines_cross_there(view, first, second)
-  hands_are_opposite(view, first, second)
   if spanned == 0 {
     coplanar_lines_meet(first, second, view.ideal())
     touches_there(first, second, joints, found)
@@ -430,7 +405,6 @@ proof fn rise_follows_volume(view: View, first: Segment, second: Segment) {
   claim sign_of(rise) == sign_of(spanned)
 
   prove not view.ideal().is_zero()
-  unfold view.rise(first, second, view.line_crossing(first, second))
   (u, w) = (arrow(first.from, first.to), arrow(second.from, second.to))
   gap = arrow(first.from, second.from)
   prove spanned == u.cross(gap).dot(w)
@@ -487,10 +461,6 @@ proof fn ties_carry_over(one: Places, other: Places, p: Places, q: Places) {
   require one.first * p.whole == p.first * one.whole, other.first * q.whole == q.first * other.whole
 
   claim p.first * q.whole == q.first * p.whole
-
-  prove one.whole * (p.first * other.whole - other.first * p.whole) == 0
-  prove p.first * other.whole == other.first * p.whole
-  prove other.whole * (p.first * q.whole - q.first * p.whole) == 0
 }
 
 // Whether the boxes around the segments' images overlap.
@@ -547,25 +517,4 @@ proof fn near_boxes_overlap(
     view.are_near(first, second)
 
   claim one.overlaps(other)
-
-  (a, b, c, d) =
-    (view.image(first.from), view.image(first.to), view.image(second.from), view.image(second.to))
-  shrinking_keeps_overlap(a.x, b.x, c.x, d.x, divisor)
-  shrinking_keeps_overlap(a.y, b.y, c.y, d.y, divisor)
-  shrinking_keeps_overlap(a.z, b.z, c.z, d.z, divisor)
-}
-
-proof fn shrinking_keeps_overlap(a: Int, b: Int, c: Int, d: Int, divisor: Int) {
-  require divisor > 0, ranges_overlap(a, b, c, d)
-
-  claim ranges_overlap(a / divisor, b / divisor, c / divisor, d / divisor)
-
-  division_keeps_order(min(a, b), max(c, d), divisor)
-  division_keeps_order(min(c, d), max(a, b), divisor)
-}
-
-proof fn division_keeps_order(a: Int, b: Int, divisor: Int) {
-  require divisor > 0, a <= b
-
-  claim a / divisor <= b / divisor
 }

@@ -78,7 +78,6 @@ pub proof fn hand_is_flow(view: View, up: Ideal, first: Segment, second: Segment
   (found, heights) = (shape.places(view.ideal()), shape.heights(up))
   places_decide(view, first, second)
   half_flow_is_counted(shape, view.ideal(), up)
-  rim_follows_shape(:half(view.ideal(), up), first, second)
   sight_is_level(shape, view.ideal(), up)
   rim_winds_once(found, heights)
 }
@@ -106,6 +105,8 @@ pub proof fn change_of_sign_is_flow(one: View, other: View, first: Segment, seco
   wedge_flow_is_counted(shape, one.ideal(), other.ideal())
   sight_is_level(shape, one.ideal(), up)
   sight_is_level(shape, other.ideal(), up)
+
+  // In each view, the rim goes round the line of sight just if the edges cross.
   rim_winds_once(p, heights)
   rim_winds_once(q, heights)
   rim_avoids_sight(one, up, first, second)
@@ -120,7 +121,6 @@ proof fn parallel_views_agree(one: View, other: View, first: Segment, second: Se
 
   claim crossing_sign(one, first, second) == crossing_sign(other, first, second)
 
-  parallel_view_shows_crossing(one, other, first, second)
   parallel_view_shows_crossing(other, one, first, second)
 }
 
@@ -137,7 +137,6 @@ pub proof fn sign_is_mutual(view: View, first: Segment, second: Segment) {
   claim crossing_sign(view, first, second) == crossing_sign(view, second, first)
 
   crossing_is_mutual(view, first, second)
-  crossing_is_mutual(view, second, first)
   prove volume(second.from, second.to, first.from, first.to)
     == volume(first.from, first.to, second.from, second.to)
 }

@@ -113,24 +113,14 @@ proof fn places_decide(view: View, first: Segment, second: Segment) {
   claim view.crosses(first, second) == is_inside(found) and not is_on_rim(found)
   claim view.hand(first, second) == sign_of(found.whole)
 
-  prove found == view.line_crossing(first, second)
   when_segments_cross(view, first, second)
   end_on_line_is_hidden(view, first, second)
 }
 
 proof fn rim_follows_shape(gate: Gate, first: Segment, second: Segment) {
-  claim gate.flow_round_rim(first, second) == shape_of(first, second).flow(gate) by {
-    corners_are_arrows(first, second)
-  }
+  claim gate.flow_round_rim(first, second) == shape_of(first, second).flow(gate)
 
   claim volume(first.from, first.to, second.from, second.to) == shape_of(first, second).volume()
-}
-
-proof fn corners_are_arrows(first: Segment, second: Segment) {
-  corners = shape_of(first, second).corners()
-
-  claim corners.0 == arrow(second.from, first.from) and corners.1 == arrow(second.from, first.to)
-  claim corners.2 == arrow(second.to, first.to) and corners.3 == arrow(second.to, first.from)
 }
 
 proof fn sides_are_measured(shape: Shape, view: Ideal, up: Ideal) {
@@ -142,9 +132,6 @@ proof fn sides_are_measured(shape: Shape, view: Ideal, up: Ideal) {
   claim corners.3.cross(corners.2).dot(view) == -swept.2
   claim corners.0.cross(corners.3).dot(view) == -swept.3
   claim heights == (corners.0.dot(up), corners.1.dot(up), corners.2.dot(up), corners.3.dot(up))
-
-  unfold shape.places(view)
-  unfold shape.heights(up)
 }
 
 proof fn half_flow_is_counted(shape: Shape, view: Ideal, up: Ideal) {
@@ -171,7 +158,6 @@ proof fn rim_avoids_sight(view: View, up: Ideal, first: Segment, second: Segment
   claim avoids_sight(shape.places(view.ideal()), shape.heights(up))
 
   (a, b, c, d) = shape.corners()
-  corners_are_arrows(first, second)
   sides_are_measured(shape, view.ideal(), up)
   side_avoids_sight(view, up, first, second.from, a, b)
   side_avoids_sight(view, up, first, second.to, d, c)
@@ -199,8 +185,6 @@ proof fn level_point_is_in_sight(p: Ideal, q: Ideal, from: Int, to: Int, view: I
   require from == p.dot(up), to == q.dot(up), p.cross(q).dot(view) == 0, view.dot(up) == 0
 
   claim image.is_zero()
-
-  prove image == up.times(p.cross(q).dot(view)).minus(p.cross(q).times(view.dot(up)))
 }
 
 // The line of sight meets the parallelogram's plane at a level point, and that plane isn't level.
@@ -230,10 +214,6 @@ proof fn four_arrows_are_dependent(shape: Shape, view: Ideal, up: Ideal) {
       .times(view.dot(up))
       .minus(view.cross(shape.w).times(heights.u))
       .minus(shape.u.cross(view).times(heights.w))
-
-  unfold shape.places(view)
-  unfold shape.heights(up)
-  unfold shape.volume()
 }
 
 spec fn are_related(p: Places, q: Places, heights: Heights, spanned: Int) -> Bool {
@@ -250,11 +230,6 @@ proof fn volume_relates_views(shape: Shape, one: Ideal, other: Ideal) {
     shape.heights(one.cross(other)),
     shape.volume(),
   )
-
-  unfold shape.places(one)
-  unfold shape.places(other)
-  unfold shape.heights(one.cross(other))
-  unfold shape.volume()
 }
 
 proof fn rim_winds_once(places: Places, heights: Heights) {
@@ -267,10 +242,6 @@ proof fn rim_winds_once(places: Places, heights: Heights) {
   (ac, bd) = (places.first - places.second, places.first + places.second - places.whole)
   signs_balance(a, bc, b, -ac, c, ab)
   signs_balance(a, cd, c, da, d, ac)
-  signs_balance(b, cd, c, -bd, d, bc)
-  signs_balance(a, bd, b, da, d, ab)
-  unfold half_flow(places, heights)
-  cases a > 0, b > 0, c > 0, d > 0
 }
 
 spec fn winds_once(places: Places, heights: Heights) -> Bool {
@@ -307,11 +278,4 @@ proof fn rim_tells_change(one: Places, other: Places, heights: Heights, spanned:
   signs_balance(p.1, q.2, -q.1, p.2, spanned, c)
   signs_balance(p.2, q.3, -q.2, p.3, spanned, d)
   signs_balance(p.0, q.2, -q.0, p.2, spanned, b - a)
-  signs_balance(p.1, q.3, -q.1, p.3, spanned, c - b)
-  unfold half_flow(one, heights)
-  unfold half_flow(other, heights)
-  unfold wedge_flow(one, other, heights)
-  unfold avoids_sight(one, heights)
-  unfold avoids_sight(other, heights)
-  cases a > 0, b > 0, c > 0, d > 0
 }
