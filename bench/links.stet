@@ -65,3 +65,11 @@ pub fn snarl(size: Size, reach: Int) -> List<List<Point>> {
 fn random_point(edit rng: random.Rng, reach: Int) -> Point {
   Point(rng.between(-reach, reach), rng.between(-reach, reach), rng.between(-reach, reach))
 }
+
+// A rope that winds up round its own straight part, as in a noose.
+pub fn noose(size: Size) -> List<List<Point>> {
+  turn = [(3, 0), (0, 3), (-3, 0), (0, -3)]
+  coil = List.filled_by(size / 2, z => Point(turn[z % 4].0, turn[z % 4].1, z))
+  core = List.filled_by(size / 2 + 2, at => Point(0, 0, size / 2 - at))
+  [coil + core]
+}

@@ -1,5 +1,5 @@
 import knots { Link }
-import ../bench/links { chain, curtain, polymer, rope, snarl }
+import ../bench/links { chain, curtain, noose, polymer, rope, snarl }
 
 test "a long rope in a trefoil comes down to a few vertices, and is knotted" {
   link = Link(rope(50_000))
@@ -24,4 +24,8 @@ test "every ring of a curtain is linked to the rail alone" {
 test "simplifying a large random knot keeps its colorings" {
   link = Link(if each(true, false) { polymer(30_000, 1_000_000) } else { snarl(200, 1 << 61) })
   expect link.simplified().diagram().coloring_count() == link.diagram().coloring_count()
+}
+
+test "a long noose unwinds within a test's time limit" {
+  expect Link(noose(40_000)).simplified().loops[0].size == 3
 }
