@@ -73,3 +73,25 @@ pub fn noose(size: Size) -> List<List<Point>> {
   core = List.filled_by(size / 2 + 2, at => Point(0, 0, size / 2 - at))
   [coil + core]
 }
+
+// A rope that winds round its own straight parts. The seed picks how, and where its list starts.
+pub fn winding(size: Size, seed: Int) -> List<List<Point>> {
+  var rng = random.new(seed)
+  (sides, cores, slant) = (3 + rng.below(7), 1 + 2 * rng.below(2), rng.below(2))
+  height = size / (1 + cores)
+  var places = List.filled_by(height, z => {
+    t = tau * F64(z % sides) / F64(sides)
+    (3.0 * t.cos(), 3.0 * t.sin(), z)
+  })
+
+  for core in 0..cores {
+    down = List.filled_by(height + 2 + core, at => (0.3 * F64(core), 0.1, height - at))
+    places.extend(if core % 2 == 0 { down } else { down.reversed() })
+  }
+
+  var points =
+    places.map(((x, y, z)) => Point(scaled(x + F64(slant * z)), scaled(y), scaled(F64(z))))
+  if rng.chance(0.5) { points.reverse() }
+  start = rng.below(8) * points.size / 8
+  [points[start..] + points[..start]]
+}

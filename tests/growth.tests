@@ -1,0 +1,27 @@
+// The shapes and the calls whose work test/growth.sh counts.
+import knots { Link, Point }
+import ../bench/links { chain, curtain, noose, polymer, rope, winding }
+
+const shape_count = 21
+
+fn shape(number: Int, size: Size) -> List<List<Point>> {
+  match number {
+    0 => rope(size)
+    1 => chain(size / 4)
+    2 => curtain(size / 3)
+    3 => polymer(size, 1_000_000)
+    4 => noose(size)
+    else => winding(size, number)
+  }
+}
+
+fn simplifying_keeps_invariants(loops: [List<Point>]) -> Bool {
+  link = Link(loops)
+  (before, after) = (link.diagram(), link.simplified().diagram())
+  after.coloring_count() == before.coloring_count()
+    and after.linking_numbers() == before.linking_numbers()
+}
+
+test "simplifying keeps the invariants of each shape" {
+  expect simplifying_keeps_invariants(shape(each(0..shape_count), 200))
+}
