@@ -1,6 +1,6 @@
 // Times each call on large links.
 import knots { Link, Point }
-import ./links { chain, curtain, polymer, rope, snarl }
+import ./links { chain, curtain, noose, polymer, rope, snarl }
 
 fn timed<T, E>(label: Str, work: fn() -> T fails E) -> T fails E {
   start = Clock.monotonic()
@@ -26,6 +26,7 @@ fn measure(name: Str, loops: [List<Point>]) {
 
 fn main() {
   measure("rope", rope(1_000_000))
+  measure("noose", noose(1_000_000))
   measure("chain", chain(100_000))
   measure("curtain", curtain(100_000))
   measure("polymer", polymer(1_000_000, 1_000_000))

@@ -1,5 +1,6 @@
 // Removes the vertices whose corner triangle nothing pierces. The two edges at such a corner can
 // slide across the triangle to its third side without meeting any strand.
+import ./agenda { Agenda, scale_count, scale_of }
 import ./bounds_tree { BoundsTree, overlaps }
 import ./contact { Triangle }
 import ./cutting {
@@ -30,6 +31,8 @@ spec fn Strands.tangle(self) -> Tangle {
   Tangle { edges: @edges, is_removed: @is_removed, loop_count: @loop_count }
 }
 
+spec fn Strands.cut_count(self) -> Int { @is_removed.count_of(true) }
+
 spec fn are_below(positions: [Int], size: Int) -> Bool {
   every at in positions { 0 <= at < size }
 }
@@ -46,52 +49,65 @@ pub fn simplified(loops: [List<Point>]) -> List<List<Point>> {
   spec var cuts: List<Int> = []
   proof link_starts_sound(start, loops)
 
+  // Small corners go first. Otherwise a straight run would become one long edge while the strands
+  // around it still had many vertices, and each cut at its end would have to search them all.
+  var agenda = Agenda(count)
+  strands.schedule(edit agenda, List.filled_by(count, corner => corner))
+
   // A blocked corner isn't tried again until it changes, or the edge that's in its way does.
   var blocked_by = List.filled(count, List<Int>())
-  var round = List.filled_by(count, corner => corner)
-  for rounds_done in 0..count + 1 {
-    invariant strands.edges.size == count and are_below(round, count)
+  for rounds_done in 0..scale_count * (count + 1) {
+    invariant strands.edges.size == count and agenda.corner_count == count
     invariant blocked_by.size == count and every corners in blocked_by { are_below(corners, count) }
     invariant strands.tangle().is_sound() and start.after(cuts) == strands.tangle()
-    invariant round.is_empty() or strands.is_removed.count_of(false) + rounds_done <= count
+    invariant agenda.is_done() or rounds_done <= scale_count * strands.cut_count() + agenda.scale
 
-    if round.is_empty() { break }
-    spec edges_left = strands.is_removed.count_of(false)
-    var next_round = Set<Int>()
-    for corner in round {
-      invariant strands.edges.size == count and every waiting in next_round { 0 <= waiting < count }
+    if agenda.is_done() { break }
+    scale = agenda.scale
+    for corner in agenda.take_round() {
+      invariant strands.edges.size == count and agenda.corner_count == count
       invariant blocked_by.size == count
         and every corners in blocked_by { are_below(corners, count) }
       invariant strands.tangle().is_sound() and start.after(cuts) == strands.tangle()
-      invariant strands.is_removed.count_of(false) + min(next_round.size, 1) <= edges_left
+      invariant rounds_done < scale_count * strands.cut_count() + agenda.scale
 
-      // A corner beside a cut waits its turn. Otherwise one edge would swallow its neighbors one
-      // by one, and ever larger triangles would have to be searched.
-      if next_round.has(corner) or not strands.can_spare(corner) { continue }
+      // A corner that has grown was added again, at its new scale.
+      if not strands.can_spare(corner) or scale_of(strands.triangle(corner)) > scale { continue }
       if strands.obstacle(corner) is some(edge) {
         blocked_by[edge].push(corner)
         continue
       }
 
-      next_round.extend([strands.previous[corner], corner])
-      next_round.extend(replace(edit blocked_by[corner], []))
-      next_round.extend(replace(edit blocked_by[strands.edges[corner].next], []))
-
+      affected = take_affected(edit blocked_by, strands, corner)
       proof cut_stays_sound(strands.tangle(), corner)
       strands.cut(corner)
       spec cuts = cuts + [corner]
+      strands.schedule(edit agenda, affected)
     }
-
-    round = next_round.keys()
   }
 
-  // Each round but the last removes an edge, so no corner is left waiting.
-  prove round.is_empty()
+  // Each round removes an edge or goes on to a larger scale, so no corner is left waiting.
+  prove agenda.is_done()
 
   simpler = strands.loops()
   proof sound_tangle_is_link(strands.tangle(), simpler)
   prove Cuts { start, corners: cuts }.lead(loops, simpler)
   simpler
+}
+
+// Lists the corners that a cut will change or may unblock, and forgets what blocked the latter.
+fn take_affected(edit blocked_by: [List<Int>], strands: Strands, corner: Int) -> List<Int> {
+  spec count = strands.edges.size
+
+  proved require blocked_by.size == count and 0 <= corner < count
+  proved require every corners in blocked_by { are_below(corners, count) }
+
+  claim are_below(result, count) and every corners in blocked_by { are_below(corners, count) }
+
+  var affected: List<Int> = [strands.previous[corner], corner]
+  affected.append(replace(edit blocked_by[corner], []))
+  affected.append(replace(edit blocked_by[strands.edges[corner].next], []))
+  affected
 }
 
 fn Strands.new(loops: [List<Point>]) -> Strands {
@@ -102,6 +118,21 @@ fn Strands.new(loops: [List<Point>]) -> Strands {
   for at, edge in edges { previous[edge.next] = at }
   is_removed = List.filled(edges.size, false)
   Strands { tree: tree_of(edges), edges, previous, is_removed, loop_count: loops.size }
+}
+
+fn Strands.triangle(self, corner: Int) -> Triangle {
+  require 0 <= corner < @edges.size
+
+  Edge { segment: Segment { from: a, to: b }, next, .. } = @edges[corner]
+  Triangle { a, b, c: @edges[next].segment.to }
+}
+
+fn Strands.schedule(self, edit agenda: Agenda, corners: [Int]) {
+  proved require agenda.corner_count == @edges.size and are_below(corners, @edges.size)
+
+  claim agenda.corner_count == @edges.size
+
+  for corner in corners { agenda.add(corner, scale_of(@triangle(corner))) }
 }
 
 // Whether the corner is still there, in a loop that's more than a triangle.
@@ -122,12 +153,11 @@ fn Strands.obstacle(self, corner: Int) -> Int? {
   claim if result is some(edge) { 0 <= edge < @edges.size }
   claim if result is none and tangle.is_sound() { tangle.is_clear(corner) }
 
-  Edge { segment: Segment { from: a, to: b }, next, .. } = @edges[corner]
-  triangle = Triangle { a, b, c: @edges[next].segment.to }
+  triangle = @triangle(corner)
 
   // No loop doubles back, so this vertex is partway along a straight run, and nothing will move.
   if triangle.is_flat() {
-    proof flat_means_parallel(a, b, triangle.c)
+    proof flat_means_parallel(triangle.a, triangle.b, triangle.c)
     proof if tangle.is_sound() { flat_corner_is_clear(tangle, corner) }
     return none
   }
@@ -189,6 +219,7 @@ fn Strands.cut(edit self, corner: Int) {
   proved require @tangle().can_spare(corner)
 
   claim @tangle() == (old self).tangle().cut(corner)
+  claim if (old self).tangle().is_sound() { @cut_count() == (old self).cut_count() + 1 }
 
   removed = @edges[corner].next
   Edge { segment, next, .. } = @edges[removed]

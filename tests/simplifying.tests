@@ -10,6 +10,12 @@ test "a loop with nothing in its way becomes a triangle" {
   expect Link([path(corners)]).simplified().loops[0].size == 3
 }
 
+test "a corner that spans every Int is cut too" {
+  (low, high) = (Int.min_value(), Int.max_value())
+  points = path([(low, low, 0), (high, low, 0), (high, high, 0), (low, high, 0)])
+  expect Link([points]).simplified().loops[0].size == 3
+}
+
 // The square's middle is on the third side of all four of its corner triangles.
 test "a corner stays if cutting it would leave strands touching" {
   link = Link([square(), path([(2, 2, each(-1, 0)), (2, 2, 5), (9, 2, 1)])])
