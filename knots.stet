@@ -97,6 +97,13 @@ pub fn Link.verdict(self, loop_index: Int) -> Verdict {
     (result == :knotted) == (colorings.value() > 3)
   }
 
+  // What's counted is a true diagram of this loop by itself, once it has been simplified.
+  claim before diagram.Diagram.coloring_count(counted) {
+    any simpler: List<List<Point>> {
+      simplifies_to([@loops[loop_index]], simpler) and counted.shows(simpler)
+    }
+  }
+
   alone: List<List<Point>> = [@loops[loop_index]]
   proof one_loop_is_link(@loops, alone, loop_index)
   count = Link { loops: alone }.simplified().diagram().coloring_count()

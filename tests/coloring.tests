@@ -62,3 +62,11 @@ test "a circle isn't called knotted because of another loop" {
   ringed_trefoil = Link(Braid(3, [1, 1, 1, 2, 2]).loops())
   expect ringed_trefoil.verdict(0) == :knotted and ringed_trefoil.verdict(1) == :inconclusive
 }
+
+test "among many loops, just the knotted one is called knotted" {
+  knotted = each(0..6)
+  link = Link(Braid(7, List.filled(3, knotted + 1)).loops())
+  for index in 0..6 {
+    expect (link.verdict(index) == :knotted) == (index == knotted)
+  }
+}
