@@ -3,7 +3,7 @@
 pub module
 
 // Importers' releases prove this again, so run slow/importer.sh after changing a proof.
-must only panic explicitly
+must not panic
 
 import big { Integer }
 import ./src/cutting { simplifies_to }
