@@ -41,6 +41,10 @@ pub spec fn Diagram.shows(self, loops: [List<Point>]) -> Bool {
 // Two loops' indexes, and their linking number.
 pub data Linking { first: Int, second: Int, number: Int }
 
+spec fn Linking.is_before(self, other: Linking) -> Bool {
+  @first < other.first or (@first == other.first and @second < other.second)
+}
+
 pub fn draw(loops: [List<Point>], view: View) -> Diagram fails Ambiguity {
   proved require is_link(loops)
 
@@ -104,6 +108,11 @@ pub fn Diagram.linking_numbers(self) -> List<Linking> {
     }
   }
 
+  claim every pair in result { 0 <= pair.first < pair.second < @passes.size }
+  claim every j in 0..result.size {
+    every i in 0..j { result[i].is_before(result[j]) }
+  }
+
   pairs = @totals.keys().sorted()
   prove every second in 0..@passes.size {
     every first in 0..second {
@@ -111,9 +120,21 @@ pub fn Diagram.linking_numbers(self) -> List<Linking> {
     }
   }
 
-  pairs
-    .map(((first, second)) => Linking { first, second, number: @linking_number(first, second) })
-    .filter(linking => linking.number != 0)
+  prove every j in 0..pairs.size {
+    every i in 0..j { pairs[i] != pairs[j] and pairs[i] <= pairs[j] }
+  }
+
+  linkings = pairs.map(((first, second)) => Linking {
+    first,
+    second,
+    number: @linking_number(first, second),
+  })
+
+  prove every j in 0..linkings.size {
+    every i in 0..j { linkings[i].is_before(linkings[j]) }
+  }
+
+  linkings.filter(linking => linking.number != 0)
 }
 
 // Returns the number of ways to give each arc one of three colors, so that the three at a crossing
