@@ -10,7 +10,7 @@ import ./src/cutting { simplifies_to }
 import ./src/diagram
 import ./src/edges
 import ./src/loops { is_link, one_loop_is_link, reversing_keeps_link }
-import ./src/picture { is_start_hidden }
+import ./src/picture { is_clear }
 import ./src/projection
 import ./src/simplify
 import ./src/space
@@ -81,8 +81,10 @@ pub fn Link.diagram(self) -> Diagram {
 
 // Returns the diagram for a view of your own, unless that view is ambiguous.
 pub fn Link.diagram_from(self, direction: View) -> Diagram fails Ambiguity {
+  // A view is accepted exactly if it's clear, and a refusal names a real ambiguity.
+  claim succeeds == is_clear(@loops, direction)
   claim if succeeds { result.view == direction and result.shows(@loops) }
-  claim if fails :hidden_vertex(a, b) { is_start_hidden(@loops, direction, a, b) }
+  claim if fails ambiguity { ambiguity.is_true_of(@loops, direction) }
   claim terminates
 
   diagram.draw(@loops, direction)

@@ -5,7 +5,7 @@ import ./coloring { count_colorings }
 import ./linking { total_is_even }
 import ./loops { is_link }
 import ./passes { are_well_formed }
-import ./picture { are_crossings_of, is_clear, is_start_hidden }
+import ./picture { are_crossings_of, is_clear }
 import ./projection { Ambiguity, Crossing, Pass, Projection, project }
 import ./space { Point }
 import ./totals { crossings_add_up, loops_are_seen_clearly, signed_total }
@@ -49,7 +49,7 @@ pub fn draw(loops: [List<Point>], view: View) -> Diagram fails Ambiguity {
   proved require is_link(loops)
 
   claim if succeeds { result.view == view and result.shows(loops) }
-  claim if fails :hidden_vertex(a, b) { is_start_hidden(loops, view, a, b) }
+  claim if fails ambiguity { ambiguity.is_true_of(loops, view) }
 
   Projection { crossings, passes } = project(loops, view)
   totals = sign_totals(crossings, loops.size)

@@ -3,7 +3,9 @@ import ./bounds_tree { BoundsTree, are_distinct }
 import ./edges { Edge, are_apart, pair_is_apart }
 import ./projection { Ambiguity }
 import ./touching { Joints }
-import ./view { View, far_segments_seem_apart, hands_are_opposite, one_passes_over, twist }
+import ./view {
+  View, crossing_is_mutual, far_segments_seem_apart, hands_are_opposite, one_passes_over, twist,
+}
 import ./winding { crossing_sign, sign_is_mutual }
 
 // A crossing whose edges are given by their positions.
@@ -77,6 +79,7 @@ fn overpass_between(edges: [Edge], view: View, i: Int, j: Int) -> Overpass? fail
   (first, second) = (edges[i].segment, edges[j].segment)
   if not view.shows_crossing(first, second) { return none }
 
+  proof crossing_is_mutual(view, first, second)
   proof if are_apart(edges) {
     joints = Joints { first_leads: edges[i].next == j, second_leads: edges[j].next == i }
     one_passes_over(view, first, second, joints)
@@ -141,6 +144,10 @@ pub spec fn Overpass.is_true(self, edges: [Edge], view: View) -> Bool {
   }
 
   (over, under) = (edges[@over].segment, edges[@under].segment)
+  if @over == @under or not view.crosses(over, under) or not view.crosses(under, over) {
+    return false
+  }
+
   not are_apart(edges)
     or (view.passes_over(over, under)
       and @sign == view.hand(over, under)

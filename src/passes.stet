@@ -1,13 +1,12 @@
 // Finds the order in which each loop comes to its crossings, and refuses two at one place.
 part passes_proofs
 
-import ./bounds_tree { is_ordering }
 import ./edges { Edge }
 import ./exact { Fraction, sign_of }
-import ./overpasses { Overpass, are_true }
+import ./overpasses { Overpass, are_true, have_no_repeat }
 import ./projection { Ambiguity, Pass }
 import ./space { Segment }
-import ./view { View, triple_crossing_is_a_tie }
+import ./view { View, tie_is_a_triple_crossing, triple_crossing_is_a_tie, when_segments_cross }
 
 // A pass, with the positions of the edge that makes it and of the edge that it crosses.
 type Encounter { edge: Int, other: Int, pass: Pass }
@@ -19,7 +18,7 @@ pub fn passes_of(
   loop_count: Size,
   view: View,
 ) -> List<List<Pass>> fails Ambiguity {
-  proved require are_true(overpasses, edges, view)
+  proved require are_true(overpasses, edges, view) and have_no_repeat(overpasses)
   proved require every edge in edges { 0 <= edge.id.loop_index < loop_count }
 
   claim if succeeds { has_no_triple(overpasses, edges, view) }
@@ -27,9 +26,10 @@ pub fn passes_of(
     result.size == loop_count and are_well_formed(result, overpasses.size)
   }
 
-  claim never fails :hidden_vertex(_, _)
+  claim if fails ambiguity { names_triple(ambiguity, edges, view) }
 
   encounters = sorted_encounters(overpasses, edges.size)
+  proof encounters_are_real(encounters, overpasses, edges, view)
   var passes = List.filled(loop_count, List<Pass>()), start = 0
   while start < encounters.size {
     invariant passes.size == loop_count
@@ -67,9 +67,13 @@ fn sorted_encounters(overpasses: [Overpass], _edge_count: Size) -> List<Encounte
   claim result.size == 2 * overpasses.size
   claim are_sorted(result) and have_both_sides(result, overpasses)
   claim every each in result { each.is_in_range(_edge_count, overpasses.size) }
+  claim come_from(result, overpasses)
 
   var encounters = List<Encounter>()
   for crossing, Overpass { over, under, .. } in overpasses {
+    invariant every each in encounters { each.pass.crossing < crossing }
+    invariant come_from(encounters, overpasses)
+
     encounters.push(Encounter { edge: over, other: under, pass: Pass { crossing, is_over: true } })
     encounters.push(Encounter { edge: under, other: over, pass: Pass { crossing, is_over: false } })
   }
@@ -83,6 +87,7 @@ fn passes_along(edge: Int, encounters: [Encounter], edges: [Edge], view: View) -
     fails Ambiguity {
   require 0 <= edge < edges.size
   proved require every each in encounters { each.edge == edge and 0 <= each.other < edges.size }
+  proved require are_real(encounters, edges, view)
 
   claim if succeeds {
     result.size == encounters.size and have_no_tie(encounters, edges, view)
@@ -94,40 +99,84 @@ fn passes_along(edge: Int, encounters: [Encounter], edges: [Edge], view: View) -
     }
   }
 
-  claim never fails :hidden_vertex(_, _)
+  claim if fails ambiguity { names_triple(ambiguity, edges, view) }
 
   Edge { id, segment, .. } = edges[edge]
   places = encounters.map(each => view.place_along(segment, edges[each.other].segment))
-  order = ascending_order(places)
-  if find_tie(places, order) is some((a, b)) {
-    fail :triple_crossing(id, edges[encounters[a].other].id, edges[encounters[b].other].id)
+  order = rising_order(places, 0, places.size) catch Tie { a, b } {
+    (second, third) = (encounters[a].other, encounters[b].other)
+    proof tie_names_triple(edges, view, edge, second, third, places[a], places[b])
+    fail :triple_crossing(id, edges[second].id, edges[third].id)
   }
 
   proof rising_places_have_no_tie(encounters, edges, view, places, order)
   order.map(at => encounters[at].pass)
 }
 
-fn ascending_order(places: [Fraction]) -> List<Int> {
-  claim result.size == places.size and is_ordering(result)
+// The positions of two equal places.
+type Tie { a: Int, b: Int }
 
-  var order = List.filled_by(places.size, at => at)
-  order.sort_with((a, b) => places[a].compare(places[b]) < 0)
+// Sorts a range of positions by their places. With `sort_with`, a tie couldn't be proved real,
+// because its claims don't cover a comparison of big integers.
+fn rising_order(places: [Fraction], from: Int, to: Int) -> List<Int> fails Tie {
+  require 0 <= from <= to <= places.size
+  decreases to - from
+
+  claim if fails tie { tie.is_true_of(places) }
+  claim if succeeds {
+    result.size == to - from and has_range(result, from, to) and rise(places, result)
+  }
+
+  if to - from <= 1 { return List.filled(to - from, from) }
+  middle = (from + to) / 2
+  merged(places, rising_order(places, from, middle), rising_order(places, middle, to))
+}
+
+fn merged(places: [Fraction], left: [Int], right: [Int]) -> List<Int> fails Tie {
+  proved require rise(places, left) and rise(places, right)
+  proved require every at in left { not right.has(at) }
+
+  claim if fails tie { tie.is_true_of(places) }
+  claim if succeeds {
+    result.size == left.size + right.size and rise(places, result)
+  }
+
+  claim if succeeds {
+    every at: Int { result.has(at) == (left.has(at) or right.has(at)) }
+  }
+
+  var order = List<Int>(), i = 0, j = 0
+  order.reserve(left.size + right.size)
+  for done in 0..left.size + right.size {
+    invariant 0 <= i <= left.size and 0 <= j <= right.size and order.size == done and i + j == done
+    invariant every at: Int { order.has(at) == (left[..i].has(at) or right[..j].has(at)) }
+    invariant rise(places, order)
+    invariant done == 0 or i == left.size or is_less(places[order[done - 1]], places[left[i]])
+    invariant done == 0 or j == right.size or is_less(places[order[done - 1]], places[right[j]])
+
+    if j == right.size or (i < left.size and comes_first(places, left[i], right[j])) {
+      order.push(left[i])
+      i += 1
+    } else {
+      order.push(right[j])
+      j += 1
+    }
+  }
+
   order
 }
 
-// Finds two neighbors in the order whose places don't rise.
-fn find_tie(places: [Fraction], order: [Int]) -> (Int, Int)? {
-  proved require order.size == places.size and is_ordering(order)
+fn comes_first(places: [Fraction], a: Int, b: Int) -> Bool fails Tie {
+  require 0 <= a < places.size, 0 <= b < places.size, a != b
 
-  claim if result is some((a, b)) { 0 <= a < places.size and 0 <= b < places.size }
-  claim if result is none { rise(places, order, order.size) }
-
-  for at in 1..order.size {
-    (a, b) = (order[at - 1], order[at])
-    if places[a].compare(places[b]) >= 0 { return (a, b) }
+  claim if fails tie { tie.is_true_of(places) }
+  claim if succeeds {
+    if result { is_less(places[a], places[b]) } else { is_less(places[b], places[a]) }
   }
 
-  none
+  comparison = places[a].compare(places[b])
+  if comparison == 0 { fail Tie { a, b } }
+  comparison < 0
 }
 
 // Whether each pass names a crossing, and there are twice as many passes as crossings.
@@ -161,6 +210,21 @@ pub spec fn is_triple(
   is_listed(overpasses, i, j)
     and is_listed(overpasses, i, k)
     and cross_at_once(edges, view, i, j, k)
+}
+
+pub spec fn names_triple(ambiguity: Ambiguity, edges: [Edge], view: View) -> Bool {
+  opaque
+  :triple_crossing(a, b, c) = ambiguity else return false
+  any i in 0..edges.size {
+    any j in 0..edges.size {
+      any k in 0..edges.size {
+        edges[i].id == a
+          and edges[j].id == b
+          and edges[k].id == c
+          and cross_at_once(edges, view, i, j, k)
+      }
+    }
+  }
 }
 
 spec fn is_listed(overpasses: [Overpass], i: Int, j: Int) -> Bool {

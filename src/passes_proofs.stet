@@ -1,4 +1,4 @@
-// Proofs that comparing each edge's neighboring crossings finds any two that are at one place.
+// Proofs that sorting an edge's crossings finds a tie exactly if two are at one place.
 part of passes
 
 spec fn Encounter.is_in_range(self, edge_count: Int, crossing_count: Int) -> Bool {
@@ -32,6 +32,46 @@ spec fn have_both_sides(encounters: [Encounter], overpasses: [Overpass]) -> Bool
   }
 }
 
+spec fn Encounter.comes_from(self, overpasses: [Overpass]) -> Bool {
+  overpasses.get(@pass.crossing) is some(each)
+    and @edge == (if @pass.is_over { each.over } else { each.under })
+    and @other == (if @pass.is_over { each.under } else { each.over })
+}
+
+// Whether each encounter is a different side of one of the overpasses.
+spec fn come_from(encounters: [Encounter], overpasses: [Overpass]) -> Bool {
+  encounters.all_distinct(each => each.pass)
+    and every each in encounters { each.comes_from(overpasses) }
+}
+
+spec fn Encounter.is_real(self, edges: [Edge], view: View) -> Bool {
+  0 <= @edge < edges.size
+    and 0 <= @other < edges.size
+    and view.crosses(edges[@edge].segment, edges[@other].segment)
+}
+
+// Whether each encounter's edges seem to cross, and no edge comes to the same one twice.
+spec fn are_real(encounters: [Encounter], edges: [Edge], view: View) -> Bool {
+  (every each in encounters { each.is_real(edges, view) }) and every j in 0..encounters.size {
+    every i in 0..j {
+      encounters[i].edge != encounters[j].edge or encounters[i].other != encounters[j].other
+    }
+  }
+}
+
+proof fn encounters_are_real(
+  encounters: [Encounter],
+  overpasses: [Overpass],
+  edges: [Edge],
+  view: View,
+) {
+  require come_from(encounters, overpasses),
+    are_true(overpasses, edges, view),
+    have_no_repeat(overpasses)
+
+  claim are_real(encounters, edges, view)
+}
+
 // The numerator of the first fraction less the second.
 spec fn excess(first: Fraction, second: Fraction) -> Int {
   first.numerator.value() * second.denominator.value()
@@ -45,11 +85,62 @@ spec fn is_less(first: Fraction, second: Fraction) -> Bool {
     < 0
 }
 
-// Whether each of the first places in the order is less than the next.
-spec fn rise(places: [Fraction], order: [Int], end: Int) -> Bool {
-  require end <= order.size, every at in order { 0 <= at < places.size }
+// Whether each place in the order is less than the next.
+spec fn rise(places: [Fraction], order: [Int]) -> Bool {
+  (every at in order { 0 <= at < places.size })
+    and every at in 1..order.size { is_less(places[order[at - 1]], places[order[at]]) }
+}
 
-  every at in 1..end { is_less(places[order[at - 1]], places[order[at]]) }
+spec fn has_range(order: [Int], from: Int, to: Int) -> Bool {
+  (every at in order { from <= at < to }) and every at in from..to { order.has(at) }
+}
+
+spec fn Tie.is_true_of(self, places: [Fraction]) -> Bool {
+  0 <= @a < places.size
+    and 0 <= @b < places.size
+    and @a != @b
+    and not is_less(places[@a], places[@b])
+    and not is_less(places[@b], places[@a])
+}
+
+proof fn place_is_finite(view: View, first: Segment, second: Segment, place: Fraction) {
+  require view.crosses(first, second), view.is_place_along(place, first, second)
+
+  claim place.denominator.value() != 0
+
+  when_segments_cross(view, first, second)
+}
+
+proof fn less_is_total(a: Fraction, b: Fraction) {
+  require a.denominator.value() != 0, b.denominator.value() != 0
+
+  claim is_less(a, b) or is_less(b, a) or excess(a, b) == 0
+}
+
+proof fn tie_names_triple(
+  edges: [Edge],
+  view: View,
+  i: Int,
+  j: Int,
+  k: Int,
+  p: Fraction,
+  q: Fraction,
+) {
+  require 0 <= i < edges.size, 0 <= j < edges.size, 0 <= k < edges.size, j != k
+  require view.crosses(edges[i].segment, edges[j].segment),
+    view.crosses(edges[i].segment, edges[k].segment)
+  require view.is_place_along(p, edges[i].segment, edges[j].segment),
+    view.is_place_along(q, edges[i].segment, edges[k].segment)
+  require not is_less(p, q), not is_less(q, p)
+
+  claim names_triple(:triple_crossing(edges[i].id, edges[j].id, edges[k].id), edges, view)
+
+  (first, second, third) = (edges[i].segment, edges[j].segment, edges[k].segment)
+  place_is_finite(view, first, second, p)
+  place_is_finite(view, first, third, q)
+  less_is_total(p, q)
+  tie_is_a_triple_crossing(view, first, second, third)
+  prove cross_at_once(edges, view, i, j, k)
 }
 
 proof fn rising_places_have_no_tie(
@@ -59,7 +150,7 @@ proof fn rising_places_have_no_tie(
   places: [Fraction],
   order: [Int],
 ) {
-  require order.size == places.size, is_ordering(order), rise(places, order, order.size)
+  require order.size == places.size, has_range(order, 0, places.size), rise(places, order)
   require places.size == encounters.size
   require every at, each in encounters {
     0 <= each.edge < edges.size
@@ -96,7 +187,7 @@ proof fn triple_has_equal_places(
 }
 
 proof fn rising_places_differ(places: [Fraction], order: [Int], a: Int, b: Int) {
-  require order.size == places.size, is_ordering(order), rise(places, order, order.size)
+  require order.size == places.size, has_range(order, 0, places.size), rise(places, order)
   require 0 <= a < places.size, 0 <= b < places.size
 
   claim a == b or excess(places[a], places[b]) != 0
@@ -109,7 +200,7 @@ proof fn rising_places_differ(places: [Fraction], order: [Int], a: Int, b: Int) 
 }
 
 proof fn rise_goes_on(places: [Fraction], order: [Int], i: Int, j: Int) {
-  require order.size == places.size, is_ordering(order), rise(places, order, order.size)
+  require order.size == places.size, has_range(order, 0, places.size), rise(places, order)
   require 0 <= i < j < order.size
   decreases j
 

@@ -9,7 +9,7 @@ import ./overpasses {
   Overpass, are_settled, are_true, find_overpasses, have_no_repeat, hides_start, is_settled,
   names_hidden_start,
 }
-import ./passes { are_well_formed, has_no_triple, is_triple, passes_of }
+import ./passes { are_well_formed, has_no_triple, is_triple, names_triple, passes_of }
 import ./picture {
   are_crossings_of, has_pair, is_between, is_clear, is_start_hidden, is_triple_crossing,
   is_true_crossing, seem_to_cross,
@@ -40,6 +40,13 @@ Ambiguity is Shown {
   }
 }
 
+pub spec fn Ambiguity.is_true_of(self, loops: [List<Point>], view: View) -> Bool {
+  match self {
+    :hidden_vertex(a, b) => is_start_hidden(loops, view, a, b)
+    :triple_crossing(a, b, c) => is_triple_crossing(loops, view, a, b, c)
+  }
+}
+
 // There's a list of passes for each loop.
 pub data Projection { crossings: List<Crossing>, passes: List<List<Pass>> }
 
@@ -52,7 +59,7 @@ pub fn project(loops: [List<Point>], view: View) -> Projection fails Ambiguity {
 
   claim if succeeds { is_clear(loops, view) }
   claim if succeeds and is_link(loops) { are_crossings_of(result.crossings, loops, view) }
-  claim if fails :hidden_vertex(a, b) { is_start_hidden(loops, view, a, b) }
+  claim if fails ambiguity { ambiguity.is_true_of(loops, view) }
 
   edges = edges_of(loops)
   overpasses = find_overpasses(edges, view) catch ambiguity {
@@ -70,7 +77,11 @@ pub fn project(loops: [List<Point>], view: View) -> Projection fails Ambiguity {
     overpasses_are_the_crossings(crossings, overpasses, edges, loops, view)
   }
 
-  passes = passes_of(overpasses, edges, loops.size, view)
+  passes = passes_of(overpasses, edges, loops.size, view) catch ambiguity {
+    proof named_crossing_is_triple(ambiguity, edges, loops, view)
+    fail ambiguity
+  }
+
   proof no_crossing_is_triple(overpasses, edges, loops, view)
   Projection { crossings, passes }
 }

@@ -26,6 +26,17 @@ proof fn named_start_is_hidden(
   claim ambiguity is :hidden_vertex(a, b) and is_start_hidden(loops, view, a, b)
 }
 
+proof fn named_crossing_is_triple(
+  ambiguity: Ambiguity,
+  edges: [Edge],
+  loops: [List<Point>],
+  view: View,
+) {
+  require are_edges_of(edges, loops), names_triple(ambiguity, edges, view)
+
+  claim ambiguity is :triple_crossing(a, b, c) and is_triple_crossing(loops, view, a, b, c)
+}
+
 proof fn pair_is_settled(found: [Overpass], edges: [Edge], view: View, i: Int, j: Int) {
   require are_all_settled(found, edges, view), 0 <= i < edges.size, 0 <= j < edges.size
 

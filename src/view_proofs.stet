@@ -456,6 +456,20 @@ pub proof fn triple_crossing_is_a_tie(view: View, first: Segment, second: Segmen
   }
 }
 
+pub proof fn tie_is_a_triple_crossing(view: View, first: Segment, second: Segment, third: Segment) {
+  (p, q) = (view.line_crossing(first, second), view.line_crossing(first, third))
+
+  require view.crosses(first, second), view.crosses(first, third)
+  require p.first * q.whole == q.first * p.whole
+
+  claim view.crosses_both_at_once(first, second, third)
+
+  when_segments_cross(view, first, second)
+  when_segments_cross(view, first, third)
+  (one, other) = (made_positive(p), made_positive(q))
+  prove one.first * other.whole == other.first * one.whole
+}
+
 proof fn ties_carry_over(one: Places, other: Places, p: Places, q: Places) {
   require one.whole > 0, other.whole > 0, one.first * other.whole == other.first * one.whole
   require one.first * p.whole == p.first * one.whole, other.first * q.whole == q.first * other.whole
