@@ -74,6 +74,7 @@ pub fn Link.simplified(self) -> Link {
 // same view.
 pub fn Link.diagram(self) -> Diagram {
   // The view is clear, and each crossing is listed once, with its sign and the nearer edge on top.
+  // Each loop's passes are in the order that it comes to them.
   claim result.shows(@loops)
 
   diagram.draw_from_clear_view(@loops)

@@ -5,7 +5,7 @@ import ./coloring { count_colorings }
 import ./linking { total_is_even }
 import ./loops { is_link }
 import ./passes { are_well_formed }
-import ./picture { are_crossings_of, is_clear }
+import ./picture { are_crossings_of, is_clear, is_gauss_code }
 import ./projection { Ambiguity, Crossing, Pass, Projection, project }
 import ./space { Point }
 import ./totals { crossings_add_up, loops_are_seen_clearly, signed_total }
@@ -31,11 +31,12 @@ pub type Diagram {
     }
   }
 
-// Whether its view of the loops is clear, and it lists just the crossings in that view.
+// Whether its view of the loops is clear, and it lists just that view's crossings and passes.
 pub spec fn Diagram.shows(self, loops: [List<Point>]) -> Bool {
   @passes.size == loops.size
     and is_clear(loops, @view)
     and are_crossings_of(@crossings, loops, @view)
+    and is_gauss_code(@passes, @crossings, loops, @view)
 }
 
 // Two loops' indexes, and their linking number.

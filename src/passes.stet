@@ -4,9 +4,13 @@ part passes_proofs
 import ./edges { Edge }
 import ./exact { Fraction, sign_of }
 import ./overpasses { Overpass, are_true, have_no_repeat }
+import ./picture { has_pass }
 import ./projection { Ambiguity, Pass }
 import ./space { Segment }
-import ./view { View, tie_is_a_triple_crossing, triple_crossing_is_a_tie, when_segments_cross }
+import ./view {
+  View, lesser_place_is_sooner, tie_is_a_triple_crossing, triple_crossing_is_a_tie,
+  when_segments_cross,
+}
 
 // A pass, with the positions of the edge that makes it and of the edge that it crosses.
 type Encounter { edge: Int, other: Int, pass: Pass }
@@ -21,6 +25,7 @@ pub fn passes_of(
   proved require are_true(overpasses, edges, view) and have_no_repeat(overpasses)
   proved require every edge in edges { 0 <= edge.id.loop_index < loop_count }
 
+  claim if succeeds { are_passes_of(result, overpasses, edges, view) }
   claim if succeeds { has_no_triple(overpasses, edges, view) }
   claim if succeeds {
     result.size == loop_count and are_well_formed(result, overpasses.size)
@@ -40,6 +45,7 @@ pub fn passes_of(
         or encounters[start - 1].edge < encounters[start].edge)
     invariant passes.sum(listed => listed.size) == start
     invariant have_no_tie(encounters[..start], edges, view)
+    invariant have_reached(passes, encounters, start, overpasses, edges, view)
 
     edge = encounters[start].edge
     var end = start + 1
@@ -50,8 +56,11 @@ pub fn passes_of(
       end += 1
     }
 
-    along = passes_along(edge, encounters[start..end], edges, view)
+    along = passes_along(edge, encounters[start..end], overpasses, edges, view)
+    spec before = passes
+    spec added = along
     passes[edges[edge].id.loop_index].append(along)
+    proof edge_is_passed(before, passes, added, encounters, start, end, overpasses, edges, view)
     start = end
   }
 
@@ -67,12 +76,12 @@ fn sorted_encounters(overpasses: [Overpass], _edge_count: Size) -> List<Encounte
   claim result.size == 2 * overpasses.size
   claim are_sorted(result) and have_both_sides(result, overpasses)
   claim every each in result { each.is_in_range(_edge_count, overpasses.size) }
-  claim come_from(result, overpasses)
+  claim come_from(result, overpasses) and have_both_passes(result, overpasses.size)
 
   var encounters = List<Encounter>()
   for crossing, Overpass { over, under, .. } in overpasses {
     invariant every each in encounters { each.pass.crossing < crossing }
-    invariant come_from(encounters, overpasses)
+    invariant come_from(encounters, overpasses) and have_both_passes(encounters, crossing)
 
     encounters.push(Encounter { edge: over, other: under, pass: Pass { crossing, is_over: true } })
     encounters.push(Encounter { edge: under, other: over, pass: Pass { crossing, is_over: false } })
@@ -82,12 +91,24 @@ fn sorted_encounters(overpasses: [Overpass], _edge_count: Size) -> List<Encounte
   encounters
 }
 
-// Puts one edge's encounters in order from its start to its end.
-fn passes_along(edge: Int, encounters: [Encounter], edges: [Edge], view: View) -> List<Pass>
-    fails Ambiguity {
+// Puts one edge's encounters in order from its start to its end. Only the claims use the
+// overpasses.
+fn passes_along(
+  edge: Int,
+  encounters: [Encounter],
+  _overpasses: [Overpass],
+  edges: [Edge],
+  view: View,
+) -> List<Pass> fails Ambiguity {
   require 0 <= edge < edges.size
   proved require every each in encounters { each.edge == edge and 0 <= each.other < edges.size }
   proved require are_real(encounters, edges, view)
+  proved require every each in encounters { each.comes_from(_overpasses) }
+
+  claim if succeeds { run_forward(result, _overpasses, edges, view) }
+  claim if succeeds {
+    every each in encounters { result.has(each.pass) }
+  }
 
   claim if succeeds {
     result.size == encounters.size and have_no_tie(encounters, edges, view)
@@ -110,6 +131,24 @@ fn passes_along(edge: Int, encounters: [Encounter], edges: [Edge], view: View) -
   }
 
   proof rising_places_have_no_tie(encounters, edges, view, places, order)
+  prove every j in 0..order.size {
+    every i in 0..j {
+      precedes(encounters[order[i]].pass, encounters[order[j]].pass, _overpasses, edges, view)
+    }
+  } by {
+    (a, b) = (order[i], order[j])
+    rise_goes_on(places, order, i, j)
+    lesser_place_precedes(
+      encounters[a],
+      encounters[b],
+      places[a],
+      places[b],
+      _overpasses,
+      edges,
+      view,
+    )
+  }
+
   order.map(at => encounters[at].pass)
 }
 
@@ -187,6 +226,21 @@ pub spec fn are_well_formed(loops: [List<Pass>], crossing_count: Int) -> Bool {
 
 spec fn are_among(passes: [Pass], crossing_count: Int) -> Bool {
   every pass in passes { 0 <= pass.crossing < crossing_count }
+}
+
+// Whether both sides of each overpass are in their loops' lists, in order, and nothing else is.
+pub spec fn are_passes_of(
+  passes: [List<Pass>],
+  overpasses: [Overpass],
+  edges: [Edge],
+  view: View,
+) -> Bool {
+  are_in_place(passes, overpasses, edges, view) and every crossing, each in overpasses {
+    0 <= each.over < edges.size
+      and 0 <= each.under < edges.size
+      and has_pass(passes, edges[each.over].id.loop_index, crossing, true)
+      and has_pass(passes, edges[each.under].id.loop_index, crossing, false)
+  }
 }
 
 // Whether no two of the overpasses are at one place on an edge that they share.

@@ -234,3 +234,141 @@ proof fn excesses_add_up(ab: Int, bc: Int, ac: Int, a: Int, b: Int, c: Int) {
 
   claim sign_of(ac) * sign_of(a) * sign_of(c) < 0
 }
+
+spec fn edge_making(pass: Pass, overpasses: [Overpass]) -> Int? {
+  each = try overpasses.get(pass.crossing)
+  if pass.is_over { each.over } else { each.under }
+}
+
+spec fn segment_crossed(pass: Pass, overpasses: [Overpass], edges: [Edge]) -> Segment? {
+  each = try overpasses.get(pass.crossing)
+  (try edges.get(if pass.is_over { each.under } else { each.over })).segment
+}
+
+pub spec fn precedes(
+  first: Pass,
+  second: Pass,
+  overpasses: [Overpass],
+  edges: [Edge],
+  view: View,
+) -> Bool {
+  opaque
+  edge = edge_making(first, overpasses) else return false
+  later_edge = edge_making(second, overpasses) else return false
+  if edge != later_edge { return edge < later_edge }
+  a = segment_crossed(first, overpasses, edges) else return false
+  b = segment_crossed(second, overpasses, edges) else return false
+  0 <= edge < edges.size and view.crosses_sooner(edges[edge].segment, a, b)
+}
+
+spec fn run_forward(listed: [Pass], overpasses: [Overpass], edges: [Edge], view: View) -> Bool {
+  every j in 0..listed.size {
+    every i in 0..j { precedes(listed[i], listed[j], overpasses, edges, view) }
+  }
+}
+
+spec fn are_in_place(
+  passes: [List<Pass>],
+  overpasses: [Overpass],
+  edges: [Edge],
+  view: View,
+) -> Bool {
+  every index, listed in passes {
+    run_forward(listed, overpasses, edges, view) and every pass in listed {
+      edge_making(pass, overpasses) is some(edge)
+        and 0 <= edge < edges.size
+        and edges[edge].id.loop_index == index
+    }
+  }
+}
+
+spec fn have_both_passes(encounters: [Encounter], crossing_count: Int) -> Bool {
+  every crossing in 0..crossing_count {
+    has_side(encounters, crossing, true) and has_side(encounters, crossing, false)
+  }
+}
+
+spec fn has_side(encounters: [Encounter], crossing: Int, is_over: Bool) -> Bool {
+  any each in encounters {
+    each.pass.crossing == crossing and each.pass.is_over == is_over
+  }
+}
+
+// Whether the lists have the passes of the encounters before `end`, and none of a later edge.
+spec fn have_reached(
+  passes: [List<Pass>],
+  encounters: [Encounter],
+  end: Int,
+  overpasses: [Overpass],
+  edges: [Edge],
+  view: View,
+) -> Bool {
+  opaque
+  0 <= end <= encounters.size
+    and are_in_place(passes, overpasses, edges, view)
+    and (every at in 0..end { encounters[at].is_listed_in(passes, edges) })
+    and (end == encounters.size or every listed in passes {
+      every pass in listed {
+        edge_making(pass, overpasses) is some(edge) and edge < encounters[end].edge
+      }
+    })
+}
+
+spec fn Encounter.is_listed_in(self, passes: [List<Pass>], edges: [Edge]) -> Bool {
+  0 <= @edge < edges.size
+    and has_pass(passes, edges[@edge].id.loop_index, @pass.crossing, @pass.is_over)
+}
+
+proof fn edge_is_passed(
+  before: [List<Pass>],
+  after: [List<Pass>],
+  added: [Pass],
+  encounters: [Encounter],
+  start: Int,
+  end: Int,
+  overpasses: [Overpass],
+  edges: [Edge],
+  view: View,
+) {
+  require 0 <= start < end <= encounters.size, 0 <= encounters[start].edge < edges.size
+
+  edge = encounters[start].edge
+  index = edges[edge].id.loop_index
+
+  require have_reached(before, encounters, start, overpasses, edges, view)
+  require end == encounters.size or edge < encounters[end].edge
+  require every at in start..end {
+    encounters[at].edge == edge and added.has(encounters[at].pass)
+  }
+
+  require run_forward(added, overpasses, edges, view),
+    every pass in added { edge_making(pass, overpasses) == edge }
+  require 0 <= index < before.size, after.size == before.size, after[index] == before[index] + added
+  require every other in 0..before.size { other == index or after[other] == before[other] }
+
+  claim have_reached(after, encounters, end, overpasses, edges, view)
+}
+
+proof fn lesser_place_precedes(
+  a: Encounter,
+  b: Encounter,
+  p: Fraction,
+  q: Fraction,
+  overpasses: [Overpass],
+  edges: [Edge],
+  view: View,
+) {
+  require a.edge == b.edge, a.is_real(edges, view), b.is_real(edges, view)
+  require a.comes_from(overpasses), b.comes_from(overpasses), is_less(p, q)
+  require view.is_place_along(p, edges[a.edge].segment, edges[a.other].segment)
+  require view.is_place_along(q, edges[a.edge].segment, edges[b.other].segment)
+
+  claim precedes(a.pass, b.pass, overpasses, edges, view)
+
+  lesser_place_is_sooner(
+    view,
+    edges[a.edge].segment,
+    edges[a.other].segment,
+    edges[b.other].segment,
+  )
+}

@@ -1,7 +1,7 @@
-// What it means for a view of some loops to be clear, and which crossings it shows.
+// What it means for a view of some loops to be clear, and which crossings it shows in what order.
 import ./edges { EdgeId }
 import ./loops { is_edge, leads_to, segment_at }
-import ./projection { Crossing }
+import ./projection { Crossing, Pass }
 import ./space { Point }
 import ./view { View }
 import ./winding { crossing_sign }
@@ -78,4 +78,56 @@ pub spec fn has_pair(crossings: [Crossing], a: EdgeId, b: EdgeId) -> Bool {
 
 pub spec fn is_between(crossing: Crossing, a: EdgeId, b: EdgeId) -> Bool {
   (crossing.over == a and crossing.under == b) or (crossing.over == b and crossing.under == a)
+}
+
+// Whether each loop's list has just the passes that its edges make, in the order that it runs.
+pub spec fn is_gauss_code(
+  passes: [List<Pass>],
+  crossings: [Crossing],
+  loops: [List<Point>],
+  view: View,
+) -> Bool {
+  opaque
+  (every crossing, each in crossings {
+    has_pass(passes, each.over.loop_index, crossing, true)
+      and has_pass(passes, each.under.loop_index, crossing, false)
+  })
+    and (every index, listed in passes {
+      every pass in listed {
+        edges_at(pass, crossings) is some((own, _)) and own.loop_index == index
+      }
+    })
+    and every listed in passes {
+      every j in 0..listed.size {
+        every i in 0..j { comes_sooner(listed[i], listed[j], crossings, loops, view) }
+      }
+    }
+}
+
+pub spec fn has_pass(passes: [List<Pass>], loop_index: Int, crossing: Int, is_over: Bool) -> Bool {
+  0 <= loop_index < passes.size
+    and any pass in passes[loop_index] { pass.crossing == crossing and pass.is_over == is_over }
+}
+
+// The edge that makes a pass, and the one that it crosses.
+spec fn edges_at(pass: Pass, crossings: [Crossing]) -> (EdgeId, EdgeId)? {
+  Crossing { over, under, .. } = try crossings.get(pass.crossing)
+  if pass.is_over { (over, under) } else { (under, over) }
+}
+
+pub spec fn comes_sooner(
+  first: Pass,
+  second: Pass,
+  crossings: [Crossing],
+  loops: [List<Point>],
+  view: View,
+) -> Bool {
+  opaque
+  (edge, a) = edges_at(first, crossings) else return false
+  (later_edge, b) = edges_at(second, crossings) else return false
+  if edge != later_edge { return edge.vertex < later_edge.vertex }
+  is_edge(loops, edge)
+    and is_edge(loops, a)
+    and is_edge(loops, b)
+    and view.crosses_sooner(segment_at(loops, edge), segment_at(loops, a), segment_at(loops, b))
 }

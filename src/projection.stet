@@ -9,10 +9,12 @@ import ./overpasses {
   Overpass, are_settled, are_true, find_overpasses, have_no_repeat, hides_start, is_settled,
   names_hidden_start,
 }
-import ./passes { are_well_formed, has_no_triple, is_triple, names_triple, passes_of }
+import ./passes {
+  are_passes_of, are_well_formed, has_no_triple, is_triple, names_triple, passes_of, precedes,
+}
 import ./picture {
-  are_crossings_of, has_pair, is_between, is_clear, is_start_hidden, is_triple_crossing,
-  is_true_crossing, seem_to_cross,
+  are_crossings_of, comes_sooner, has_pair, is_between, is_clear, is_gauss_code, is_start_hidden,
+  is_triple_crossing, is_true_crossing, seem_to_cross,
 }
 import ./space { Point }
 import ./view { View, crossing_is_mutual, triple_crossing_is_a_tie }
@@ -59,6 +61,7 @@ pub fn project(loops: [List<Point>], view: View) -> Projection fails Ambiguity {
 
   claim if succeeds { is_clear(loops, view) }
   claim if succeeds and is_link(loops) { are_crossings_of(result.crossings, loops, view) }
+  claim if succeeds { is_gauss_code(result.passes, result.crossings, loops, view) }
   claim if fails ambiguity { ambiguity.is_true_of(loops, view) }
 
   edges = edges_of(loops)
@@ -83,5 +86,6 @@ pub fn project(loops: [List<Point>], view: View) -> Projection fails Ambiguity {
   }
 
   proof no_crossing_is_triple(overpasses, edges, loops, view)
+  proof passes_are_the_code(passes, crossings, overpasses, edges, loops, view)
   Projection { crossings, passes }
 }

@@ -101,3 +101,26 @@ proof fn no_crossing_is_triple(found: [Overpass], edges: [Edge], loops: [List<Po
     }
   }
 }
+
+proof fn passes_are_the_code(
+  passes: [List<Pass>],
+  crossings: [Crossing],
+  found: [Overpass],
+  edges: [Edge],
+  loops: [List<Point>],
+  view: View,
+) {
+  require are_edges_of(edges, loops), are_passes_of(passes, found, edges, view)
+  require crossings.size == found.size,
+    every at in 0..found.size { names(crossings[at], found[at], edges) }
+
+  claim is_gauss_code(passes, crossings, loops, view)
+
+  prove every listed in passes {
+    every j in 0..listed.size {
+      every i in 0..j { comes_sooner(listed[i], listed[j], crossings, loops, view) }
+    }
+  } by {
+    prove precedes(listed[i], listed[j], found, edges, view)
+  }
+}

@@ -195,6 +195,23 @@ spec fn View.rise(self, first: Segment, second: Segment, places: Places) -> Int 
     - places.second * arrow(second.from, second.to).dot(@ideal())
 }
 
+// Whether, on the way along the first segment, the second seems to cross it before the third does.
+internal spec fn View.crosses_sooner(
+  self,
+  first: Segment,
+  second: Segment,
+  third: Segment,
+) -> Bool {
+  opaque
+  any one: Places {
+    any other: Places {
+      @crosses_at(first, second, one)
+        and @crosses_at(first, third, other)
+        and one.first * other.whole < other.first * one.whole
+    }
+  }
+}
+
 // Whether two segments seem to cross the first at the same place.
 internal spec fn View.crosses_both_at_once(
   self,

@@ -470,6 +470,27 @@ pub proof fn tie_is_a_triple_crossing(view: View, first: Segment, second: Segmen
   prove one.first * other.whole == other.first * one.whole
 }
 
+pub proof fn lesser_place_is_sooner(view: View, first: Segment, second: Segment, third: Segment) {
+  (p, q) = (view.line_crossing(first, second), view.line_crossing(first, third))
+
+  require view.crosses(first, second), view.crosses(first, third)
+  require sign_of(p.first * q.whole - q.first * p.whole) * sign_of(p.whole) * sign_of(q.whole) < 0
+
+  claim view.crosses_sooner(first, second, third)
+
+  when_segments_cross(view, first, second)
+  when_segments_cross(view, first, third)
+  positive_places_keep_order(p, q)
+}
+
+proof fn positive_places_keep_order(p: Places, q: Places) {
+  (one, other) = (made_positive(p), made_positive(q))
+
+  require sign_of(p.first * q.whole - q.first * p.whole) * sign_of(p.whole) * sign_of(q.whole) < 0
+
+  claim one.first * other.whole < other.first * one.whole
+}
+
 proof fn ties_carry_over(one: Places, other: Places, p: Places, q: Places) {
   require one.whole > 0, other.whole > 0, one.first * other.whole == other.first * one.whole
   require one.first * p.whole == p.first * one.whole, other.first * q.whole == q.first * other.whole
