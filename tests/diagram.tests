@@ -2,7 +2,7 @@ import knots { Ambiguity, Crossing, EdgeId, Link, Point, View }
 import random
 import ./hulls { times }
 import ./model { sides_of }
-import ./shapes { crowded_link, hook, path, square }
+import ./shapes { crowded_link, hook, path, sliver, square }
 
 const above = View(0, 0, 1)
 const below = View(0, 0, -1)
@@ -81,10 +81,7 @@ test "the search goes on past any number of ambiguous views" {
     view = Link(loops).diagram().view
     expect not spoiled.has(view)
     spoiled.push(view)
-
-    // This sliver has an edge that points straight at the viewer.
-    x = -10 * round
-    loops.push(path([(x, 0, 0), (x + view.x, view.y, view.z), (x + 1, 0, 0)]))
+    loops.push(sliver(-10 * round, view))
   }
 }
 

@@ -1,5 +1,7 @@
-import knots { Link }
+import knots { Link, Point, View }
+import random
 import ../bench/links { chain, curtain, noose, polymer, rope, snarl }
+import ./shapes { sliver }
 
 test "a long rope in a trefoil comes down to a few vertices, and is knotted" {
   link = Link(rope(50_000))
@@ -28,4 +30,15 @@ test "simplifying a large random knot keeps its colorings" {
 
 test "a long noose unwinds within a test's time limit" {
   expect Link(noose(40_000)).simplified().loops[0].size == 3
+}
+
+test "a link that's built to spoil a series of views is drawn within a test's time limit" {
+  var rng = random.new(0), grid = 1 << 16, loops = List<List<Point>>()
+  for at in 0..200 {
+    view = View(grid + rng.below(grid), 3 * grid + rng.below(grid), 7 * grid + rng.below(grid))
+    loops.push(sliver(-10 * at, view))
+    grid = min(4 * grid, 1 << 60)
+  }
+
+  expect Link(loops).diagram().linking_numbers().is_empty()
 }

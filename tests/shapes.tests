@@ -1,5 +1,5 @@
 // Loops that several tests use.
-import knots { Link, Point }
+import knots { Link, Point, View }
 import random
 
 pub fn path(corners: [(Int, Int, Int)]) -> List<Point> {
@@ -11,6 +11,11 @@ pub fn square() -> List<Point> { path([(0, 0, 0), (4, 0, 0), (4, 4, 0), (0, 4, 0
 
 // It goes up through the middle of the square, and comes down outside it.
 pub fn hook() -> List<Point> { path([(2, 1, -1), (2, 3, 1), (8, 2, 0)]) }
+
+// It has an edge that points straight at the viewer, which makes that view ambiguous.
+pub fn sliver(x: Int, view: View) -> List<Point> {
+  path([(x, 0, 0), (x + view.x, view.y, view.z), (x + 1, 0, 0)])
+}
 
 // Grows up to three loops in a grid so small that strands often line up or only just miss. The grid
 // is sometimes a single plane.
