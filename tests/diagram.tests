@@ -1,5 +1,6 @@
 import knots { Ambiguity, Crossing, EdgeId, Link, Point, View }
 import random
+import ../src/diagram { draw }
 import ./hulls { times }
 import ./model { sides_of }
 import ./shapes { crowded_link, hook, path, sliver, square }
@@ -120,5 +121,20 @@ test "a crowded tangle has the model's Gauss code, or an ambiguity that the mode
   expect 2 * diagram.crossings.size == codes.sum(code => code.size)
   for index, passes in diagram.passes {
     expect passes.map(pass => (diagram.crossings[pass.crossing], pass.is_over)) == codes[index]
+  }
+}
+
+fn promptly_found_view(link: Link) -> View {
+  tested claim draw.calls.size <= 3
+
+  link.diagram().view
+}
+
+test "spoiling every view that has been chosen so far doesn't make the search longer" {
+  var rng = random.new(each(0..20))
+  var loops = crowded_link(edit rng).loops
+  for round in 1..=12 {
+    view = promptly_found_view(Link(loops))
+    loops.insert(rng.below(loops.size + 1), sliver(-10 * round, view))
   }
 }
