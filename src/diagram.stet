@@ -1,6 +1,7 @@
 // A link's crossing diagram, and what can be read from it.
 import big { Integer }
 import random
+import sha256 { Sha256 }
 import ./coloring { count_colorings }
 import ./linking { total_is_even }
 import ./loops { is_link }
@@ -10,6 +11,10 @@ import ./projection { Ambiguity, Crossing, Pass, Projection, project }
 import ./space { Point }
 import ./totals { crossings_add_up, loops_are_seen_clearly, signed_total }
 import ./view { View }
+
+// This view and the later ones keep well away from the axes and diagonals. Along those, a lattice
+// hides its own vertices, and every link of a hanging chain crosses every other.
+const first_view = View(104_940, 245_614, 465_503)
 
 // A picture in which no vertex lines up with another strand, and just two edges meet at a crossing.
 pub type Diagram {
@@ -64,17 +69,35 @@ pub fn draw(loops: [List<Point>], view: View) -> Diagram fails Ambiguity {
   Diagram { view, totals, crossings, passes }
 }
 
-// Tries a fixed series of views until one is clear. If no strands touch, the ambiguous directions
-// lie on finitely many curves, so a finer grid of directions has a smaller share of them.
-//
-// The views keep well away from the axes and diagonals. Along those, a lattice hides its own
-// vertices, and every link of a hanging chain crosses every other.
 pub fn draw_from_clear_view(loops: [List<Point>]) -> Diagram {
   proved require is_link(loops)
 
   claim result.shows(loops)
 
-  var rng = random.new(0), grid = 1 << 16
+  draw(loops, first_view) catch _ { search_views(loops, seed_from(loops)) }
+}
+
+// If a series of views could be foreseen, a small link could be built to spoil hundreds of them. So
+// the series depends on every vertex, by a hash that can't be steered.
+fn seed_from(loops: [List<Point>]) -> u64 {
+  var hash = Sha256()
+  for points in loops {
+    for Point { x, y, z } in points {
+      for coordinate in [x, y, z] { hash.add(u64.wrap(coordinate).le_bytes()) }
+    }
+  }
+
+  hash.digest().load_le64(0)
+}
+
+// Tries a series of views until one is clear. If no strands touch, the ambiguous directions lie on
+// finitely many curves, so a finer grid of directions has a smaller share of them.
+fn search_views(loops: [List<Point>], seed: u64) -> Diagram {
+  proved require is_link(loops)
+
+  claim result.shows(loops)
+
+  var rng = random.new(seed), grid = 1 << 18
   loop {
     view = View(grid + rng.below(grid), 3 * grid + rng.below(grid), 7 * grid + rng.below(grid))
     return draw(loops, view) catch _ {

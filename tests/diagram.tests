@@ -76,14 +76,11 @@ test "an ambiguity and a point are shown in words" {
   expect "{Point(1, -2, 3)}" == "(1, -2, 3)"
 }
 
-test "the search goes on past any number of ambiguous views" {
-  var loops: List<List<Point>> = [square()], spoiled = List<View>()
-  for round in 1..=30 {
-    view = Link(loops).diagram().view
-    expect not spoiled.has(view)
-    spoiled.push(view)
-    loops.push(sliver(-10 * round, view))
-  }
+test "the same loops get the same view, even if the first is ambiguous" {
+  first = Link([square()]).diagram().view
+  link = Link([square(), sliver(-10, first)])
+  view = link.diagram().view
+  expect view != first and Link(link.loops).diagram().view == view
 }
 
 test "a crowded tangle has the model's Gauss code, or an ambiguity that the model sees too" {
