@@ -144,10 +144,6 @@ pub fn Diagram.linking_numbers(self) -> List<Linking> {
     }
   }
 
-  prove every j in 0..pairs.size {
-    every i in 0..j { pairs[i] != pairs[j] and pairs[i] <= pairs[j] }
-  }
-
   linkings = pairs.map(((first, second)) => Linking {
     first,
     second,

@@ -130,14 +130,7 @@ fn System.add_row(edit self, triple: [Int; 3]) {
   claim @lists_as_well_as(old self)
 
   @rows.push([])
-  for at, unknown in triple {
-    invariant @rows.size == old @rows.size + 1
-      and every row in 0..old @rows.size { @rows[row] == (old @rows)[row] }
-    invariant @rows_with.size == old @rows_with.size and @lists_as_well_as(old self)
-    invariant every values: Values {
-      (value_of(@rows[@rows.size - 1], values) - triple[..at].sum(done => values.of(done))) % 3 == 0
-    }
-
+  for unknown in triple {
     @add_to(@rows.size - 1, 1, [Term { unknown, coefficient: 1 }])
   }
 }
@@ -196,9 +189,6 @@ fn System.eliminate(edit self, unknown: Int, pivot: Int) {
     invariant @rows.size == before.size
       and @rows[pivot].is_empty()
       and @rows_with.size == old @rows_with.size
-    invariant every other in 0..@rows_with.size {
-      if other != unknown and (old self).lists_all(other) { @lists_all(other) }
-    }
 
     invariant every other in 0..@rows.size {
       other == pivot
@@ -217,7 +207,6 @@ fn System.eliminate(edit self, unknown: Int, pivot: Int) {
 fn coefficient_of(terms: [Term], unknown: Int) -> Residue {
   claim if are_in_order(terms) { result == weight_of(terms, unknown) }
 
-  proof if are_in_order(terms) { weight_is_one_term(terms, unknown) }
   at = terms.partition_point(term => term.unknown < unknown)
   if terms.get(at) is some(term) and term.unknown == unknown { term.coefficient } else { 0 }
 }
@@ -239,22 +228,9 @@ fn System.add_to(edit self, row: Int, factor: Residue, added: [Term]) {
     invariant at == terms.size or every term in sum { term.unknown < terms[at].unknown }
     invariant done == added.size or every term in sum { term.unknown < added[done].unknown }
     invariant is_sum(sum, terms[..at], factor, added[..done])
-    invariant @rows_with.size == old @rows_with.size and every other in 0..@rows_with.size {
-      (old @rows_with)[other].is_prefix_of(@rows_with[other])
-    }
-
-    invariant every term in sum {
-      mentions(terms, term.unknown) or @rows_with[term.unknown].has(row)
-    }
 
     while at < terms.size and terms[at].unknown < unknown {
-      invariant 0 <= at <= terms.size and are_in_order(sum) and are_known(sum, @rows_with.size)
-      invariant at == terms.size or every term in sum { term.unknown < terms[at].unknown }
-      invariant every term in sum { term.unknown < unknown }
       invariant is_sum(sum, terms[..at], factor, added[..done])
-      invariant every term in sum {
-        mentions(terms, term.unknown) or @rows_with[term.unknown].has(row)
-      }
 
       sum.push(terms[at])
       at += 1

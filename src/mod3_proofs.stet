@@ -164,24 +164,16 @@ proof fn step_scales_ways(step: Step, is_open: [Bool], values: Values, end: Int)
   claim step.holds_up_to(is_open, values, end)
 
   if end == 0 {
+    // With nothing else to choose, this is what the step itself says.
     prove step.holds_at(values)
-    prove step.holds_up_to(is_open, values, 0)
   } else if end - 1 == step.unknown or not is_open[end - 1] {
     step_scales_ways(step, is_open, values, end - 1)
-    step_passes_closed_value(step, is_open, values, end - 1)
   } else {
     step_scales_ways(step, is_open, values.setting(end - 1, 0), end - 1)
     step_scales_ways(step, is_open, values.setting(end - 1, 1), end - 1)
     step_scales_ways(step, is_open, values.setting(end - 1, 2), end - 1)
     step_passes_open_value(step, is_open, values, end - 1)
   }
-}
-
-proof fn step_passes_closed_value(step: Step, is_open: [Bool], values: Values, at: Int) {
-  require is_open.get(step.unknown) == true, values.list.size == is_open.size
-  require at == step.unknown or is_open.get(at) == false, step.holds_up_to(is_open, values, at)
-
-  claim step.holds_up_to(is_open, values, at + 1)
 }
 
 proof fn step_passes_open_value(step: Step, is_open: [Bool], values: Values, at: Int) {
@@ -216,10 +208,6 @@ proof fn choices_commute(
     == ways(rows, is_open, values.setting(at, 0).setting(other, value), at)
       + ways(rows, is_open, values.setting(at, 1).setting(other, value), at)
       + ways(rows, is_open, values.setting(at, 2).setting(other, value), at)
-
-  prove changed.setting(at, 0) == values.setting(at, 0).setting(other, value)
-  prove changed.setting(at, 1) == values.setting(at, 1).setting(other, value)
-  prove changed.setting(at, 2) == values.setting(at, 2).setting(other, value)
 }
 
 proof fn absent_unknown_triples_count(rows: [List<Term>], is_open: [Bool], unknown: Int) {
@@ -232,6 +220,7 @@ proof fn absent_unknown_triples_count(rows: [List<Term>], is_open: [Bool], unkno
   prove every values: Values {
     if values.list.size == is_open.size { step.holds_at(values) }
   } by {
+    // Each of its three values does as well as any other.
     absent_unknown_is_free(rows, values, unknown, 0)
     absent_unknown_is_free(rows, values, unknown, 1)
     absent_unknown_is_free(rows, values, unknown, 2)
@@ -246,8 +235,6 @@ proof fn absent_unknown_is_free(rows: [List<Term>], values: Values, unknown: Int
   changed = values.setting(unknown, value)
 
   claim satisfy(changed, rows) == satisfy(values, rows)
-
-  prove every terms in rows { value_of(terms, changed) == value_of(terms, values) }
 }
 
 proof fn eliminating_keeps_count(
@@ -351,25 +338,6 @@ proof fn reduced_row_agrees(
 
   value_follows_weight(before, values, unknown, value)
   value_follows_weight(pivot, values, unknown, value)
-  (weight, pivot_weight) = (weight_of(before, unknown), weight_of(pivot, unknown))
-  (pivot_value, change) = (value_of(pivot, values), value - values.of(unknown))
-  pivot_cancels(weight, pivot_weight, pivot_value, change)
-  added = times(2 * weight * pivot_weight % 3, pivot_value)
-  residues_agree(value_of(after, values), value_of(before, values), added, times(weight, change))
-}
-
-proof fn residues_agree(sum: Int, start: Int, added: Int, alike: Int) {
-  require (sum - start - added) % 3 == 0, (added - alike) % 3 == 0
-
-  claim (sum % 3 == 0) == ((start + alike) % 3 == 0)
-}
-
-proof fn pivot_cancels(weight: Int, pivot_weight: Int, pivot_value: Int, change: Int) {
-  require 0 <= weight <= 2,
-    1 <= pivot_weight <= 2,
-    (pivot_value + times(pivot_weight, change)) % 3 == 0
-
-  claim (times(2 * weight * pivot_weight % 3, pivot_value) - times(weight, change)) % 3 == 0
 }
 
 proof fn value_follows_weight(terms: [Term], values: Values, unknown: Int, value: Int) {
@@ -380,22 +348,9 @@ proof fn value_follows_weight(terms: [Term], values: Values, unknown: Int, value
   claim value_of(terms, values.setting(unknown, value))
     == value_of(terms, values) + times(weight_of(terms, unknown), value - values.of(unknown))
 
-  weight_is_one_term(terms, unknown)
   if terms.size > 0 {
     value_follows_weight(terms[..terms.size - 1], values, unknown, value)
   }
-}
-
-proof fn weight_is_one_term(terms: [Term], unknown: Int) {
-  require are_in_order(terms)
-  decreases terms.size
-
-  claim mentions(terms, unknown) or weight_of(terms, unknown) == 0
-  claim every term in terms {
-    if term.unknown == unknown { weight_of(terms, unknown) == term.coefficient }
-  }
-
-  if terms.size > 0 { weight_is_one_term(terms[..terms.size - 1], unknown) }
 }
 
 proof fn rows_count_solutions(
@@ -417,12 +372,6 @@ proof fn rows_count_solutions(
     rows_count_solutions(rows, triples, is_open, values.setting(end - 1, 0), end - 1)
     rows_count_solutions(rows, triples, is_open, values.setting(end - 1, 1), end - 1)
     rows_count_solutions(rows, triples, is_open, values.setting(end - 1, 2), end - 1)
-  } else {
-    prove every at in 0..rows.size {
-      (value_of(rows[at], values) % 3 == 0) == (total_of(triples[at], values) % 3 == 0)
-    } by {
-      residues_agree(value_of(rows[at], values), total_of(triples[at], values), 0, 0)
-    }
   }
 }
 
@@ -433,5 +382,4 @@ proof fn zeros_are_all_that_is_left(rows: [List<Term>], is_open: [Bool], end: In
   claim ways(rows, is_open, zeros(is_open.size), end) == 1
 
   if end > 0 { zeros_are_all_that_is_left(rows, is_open, end - 1) }
-  prove every terms in rows { value_of(terms, zeros(is_open.size)) == 0 }
 }

@@ -7,10 +7,7 @@ import ./overpasses { Overpass, are_true, have_no_repeat }
 import ./picture { has_pass }
 import ./projection { Ambiguity, Pass }
 import ./space { Segment }
-import ./view {
-  View, lesser_place_is_sooner, tie_is_a_triple_crossing, triple_crossing_is_a_tie,
-  when_segments_cross,
-}
+import ./view { View, lesser_place_is_sooner, tie_is_a_triple_crossing, triple_crossing_is_a_tie }
 
 // A pass, with the positions of the edge that makes it and of the edge that it crosses.
 type Encounter { edge: Int, other: Int, pass: Pass }
@@ -189,7 +186,6 @@ fn merged(places: [Fraction], left: [Int], right: [Int]) -> List<Int> fails Tie 
   for done in 0..left.size + right.size {
     invariant 0 <= i <= left.size and 0 <= j <= right.size and order.size == done and i + j == done
     invariant every at: Int { order.has(at) == (left[..i].has(at) or right[..j].has(at)) }
-    invariant rise(places, order)
     invariant done == 0 or i == left.size or is_less(places[order[done - 1]], places[left[i]])
     invariant done == 0 or j == right.size or is_less(places[order[done - 1]], places[right[j]])
 

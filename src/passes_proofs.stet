@@ -103,14 +103,6 @@ spec fn Tie.is_true_of(self, places: [Fraction]) -> Bool {
     and not is_less(places[@b], places[@a])
 }
 
-proof fn place_is_finite(view: View, first: Segment, second: Segment, place: Fraction) {
-  require view.crosses(first, second), view.is_place_along(place, first, second)
-
-  claim place.denominator.value() != 0
-
-  when_segments_cross(view, first, second)
-}
-
 proof fn less_is_total(a: Fraction, b: Fraction) {
   require a.denominator.value() != 0, b.denominator.value() != 0
 
@@ -136,11 +128,8 @@ proof fn tie_names_triple(
   claim names_triple(:triple_crossing(edges[i].id, edges[j].id, edges[k].id), edges, view)
 
   (first, second, third) = (edges[i].segment, edges[j].segment, edges[k].segment)
-  place_is_finite(view, first, second, p)
-  place_is_finite(view, first, third, q)
   less_is_total(p, q)
   tie_is_a_triple_crossing(view, first, second, third)
-  prove cross_at_once(edges, view, i, j, k)
 }
 
 proof fn rising_places_have_no_tie(

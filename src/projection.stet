@@ -1,20 +1,13 @@
 // Finds where edges cross in a view, and the order in which each loop comes to its crossings.
 part projection_proofs
 
-import ./edges {
-  Edge, EdgeId, are_edges_of, edges_of, is_true_edge, link_has_apart_edges, next_is_led_to,
-}
+import ./edges { Edge, EdgeId, are_edges_of, edges_of, link_has_apart_edges }
 import ./loops { is_link }
-import ./overpasses {
-  Overpass, are_settled, are_true, find_overpasses, have_no_repeat, hides_start, is_settled,
-  names_hidden_start,
-}
-import ./passes {
-  are_passes_of, are_well_formed, has_no_triple, is_triple, names_triple, passes_of, precedes,
-}
+import ./overpasses { Overpass, are_true, find_overpasses, have_no_repeat, hides_start, is_settled }
+import ./passes { are_passes_of, are_well_formed, has_no_triple, is_triple, passes_of }
 import ./picture {
   are_crossings_of, comes_sooner, has_pair, is_between, is_clear, is_gauss_code, is_start_hidden,
-  is_triple_crossing, is_true_crossing, seem_to_cross,
+  is_triple_crossing, seem_to_cross,
 }
 import ./space { Point }
 import ./view { View, crossing_is_mutual, triple_crossing_is_a_tie }
@@ -65,11 +58,7 @@ pub fn project(loops: [List<Point>], view: View) -> Projection fails Ambiguity {
   claim if fails ambiguity { ambiguity.is_true_of(loops, view) }
 
   edges = edges_of(loops)
-  overpasses = find_overpasses(edges, view) catch ambiguity {
-    proof named_start_is_hidden(ambiguity, edges, loops, view)
-    fail ambiguity
-  }
-
+  overpasses = find_overpasses(edges, view)
   crossings = overpasses.map(each => Crossing {
     over: edges[each.over].id,
     under: edges[each.under].id,
@@ -80,11 +69,7 @@ pub fn project(loops: [List<Point>], view: View) -> Projection fails Ambiguity {
     overpasses_are_the_crossings(crossings, overpasses, edges, loops, view)
   }
 
-  passes = passes_of(overpasses, edges, loops.size, view) catch ambiguity {
-    proof named_crossing_is_triple(ambiguity, edges, loops, view)
-    fail ambiguity
-  }
-
+  passes = passes_of(overpasses, edges, loops.size, view)
   proof no_crossing_is_triple(overpasses, edges, loops, view)
   proof passes_are_the_code(passes, crossings, overpasses, edges, loops, view)
   Projection { crossings, passes }

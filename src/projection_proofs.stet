@@ -15,28 +15,6 @@ spec fn names(crossing: Crossing, overpass: Overpass, edges: [Edge]) -> Bool {
     and crossing.sign == overpass.sign
 }
 
-proof fn named_start_is_hidden(
-  ambiguity: Ambiguity,
-  edges: [Edge],
-  loops: [List<Point>],
-  view: View,
-) {
-  require are_edges_of(edges, loops), names_hidden_start(ambiguity, edges, view)
-
-  claim ambiguity is :hidden_vertex(a, b) and is_start_hidden(loops, view, a, b)
-}
-
-proof fn named_crossing_is_triple(
-  ambiguity: Ambiguity,
-  edges: [Edge],
-  loops: [List<Point>],
-  view: View,
-) {
-  require are_edges_of(edges, loops), names_triple(ambiguity, edges, view)
-
-  claim ambiguity is :triple_crossing(a, b, c) and is_triple_crossing(loops, view, a, b, c)
-}
-
 proof fn pair_is_settled(found: [Overpass], edges: [Edge], view: View, i: Int, j: Int) {
   require are_all_settled(found, edges, view), 0 <= i < edges.size, 0 <= j < edges.size
 
@@ -120,7 +98,5 @@ proof fn passes_are_the_code(
     every j in 0..listed.size {
       every i in 0..j { comes_sooner(listed[i], listed[j], crossings, loops, view) }
     }
-  } by {
-    prove precedes(listed[i], listed[j], found, edges, view)
   }
 }

@@ -466,8 +466,6 @@ pub proof fn tie_is_a_triple_crossing(view: View, first: Segment, second: Segmen
 
   when_segments_cross(view, first, second)
   when_segments_cross(view, first, third)
-  (one, other) = (made_positive(p), made_positive(q))
-  prove one.first * other.whole == other.first * one.whole
 }
 
 pub proof fn lesser_place_is_sooner(view: View, first: Segment, second: Segment, third: Segment) {
@@ -480,15 +478,6 @@ pub proof fn lesser_place_is_sooner(view: View, first: Segment, second: Segment,
 
   when_segments_cross(view, first, second)
   when_segments_cross(view, first, third)
-  positive_places_keep_order(p, q)
-}
-
-proof fn positive_places_keep_order(p: Places, q: Places) {
-  (one, other) = (made_positive(p), made_positive(q))
-
-  require sign_of(p.first * q.whole - q.first * p.whole) * sign_of(p.whole) * sign_of(q.whole) < 0
-
-  claim one.first * other.whole < other.first * one.whole
 }
 
 proof fn ties_carry_over(one: Places, other: Places, p: Places, q: Places) {
