@@ -2,6 +2,7 @@
 
 ## Open questions
 - **What does it mean for a loop to "pass" the coloring test?** It could mean that the loop has a coloring with more than one color, or that the test found nothing. To be right either way, the package never declares any loop unknotted, not even a triangle. Its verdicts are `knotted` and `inconclusive`.
+- **Does it have to be fast on thousands of long, slanting edges that lie close together?** The spec sets no speed. They take time that grows with the square of their number, as README.md's table shows. Boxes that turn to fit their strands would help with parallel ones, but mean redesigning the proved search tree.
 
 ## Rules that must always hold
 1. Loops are refused if any two strands touch, and never for a near miss, however large the coordinates are.

@@ -45,9 +45,14 @@ These are seconds on one core, from bench/main.stet, which peaks at about 800 MB
 | Link | Vertices | Crossings | Check | Simplify | Diagram | Colorings |
 |-|-:|-:|-:|-:|-:|-:|
 | A rope in a trefoil | 1,000,000 | 3 | 0.8 | 1.5 | 0.7 | 0 |
+| A noose | 1,000,000 | 620,000 | 0.7 | 1.7 | 1.8 | 0.3 |
 | A chain of 100,000 rings | 400,000 | 200,000 | 0.2 | 0.5 | 0.4 | 0.04 |
 | A closed random walk | 1,000,000 | 2,600,000 | 1.3 | 3.5 | 5 | 4 |
 | Random points in a cube | 1,000 | 120,000 | 0.02 | 0.01 | 0.2 | 2.5 |
+| Long folds, along an axis | 10,000 | 0 | 0.01 | 0.02 | 0.01 | 0 |
+| The same folds, on a slant | 10,000 | 0 | 2.7 | 12 | 1.2 | 0 |
+
+Edges are compared whenever the boxes around them overlap. So if many long edges lie close together on a slant, as in the last row, time grows with the square of their number.
 
 Coordinates that differ by more than about 2^40 need big integers, which are several times slower.
 

@@ -95,3 +95,11 @@ pub fn winding(size: Size, seed: Int) -> List<List<Point>> {
   start = rng.below(8) * points.size / 8
   [points[start..] + points[..start]]
 }
+
+// A flat rope that's folded back and forth, with one long edge for each fold. On a slant, every
+// such edge's box overlaps most of the others.
+pub fn hank(size: Size, slant: Int) -> List<List<Point>> {
+  folds = List.filled_by(size, at => ((at + 1) / 2 % 2 * size, at / 2))
+  corners = folds + [(-1, size / 2), (-1, 0)]
+  [corners.map(((x, y)) => Point(x - slant * y, y + slant * x, 0))]
+}

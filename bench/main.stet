@@ -1,6 +1,6 @@
 // Times each call on large links.
 import knots { Link, Point }
-import ./links { chain, curtain, noose, polymer, rope, snarl }
+import ./links { chain, curtain, hank, noose, polymer, rope, snarl }
 
 fn timed<T, E>(label: Str, work: fn() -> T fails E) -> T fails E {
   start = Clock.monotonic()
@@ -32,4 +32,6 @@ fn main() {
   measure("polymer", polymer(1_000_000, 1_000_000))
   measure("polymer with huge steps", polymer(100_000, 1 << 50))
   measure("snarl", snarl(1_000, 1_000_000))
+  measure("hank", hank(10_000, 0))
+  measure("slanted hank", hank(10_000, 1))
 }
