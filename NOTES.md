@@ -20,4 +20,4 @@
 - A view is ambiguous if a vertex lines up with an edge that it isn't an end of, or three edges cross at one point.
 - The same loops always get the same view, and it's never along an axis.
 - A strand that only touches the rim of a corner's triangle keeps that corner from being cut.
-- Simplifying leaves each loop at least three vertices, in their old order, though the first may go. It needn't reach the fewest possible.
+- Simplifying leaves each loop at least three vertices, in their old order, though the first may go. Small corners are cut first. It needn't reach the fewest possible.

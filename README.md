@@ -57,22 +57,25 @@ Edges are compared whenever the boxes around them overlap. So if many long edges
 Coordinates that differ by more than about 2^40 need big integers, which are several times slower.
 
 ## What's proved and what's tested
-These are proved of the public calls, for all loops and coordinates. The claims are in knots.stet, proved.stet and src/diagram.stet. Their words are defined in src/loops.stet, src/cutting.stet and src/picture.stet, in terms of the points that edges share or seem to share.
+These are proved of the public calls, for all loops and coordinates. The claims are in knots.stet, proved.stet, src/diagram.stet and src/mod3.stet. Their words are defined in src/loops.stet, src/cutting.stet and src/picture.stet, in terms of the points that edges share or seem to share.
 
 | Proved | Where the proof stops |
 |-|-|
 | `Link(loops)` accepts loops exactly if each has three different vertices and no two strands touch. A refusal names a real fault. No `Link` has a touch, even after it's reversed or simplified. | "Touch" means sharing a rational point, which edges with integer ends do if they share any. |
 | Simplifying only cuts corners, one at a time, whose triangle no strand meets. So it never passes one strand through another. | That such cuts keep linking numbers and coloring counts is a theorem of knot theory, and is only tested here. So is that it cuts every corner that it can. |
-| No diagram has a vertex that lines up with another edge, or three edges that cross at one point. A view that's refused for a hidden vertex has one. | That a view refused for a triple crossing has one is only tested. |
-| `crossings` has every pair of edges that cross, once, and no others. Each has the nearer edge over, and the right sign. | That `passes` has the right crossings in the right order is only tested. |
-| A linking number is exactly half the total of the signed crossings, and is the same from every view. Reversing a loop flips its linking numbers, and changes no others. `linking_numbers()` has every pair whose number isn't 0, and no other. | That this list is in order, with no pair twice, is only tested. |
-| A verdict is `knotted` exactly if the count that it's based on is more than 3. | Coloring counts are only tested, and so is that a verdict counts the right loop by itself. |
+| No diagram has a vertex that lines up with another edge, or three edges that cross at one point. `diagram_from` accepts every other view, and a refusal names a real ambiguity. | |
+| `crossings` has every pair of edges that cross, once, and no others. Each has the nearer edge over, and the right sign. `passes` has just each loop's own, in the order that it runs. | |
+| A linking number is exactly half the total of the signed crossings, and is the same from every view. Reversing a loop flips its linking numbers, and changes no others. `linking_numbers()` has every pair whose number isn't 0, once and in order, and no other. | |
+| The elimination behind a coloring count finds exactly how many solutions its equations have. | That `coloring_count` gives it the right arcs for each crossing, and returns that number, is only tested. So is that the count is the same from every view. |
+| A verdict is `knotted` exactly if `coloring_count` is more than 3 for a true diagram of that loop by itself, once it's simplified. | That such a loop is knotted is a theorem of knot theory. |
 | No index is out of range, nothing overflows, and the package never calls `panic`. | It panics if you give it a loop index that's out of range, or ask for a loop's linking number with itself. Stet's own libraries are trusted, and memory can run out. |
-| Checking, simplifying and `diagram_from` always finish, and so does the elimination behind a coloring count. | The search for a clear view, in `diagram` and `verdict`, isn't proved to end. It's the one loop that `stet add` warns of. Nearly every view is clear, and it's tested on a link that spoils 29 of its choices in a row. |
+| Checking, simplifying and `diagram_from` always finish, and so does the elimination behind a coloring count. | The search for a clear view, in `diagram` and `verdict`, isn't proved to end. It's the one loop that `stet add` warns of. Nearly every view is clear, and those after the first come from a hash of the loops, so that a link can't be aimed at them. It's tested on links that try, and on 29 spoiled views in a row. |
 
 The tests compare the package with models that share no code with it.
 - Refusals, ambiguous views, Gauss codes and the corners that simplifying leaves are tested against a model that compares every pair of edges, on tangles crowded into small grids.
 - Linking numbers, coloring counts and verdicts are tested against those of closed braids, which are worked out from the braid's word, and against well-known knots. The numbers and counts are tested from many views, and linking numbers also against Gauss's integral.
 - That simplifying keeps both invariants is tested on random braids, crowded tangles and large random knots.
+
+test/growth.sh checks that work grows about in step with size, on ropes, chains and coils. `stet test --scripts` runs it.
 
 slow/importer.sh checks that a new program can add the package and be released. It takes over a minute, so `stet test` doesn't run it.
