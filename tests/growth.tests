@@ -1,8 +1,9 @@
 // The shapes and the calls whose work test/growth.sh counts.
 import knots { Link, Point }
+import random
 import ../bench/links { chain, curtain, noose, polymer, rope, winding }
 
-const shape_count = 21
+const shape_count = 22
 
 fn shape(number: Int, size: Size) -> List<List<Point>> {
   match number {
@@ -11,8 +12,16 @@ fn shape(number: Int, size: Size) -> List<List<Point>> {
     2 => curtain(size / 3)
     3 => polymer(size, 1_000_000)
     4 => noose(size)
-    else => winding(size, number)
+    5 => shuffled(chain(size / 4))
+    else => winding(size, number - 1)
   }
+}
+
+// The order of these loops gives no hint of which are near each other.
+fn shuffled(take loops: List<List<Point>>) -> List<List<Point>> {
+  var rng = random.new(0)
+  rng.shuffle(edit loops)
+  loops
 }
 
 fn simplifying_keeps_invariants(loops: [List<Point>]) -> Bool {
