@@ -1,16 +1,15 @@
 # Notes
 
-## Open questions
-- **What does it mean for a loop to "pass" the coloring test?** It could mean that the loop has a coloring with more than one color, or that the test found nothing. To be right either way, the package never declares any loop unknotted, not even a triangle. Its verdicts are `knotted` and `inconclusive`.
-- **Does it have to be fast on thousands of long, slanting edges that lie close together?** The spec sets no speed. They take time that grows with the square of their number, as README.md's table shows. Boxes that turn to fit their strands would help with parallel ones, but mean redesigning the proved search tree.
-
 ## Rules that must always hold
 1. Loops are refused if any two strands touch, and never for a near miss, however large the coordinates are.
 2. No diagram has an ambiguous crossing.
 3. A linking number is exact, and is the same from every view. So is a coloring count.
 4. Reversing one loop flips the sign of its linking numbers, and changes no others.
-5. Simplifying never passes one strand through another, so it changes no linking number and no coloring count.
-6. A loop is only called knotted if it is, and is never called unknotted.
+5. Simplifying never passes one strand through another, so it changes no linking number, coloring count or polynomial.
+6. A loop is only called knotted if it is, and nothing calls or names it unknotted, not even a triangle.
+7. A loop's polynomial is exact, never just probably right. It's the same from every view, after simplifying, reversing or mirroring, and whatever other loops are there.
+8. A loop by itself has more than three three-colorings exactly if 3 divides its determinant.
+9. A loop is `knotted` exactly if its polynomial isn't 1.
 
 ## Other rules
 - A vertex may be repeated in a row, and a loop may end with its first vertex again. Neither is a touch. Coming back to a vertex later is one, and so is an edge that runs back along the one before it.
