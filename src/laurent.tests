@@ -1,0 +1,41 @@
+type Power = Int where -6 <= it <= 6
+
+// Some coefficients, and the power of the first.
+data Drawn { coefficients: List<Int>, lowest: Power }
+
+fn Drawn.laurent(self) -> Laurent {
+  padded = List.filled(6 + @lowest, 0) + @coefficients + List.filled(6, 0)
+  trimmed(padded.map(n => Integer.from_int(n)), 6)
+}
+
+fn Drawn.coefficient(self, power: Int) -> Integer {
+  Integer.from_int(@coefficients.get(power - @lowest) else 0)
+}
+
+fn Laurent.of_power(self, power: Int) -> Integer {
+  @coefficients.get(@origin + power) else Integer.from_int(0)
+}
+
+test "subtracting and multiplying go power by power" (a: Drawn, b: Drawn) {
+  (difference, product) = (a.laurent().minus(b.laurent()), a.laurent().times(b.laurent()))
+  for power in -14..a.coefficients.size + b.coefficients.size + 14 {
+    expect difference.of_power(power) == a.coefficient(power).sub(b.coefficient(power))
+
+    var sum = Integer.from_int(0)
+    for part in a.lowest..a.lowest + a.coefficients.size {
+      sum = sum.add(a.coefficient(part).mul(b.coefficient(power - part)))
+    }
+
+    expect product.of_power(power) == sum
+  }
+}
+
+test "dividing undoes multiplying" (a: Drawn, b: Drawn) {
+  if b.coefficients.all(n => n == 0) { return }
+  expect a.laurent().times(b.laurent()).divided_by(b.laurent()) == a.laurent()
+}
+
+test "a span drops the zeros at its ends, and keeps those inside" {
+  expect "{Laurent([0, 0, 2, 0, -1, 0]).span()}" == "[2, 0, -1]"
+  expect Laurent([0, 0]).span().is_empty()
+}
