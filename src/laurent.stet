@@ -1,5 +1,6 @@
 // Polynomials in t and 1/t, with integer coefficients of any size.
 import big { Integer }
+import ./elimination { Ring }
 
 // The coefficient at position i is that of t to the power i - origin. The list is padded with zeros
 // as far as the power 0, and no further. So a power is never more than a list's size, and sums of
@@ -37,53 +38,62 @@ fn Laurent.ends(self) -> (Int, Int) {
   (first, last + 1)
 }
 
-pub fn Laurent.minus(take self, other: Laurent) -> Laurent {
-  origin = max(@origin, other.origin)
-  offset = origin - other.origin
-  var difference = zeros(origin - @origin)
-  difference.append(take @coefficients)
-  difference.grow_to(offset + other.coefficients.size, Integer.from_int(0))
-  for at, n in other.coefficients {
-    if not n.is_zero() { difference[offset + at] = difference[offset + at].sub(n) }
+pub Laurent is Ring {
+  fn from_int(n: Int) -> Laurent { Laurent([n]) }
+
+  fn is_zero(self) -> Bool { @span().is_empty() }
+
+  fn is_unit(self) -> Bool { @span() is [only] and only.magnitude.to_u64() == 1 }
+
+  fn weight(self) -> F64 { F64(@span().size) }
+
+  fn minus(take self, other: Laurent) -> Laurent {
+    origin = max(@origin, other.origin)
+    offset = origin - other.origin
+    var difference = zeros(origin - @origin)
+    difference.append(take @coefficients)
+    difference.grow_to(offset + other.coefficients.size, Integer.from_int(0))
+    for at, n in other.coefficients {
+      if not n.is_zero() { difference[offset + at] = difference[offset + at].sub(n) }
+    }
+
+    trimmed(difference, origin)
   }
 
-  trimmed(difference, origin)
-}
+  fn times(self, other: Laurent) -> Laurent {
+    var product = zeros(@coefficients.size + other.coefficients.size)
+    (start, end) = other.ends()
+    for at, n in @coefficients {
+      add_multiple(edit product[at + start..], n, other.coefficients[start..end])
+    }
 
-pub fn Laurent.times(self, other: Laurent) -> Laurent {
-  var product = zeros(@coefficients.size + other.coefficients.size)
-  (start, end) = other.ends()
-  for at, n in @coefficients {
-    add_multiple(edit product[at + start..], n, other.coefficients[start..end])
+    trimmed(product, @origin + other.origin)
   }
 
-  trimmed(product, @origin + other.origin)
-}
+  fn divided_by(take self, divisor: Laurent) -> Laurent {
+    (start, end) = divisor.ends()
+    if start == end { return self }  // Only 0 is a multiple of 0.
+    lowest = divisor.coefficients[start]
 
-// This is long division, for a divisor that's known to leave no remainder.
-pub fn Laurent.divided_by(take self, divisor: Laurent) -> Laurent {
-  (start, end) = divisor.ends()
-  if start == end { return self }  // Only 0 is a multiple of 0.
-  lowest = divisor.coefficients[start]
+    // Each coefficient in turn is replaced by the quotient's, and takes its share out of the rest.
+    var quotient = zeros(divisor.origin)
+    origin = @origin + start
+    quotient.append(take @coefficients)
+    count = quotient.size
+    quotient.grow_by(end, Integer.from_int(0))
+    for at in 0..count {
+      if quotient[at].is_zero() { continue }
+      division = quotient[at].div_rem_truncated(lowest) else never
+      add_multiple(
+        edit quotient[at + 1..],
+        division.quotient.neg(),
+        divisor.coefficients[start + 1..end],
+      )
+      quotient[at] = division.quotient
+    }
 
-  // Each coefficient in turn is replaced by the quotient's, and takes its share out of the rest.
-  var quotient = zeros(divisor.origin)
-  origin = @origin + start
-  quotient.append(take @coefficients)
-  count = quotient.size
-  quotient.grow_by(end, Integer.from_int(0))
-  for at in 0..count {
-    if quotient[at].is_zero() { continue }
-    division = quotient[at].div_rem_truncated(lowest) else never
-    add_multiple(
-      edit quotient[at + 1..],
-      division.quotient.neg(),
-      divisor.coefficients[start + 1..end],
-    )
-    quotient[at] = division.quotient
+    trimmed(quotient, origin)
   }
-
-  trimmed(quotient, origin)
 }
 
 fn add_multiple(edit sums: [Integer], factor: Integer, added: [Integer]) {

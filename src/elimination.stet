@@ -1,0 +1,201 @@
+// Finds the determinant of a sparse matrix, without fractions.
+//
+// A pivot that's a unit clears its column as in Gaussian elimination. When there are none left, it
+// goes on by Bareiss's method, in which every entry is a minor of the matrix, so that each division
+// is exact and entries grow no more than they must.
+
+// What a matrix can hold. Multiplication commutes, and a product is only 0 if a factor is.
+pub trait Ring: Owned + Copy + Equal {
+  from_int(n: Int) -> Self uses nothing
+  is_zero(self) -> Bool uses nothing
+
+  // Whether it divides 1.
+  is_unit(self) -> Bool uses nothing
+
+  // How much work it is to multiply by. This only affects the order of the pivots.
+  weight(self) -> F64 uses nothing
+  minus(take self, other: Self) -> Self uses nothing
+  times(self, other: Self) -> Self uses nothing
+
+  // It has to be a multiple of the divisor.
+  divided_by(take self, divisor: Self) -> Self uses nothing
+}
+
+pub data Cell<R: Ring> { row: Int, column: Int, value: R }
+
+// The determinant is the product of all of these, or its negative.
+pub data Factors<R: Ring> { units: List<R>, rest: R }
+
+type Entry<R: Ring> { column: Int, value: R }
+
+// The entries are in the order of their columns, and none is 0. Bareiss's method would scale every
+// row at every step. Here each has its own denominator, so that a step can leave most rows alone.
+type Row<R: Ring> { entries: List<Entry<R>>, denominator: R }
+
+type Matrix<R: Ring> {
+  rows: List<Row<R>>,
+  // For each column, the rows that have an entry in it. A row stays listed after its entry cancels,
+  // until `best_pivot` is called.
+  rows_with: List<List<Int>>,
+  // The determinant of the rows and columns that have been eliminated.
+  done: Factors<R>,
+}
+  claim @rows_with.size == @rows.size
+  claim every row in @rows { are_within(row.entries, @rows.size) }
+  claim every listed in @rows_with {
+    every row in listed { 0 <= row < @rows.size }
+  }
+  claim every method { @rows.size == old @rows.size }
+
+spec fn are_within<R: Ring>(entries: [Entry<R>], size: Int) -> Bool {
+  every entry in entries { 0 <= entry.column < size }
+}
+
+// The cost is about how much work it would be to use.
+type Pivot { row: Int, column: Int, is_unit: Bool, cost: F64 }
+
+// Cells in the same place are added together.
+pub fn determinant<R: Ring>(size: Size, cells: [Cell<R>]) -> Factors<R> {
+  proved require every cell in cells { 0 <= cell.row < size and 0 <= cell.column < size }
+
+  claim terminates
+
+  var matrix = Matrix<R>.new(size)
+  minus_one = R.from_int(-1)
+  for Cell { row, column, value } in cells {
+    matrix.subtract(row, minus_one, [Entry { column, value }])
+  }
+
+  // Rows stay short if the cheapest columns go first, so each sweep has a larger budget.
+  var waiting = List.filled_by(size, column => column), budget = 4.0
+  while not waiting.is_empty() {
+    decreases waiting.size
+
+    var skipped = List<Int>()
+    for column in waiting {
+      if matrix.best_pivot(column) is some(pivot) and pivot.is_unit and pivot.cost <= budget {
+        matrix.eliminate(pivot)
+      } else {
+        skipped.push(column)
+      }
+    }
+
+    var pivots = List<Pivot>()
+    for column in skipped {
+      pivots.push(matrix.best_pivot(column) else return Factors { units: [], rest: R.from_int(0) })
+    }
+
+    best = pivots.find_min_by(pivot => (not pivot.is_unit, pivot.cost)) else break
+    matrix.eliminate(pivots.remove(best))
+    waiting = pivots.map(pivot => pivot.column)
+    budget *= 1.5
+  }
+
+  matrix.done
+}
+
+fn Matrix.new(size: Size) -> Matrix<R> {
+  Matrix {
+    rows: List.filled(size, Row<R> { entries: [], denominator: R.from_int(1) }),
+    rows_with: List.filled(size, List<Int>()),
+    done: Factors { units: [], rest: R.from_int(1) },
+  }
+}
+
+fn Row.get(self, column: Int) -> read R? {
+  entry = try @entries.get(@entries.partition_point(each => each.column < column))
+  if entry.column == column { entry.value } else { none }
+}
+
+// Returns none if the column is all zeros.
+fn Matrix.best_pivot(edit self, column: Int) -> Pivot? {
+  proved require 0 <= column < @rows.size
+
+  edit listed = @rows_with[column]
+  listed.retain(row => @rows[row].get(column) is not none)
+  listed.sort()
+  listed.dedup()
+
+  var pivots = List<Pivot>(), column_weight = 0.0
+  for row in listed {
+    value = @rows[row].get(column) else continue
+    is_unit = value.is_unit() and @rows[row].denominator.is_unit()
+    cost = @rows[row].entries.sum(entry => entry.value.weight())
+    pivots.push(Pivot { row, column, is_unit, cost })
+    column_weight += value.weight()
+  }
+
+  best = try pivots.min_by(pivot => (not pivot.is_unit, pivot.cost))
+  Pivot { ..best, cost: best.cost * (column_weight - 1.0) }
+}
+
+// Uses up the pivot's row to take its column out of all the others.
+fn Matrix.eliminate(edit self, pivot: Pivot) {
+  proved require 0 <= pivot.row < @rows.size and 0 <= pivot.column < @rows.size
+
+  var used = Row {
+    entries: replace(edit @rows[pivot.row].entries, []),
+    denominator: @rows[pivot.row].denominator,
+  }
+
+  if not pivot.is_unit and used.denominator != @done.rest {
+    used.multiply(@done.rest)
+    used.divide(used.denominator)
+  }
+
+  leading = used.remove(pivot.column) else return
+  if pivot.is_unit {
+    used.multiply(R.from_int(1).divided_by(leading))
+    @done.units.push(leading.divided_by(used.denominator))
+  } else {
+    @done.rest = leading
+  }
+
+  for row in replace(edit @rows_with[pivot.column], []) {
+    factor = @rows[row].remove(pivot.column) else continue
+    if pivot.is_unit {
+      @subtract(row, factor, used.entries)
+    } else {
+      @rows[row].multiply(leading)
+      @subtract(row, factor, used.entries)
+      @rows[row].divide(replace(edit @rows[row].denominator, leading))
+    }
+  }
+}
+
+fn Row.remove(edit self, column: Int) -> R? {
+  at = try @entries.find_where(entry => entry.column == column)
+  @entries.remove(at).value
+}
+
+fn Row.multiply(edit self, factor: R) {
+  for edit entry in @entries { entry.value = entry.value.times(factor) }
+}
+
+fn Row.divide(edit self, divisor: R) {
+  for edit entry in @entries { entry.value = entry.value.divided_by(divisor) }
+}
+
+// Subtracts a multiple of some entries from a row.
+fn Matrix.subtract(edit self, row: Int, factor: R, others: [Entry<R>]) {
+  proved require 0 <= row < @rows.size and are_within(others, @rows.size)
+
+  var rest = replace(edit @rows[row].entries, []), merged = List<Entry<R>>()
+  merged.reserve(rest.size + others.size)
+  rest.reverse()
+  for Entry { column, value } in others {
+    var own = R.from_int(0)
+    while rest.last() is some(next) and next.column <= column {
+      entry = rest.remove(rest.size - 1)
+      if entry.column == column { own = entry.value } else { merged.push(entry) }
+    }
+
+    if own.is_zero() { @rows_with[column].push(row) }
+    difference = own.minus(factor.times(value))
+    if not difference.is_zero() { merged.push(Entry { column, value: difference }) }
+  }
+
+  rest.reverse()
+  merged.append(rest)
+  @rows[row].entries = merged
+}

@@ -1,0 +1,45 @@
+import random
+import ./laurent { Laurent }
+
+// Expands along the first row.
+fn expansion<R: Ring>(rows: [List<R>]) -> R {
+  first = rows.first() else return R.from_int(1)
+  var total = R.from_int(0)
+  for column, value in reverse first {
+    minor = rows[1..].map(row => row[..column] + row[column + 1..])
+    total = (if value.is_zero() { value } else { value.times(expansion(minor)) }).minus(total)
+  }
+
+  total
+}
+
+fn agrees_with_expansion<R: Ring>(
+  size: Size,
+  edit rng: random.Rng,
+  draw: fn(edit random.Rng) -> R,
+) -> Bool {
+  cells = List.filled_by(size * (2 + rng.below(5)), _ => {
+    Cell { row: rng.below(size), column: rng.below(size), value: draw(edit rng) }
+  })
+
+  zero = R.from_int(0)
+  var rows = List.filled(size, List.filled(size, zero))
+  for Cell { row, column, value } in cells {
+    rows[row][column] = rows[row][column].minus(zero.minus(value))
+  }
+
+  factors = determinant(size, cells)
+  var product = factors.rest
+  for unit in factors.units { product = product.times(unit) }
+  factors.units.all(unit => unit.is_unit()) and [product, zero.minus(product)].has(expansion(rows))
+}
+
+test "it agrees with expansion by minors, whether or not there are units to pivot on" {
+  var rng = random.new(each(0..300))
+  (size, terms, reach) = (rng.below(7), 1 + rng.below(3), [1, 1, 2, 1 << 61][rng.below(4)])
+  expect agrees_with_expansion(size, edit rng, (edit source) => {
+    Laurent(
+      List.filled(source.below(3), 0) + List.filled_by(terms, _ => source.between(-reach, reach))
+    )
+  })
+}
