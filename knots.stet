@@ -11,6 +11,7 @@ import ./src/diagram
 import ./src/edges
 import ./src/loops { is_link, one_loop_is_link, reversing_keeps_link }
 import ./src/picture { is_clear }
+import ./src/polynomial
 import ./src/projection
 import ./src/simplify
 import ./src/space
@@ -22,6 +23,7 @@ pub type Refusal = edges.Refusal
 pub type View = view.View
 pub type Diagram = diagram.Diagram
 pub type Linking = diagram.Linking
+pub type Polynomial = polynomial.Polynomial
 pub type Crossing = projection.Crossing
 pub type Pass = projection.Pass
 pub type Ambiguity = projection.Ambiguity
@@ -91,6 +93,13 @@ pub fn Link.diagram_from(self, direction: View) -> Diagram fails Ambiguity {
   diagram.draw(@loops, direction)
 }
 
+// Returns the Alexander polynomial of one loop by itself. There's no need to simplify first.
+pub fn Link.alexander_polynomial(self, loop_index: Int) -> Polynomial {
+  require 0 <= loop_index < @loops.size
+
+  @diagram_alone(loop_index).alexander_polynomial(0)
+}
+
 // Applies the coloring test to one loop. The others are left out, since they'd add colorings of
 // their own. A circle has only the three that use one color, so a loop with more is knotted.
 pub fn Link.verdict(self, loop_index: Int) -> Verdict {
@@ -107,8 +116,15 @@ pub fn Link.verdict(self, loop_index: Int) -> Verdict {
     }
   }
 
+  count = @diagram_alone(loop_index).coloring_count()
+  if count.compare(Integer.from_int(3)) > 0 { :knotted } else { :inconclusive }
+}
+
+// Simplifies one loop without the others, and draws it.
+fn Link.diagram_alone(self, loop_index: Int) -> Diagram {
+  proved require 0 <= loop_index < @loops.size
+
   alone: List<List<Point>> = [@loops[loop_index]]
   proof one_loop_is_link(@loops, alone, loop_index)
-  count = Link { loops: alone }.simplified().diagram().coloring_count()
-  if count.compare(Integer.from_int(3)) > 0 { :knotted } else { :inconclusive }
+  Link { loops: alone }.simplified().diagram()
 }

@@ -2,11 +2,13 @@
 import big { Integer }
 import random
 import sha256 { Sha256 }
+import ./alexander { polynomial_of }
 import ./coloring { count_colorings }
 import ./linking { total_is_even }
 import ./loops { is_link }
 import ./passes { are_well_formed }
 import ./picture { are_crossings_of, is_clear, is_gauss_code }
+import ./polynomial { Polynomial }
 import ./projection { Ambiguity, Crossing, Pass, Projection, project }
 import ./space { Point }
 import ./totals { crossings_add_up, loops_are_seen_clearly, signed_total }
@@ -161,6 +163,15 @@ pub fn Diagram.linking_numbers(self) -> List<Linking> {
 // are all alike or all different. It includes those that use one color. It's a power of 3, which
 // for 40 separate rings is already too large for an Int.
 pub fn Diagram.coloring_count(self) -> Integer { count_colorings(@passes, @crossings.size) }
+
+// Returns the Alexander polynomial of one loop by itself. Crossings with other loops don't count.
+pub fn Diagram.alexander_polynomial(self, loop_index: Int) -> Polynomial {
+  require 0 <= loop_index < @passes.size
+
+  claim terminates
+
+  polynomial_of(@passes[loop_index], @crossings)
+}
 
 // Only the claims use the number of loops.
 fn sign_totals(crossings: [Crossing], _loop_count: Size) -> Map<(Int, Int), Int> {

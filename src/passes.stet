@@ -220,7 +220,7 @@ pub spec fn are_well_formed(loops: [List<Pass>], crossing_count: Int) -> Bool {
     and every passes in loops { are_among(passes, crossing_count) }
 }
 
-spec fn are_among(passes: [Pass], crossing_count: Int) -> Bool {
+pub spec fn are_among(passes: [Pass], crossing_count: Int) -> Bool {
   every pass in passes { 0 <= pass.crossing < crossing_count }
 }
 

@@ -1,5 +1,6 @@
 // Every link is a closed braid, and a braid's invariants can be read from its word, with no
 // geometry. That makes a model which shares nothing with the package.
+import big { Integer }
 import knots { Diagram, Link, Point, View }
 import random
 
@@ -19,6 +20,16 @@ pub fn random_braid(edit rng: random.Rng) -> Braid {
     lanes,
     List.filled_by(rng.below(16), _ => (1 + rng.below(lanes - 1)) * (2 * rng.below(2) - 1)),
   )
+}
+
+// It closes into one loop, and has about `length` swaps.
+pub fn random_knot(edit rng: random.Rng, lanes: Int, length: Int) -> Braid {
+  loop {
+    size = length + rng.below(lanes)
+    braid =
+      Braid(lanes, List.filled_by(size, _ => (1 + rng.below(lanes - 1)) * (2 * rng.below(2) - 1)))
+    if braid.cycles().size == 1 { return braid }
+  }
 }
 
 // The strands run along y, with a lane at each even x, and come back in nested arches on the right.
@@ -97,6 +108,47 @@ pub fn Braid.coloring_count(self) -> Int {
   }
 
   count
+}
+
+// Returns the Alexander polynomial of a braid that closes into one loop, from its Burau matrix. It
+// works with a value of t so large that the coefficients are the digits of a determinant.
+pub fn Braid.coefficients(self) -> List<Integer> {
+  (zero, one) = (Integer.from_int(0), Integer.from_int(1))
+  t = one.shl(@swaps.size + 8)
+
+  // Every swap is multiplied by t, which keeps the matrix whole.
+  var rows =
+    List.filled_by(@lanes, row => List.filled_by(@lanes, at => Integer.from_int(Int(at == row))))
+  for Swap { lane, sign } in @swaps {
+    (over, under, kept) = if sign > 0 { (lane, lane + 1, t.mul(t)) } else { (lane + 1, lane, one) }
+    mixed =
+      List.filled_by(@lanes, at => rows[under][at].mul(kept).add(rows[over][at].mul(t.sub(kept))))
+    rows = rows.map(row => row.map(n => n.mul(t)))
+    rows[under] = mixed
+    rows.swap(lane, lane + 1)
+  }
+
+  for at in 0..@lanes { rows[at][at] = rows[at][at].sub(t.pow(@swaps.size)) }
+  var rest = expansion(rows[1..].map(row => copy row[1..])), digits = List<Integer>(), sum = zero
+  while not rest.is_zero() {
+    higher = rest.add(t.shr(1)).shr(@swaps.size + 8)
+    digit = rest.sub(higher.mul(t))
+    if not (digit.is_zero() and digits.is_empty()) { digits.push(digit) }
+    (rest, sum) = (higher, sum.add(digit))
+  }
+
+  digits.map(digit => digit.mul(sum))
+}
+
+// Finds a determinant by expanding along the first row.
+fn expansion(rows: [List<Integer>]) -> Integer {
+  first = rows.first() else return Integer.from_int(1)
+  var total = Integer.from_int(0)
+  for at, n in reverse first {
+    total = n.mul(expansion(rows[1..].map(row => row[..at] + row[at + 1..]))).sub(total)
+  }
+
+  total
 }
 
 // Shears, stretches and moves the loops, which changes no invariant. The sizes range from a few

@@ -12,6 +12,24 @@ pub fn square() -> List<Point> { path([(0, 0, 0), (4, 0, 0), (4, 4, 0), (0, 4, 0
 // It goes up through the middle of the square, and comes down outside it.
 pub fn hook() -> List<Point> { path([(2, 1, -1), (2, 3, 1), (8, 2, 0)]) }
 
+pub fn trefoil() -> List<Point> {
+  path([(9, 8, 8), (2, 2, 2), (3, 0, 9), (6, 8, 8), (4, 3, 1), (4, 5, 9)])
+}
+
+pub fn figure_eight() -> List<Point> {
+  path([(5, 8, 6), (1, 6, 8), (3, 6, 2), (6, 9, 9), (8, 7, 2)])
+    + path([(6, 2, 2), (1, 7, 7), (8, 7, 9), (2, 2, 4)])
+}
+
+// A triangle goes through the figure eight twice.
+pub fn ringed_figure_eight() -> Link {
+  Link([figure_eight(), path([(7, 9, 4), (1, 9, 3), (1, 2, 8)])])
+}
+
+pub fn mirrored(link: Link) -> Link {
+  Link(link.loops.map(points => points.map(p => Point(p.x, p.y, -p.z))))
+}
+
 // It has an edge that points straight at the viewer, which makes that view ambiguous.
 pub fn sliver(x: Int, view: View) -> List<Point> {
   path([(x, 0, 0), (x + view.x, view.y, view.z), (x + 1, 0, 0)])
