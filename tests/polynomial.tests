@@ -9,28 +9,29 @@ import ./shapes { crowded_link, figure_eight, mirrored, ringed_figure_eight, tre
 
 fn polynomial_of(loops: [List<Point>]) -> Polynomial { Link(loops).alexander_polynomial(0) }
 
-fn expect_knot(link: Link, index: Int, coefficients: Str) {
+fn expect_knot(link: Link, index: Int, coefficients: Str, determinant: Int, name: Text?) {
   polynomial = link.alexander_polynomial(index)
   expect "{polynomial}" == coefficients
+  expect polynomial.determinant().to_int() == determinant and polynomial.matching_knot() == name
 }
 
 test "a trefoil is the same when it's reversed, mirrored or enlarged" {
   link = Link([trefoil()])
   scale = 10.pow(18)
   huge = Link([trefoil().map(p => Point(p.x * scale, p.y * scale, p.z * scale))])
-  expect_knot(each(link, link.reversed(0), mirrored(link), huge), 0, "1,-1,1")
+  expect_knot(each(link, link.reversed(0), mirrored(link), huge), 0, "1,-1,1", 3, "3_1")
 }
 
 test "a figure eight is told from a circle, though it has only three colorings" {
   link = Link([figure_eight()])
-  expect_knot(link, 0, "-1,3,-1")
+  expect_knot(link, 0, "-1,3,-1", 5, "4_1")
   expect link.diagram().coloring_count().to_int() == 3
 }
 
 test "a ring through a figure eight changes neither's polynomial" {
   link = ringed_figure_eight()
-  expect_knot(link, 0, "-1,3,-1")
-  expect_knot(link, 1, "1")
+  expect_knot(link, 0, "-1,3,-1", 5, "4_1")
+  expect_knot(link, 1, "1", 1, none)
 
   var rng = random.new(each(0..20))
   for diagram in several_diagrams(link, edit rng) {
@@ -42,11 +43,11 @@ test "a ring through a figure eight changes neither's polynomial" {
 
 test "the (3, 5) torus knot keeps the zeros inside its polynomial" {
   link = Link(Braid(3, List.filled_by(10, at => 1 + at % 2)).loops())
-  expect_knot(link, 0, "1,-1,0,1,-1,1,0,-1,1")
+  expect_knot(link, 0, "1,-1,0,1,-1,1,0,-1,1", 1, none)
 }
 
 test "Conway's knot has the polynomial of a circle" {
-  expect_knot(Link(Braid(4, [2, 2, 2, 1, -3, -2, -2, 1, -2, 1, -3]).loops()), 0, "1")
+  expect_knot(Link(Braid(4, [2, 2, 2, 1, -3, -2, -2, 1, -2, 1, -3]).loops()), 0, "1", 1, none)
 }
 
 test "two trefoils share their polynomial with a knot of eight crossings" {
@@ -54,7 +55,7 @@ test "two trefoils share their polynomial with a knot of eight crossings" {
   other = Braid(3, [1, 1, 1, -2, -1, -1, -1, -2]).loops()
   expect polynomial_of(granny) == polynomial_of(other)
   expect polynomial_of(granny) != polynomial_of([trefoil()])
-  expect_knot(Link(each(granny, other)), 0, "1,-2,3,-2,1")
+  expect_knot(Link(each(granny, other)), 0, "1,-2,3,-2,1", 9, "3_1#3_1")
 }
 
 test "thirty figure eights have coefficients beyond what an Int holds" {
@@ -64,6 +65,37 @@ test "thirty figure eights have coefficients beyond what an Int holds" {
   expect polynomial == link.diagram().alexander_polynomial(0)
   expect polynomial.coefficients.size == 61 and "{polynomial}".starts_with("1,-90,3945,")
   expect "{polynomial.coefficients[30]}" == "107038120823055828549"
+  expect "{polynomial.determinant()}" == "931322574615478515625"
+  expect polynomial.matching_knot() is none
+}
+
+test "each knot of three to seven crossings is matched, from its published braid" {
+  words: List<(Text, List<Int>)> = [
+    ("3_1", [1, 1, 1]),
+    ("4_1", [1, -2, 1, -2]),
+    ("5_1", [1, 1, 1, 1, 1]),
+    ("5_2", [1, 1, 1, 2, -1, 2]),
+    ("6_1", [1, 1, 2, -1, -3, 2, -3]),
+    ("6_2", [1, 1, 1, -2, 1, -2]),
+    ("6_3", [1, 1, -2, 1, -2, -2]),
+    ("3_1#3_1", [1, 1, 1, -2, -2, -2]),
+    ("7_1", [1, 1, 1, 1, 1, 1, 1]),
+    ("7_2", [1, 1, 1, 2, -1, 2, 3, -2, 3]),
+    ("7_3", [1, 1, 1, 1, 1, 2, -1, 2]),
+    ("7_4", [1, 1, 2, -1, 2, 2, 3, -2, 3]),
+    ("7_5", [1, 1, 1, 1, 2, -1, 2, 2]),
+    ("7_6", [1, 1, -2, 1, 3, -2, 3]),
+    ("7_7", [1, -2, 1, -2, 3, -2, 3]),
+    ("3_1#4_1", [1, 1, 1, 2, -3, 2, -3]),
+  ]
+
+  for (name, word) in words {
+    lanes = Set.of(word.map(n => n.abs())).size + 1
+    expect polynomial_of(Braid(lanes, word).loops()).matching_knot() == name
+  }
+
+  // The polynomial of 9_1 begins with those of 3_1, 5_1 and 7_1.
+  expect polynomial_of(Braid(2, [1; 9]).loops()).matching_knot() is none
 }
 
 test "a closed braid has the polynomial of its word, from every view" {
@@ -85,6 +117,10 @@ fn expect_invariant(link: Link, edit rng: random.Rng) {
     for changed in [link, link.simplified(), link.reversed(index), mirrored(link)] {
       expect changed.alexander_polynomial(index) == alone
     }
+
+    colorings = Link([points]).diagram().coloring_count()
+    thirds = alone.determinant().div_rem_floor(Integer.from_int(3))
+    expect thirds?.remainder.is_zero() == (colorings.to_int() != 3)
 
     var sum = Integer.from_int(0)
     for n in alone.coefficients { sum = sum.add(n) }
