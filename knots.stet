@@ -5,7 +5,7 @@ pub module
 // Importers' releases prove this again, so run slow/importer.sh after changing a proof.
 must not panic
 
-import big { Integer }
+import ./src/alexander { polynomial_is_one }
 import ./src/cutting { simplifies_to }
 import ./src/diagram
 import ./src/edges
@@ -33,8 +33,8 @@ pub type Ambiguity = projection.Ambiguity
 pub type Link { pub readonly loops: List<List<Point>> }
   claim is_link(@loops)
 
-// What the coloring test shows about a loop. There's no `unknotted`, because the test can't show
-// that: the figure-eight knot has just as many colorings as a circle.
+// What its polynomial shows about a loop. There's no `unknotted`, because the polynomial can't show
+// that: Conway's knot has the same one as a circle.
 pub type Verdict = knotted | inconclusive
 
 // A vertex may be given several times in a row, and a loop may end with its first vertex again.
@@ -100,31 +100,37 @@ pub fn Link.alexander_polynomial(self, loop_index: Int) -> Polynomial {
   @diagram_alone(loop_index).alexander_polynomial(0)
 }
 
-// Applies the coloring test to one loop. The others are left out, since they'd add colorings of
-// their own. A circle has only the three that use one color, so a loop with more is knotted.
+// A loop is knotted if its polynomial isn't 1. For a large knot, this is much faster than asking
+// for the polynomial.
 pub fn Link.verdict(self, loop_index: Int) -> Verdict {
   require 0 <= loop_index < @loops.size
 
-  claim any diagram.Diagram.coloring_count returned colorings {
-    (result == :knotted) == (colorings.value() > 3)
-  }
+  claim any polynomial_is_one returned is_one { (result == :knotted) == not is_one }
 
-  // What's counted is a true diagram of this loop by itself, once it has been simplified.
-  claim before diagram.Diagram.coloring_count(counted) {
-    any simpler: List<List<Point>> {
-      simplifies_to([@loops[loop_index]], simpler) and counted.shows(simpler)
+  // What's judged is a true diagram of this loop by itself, once it has been simplified.
+  claim before polynomial_is_one(passes, crossings, _) {
+    any judged: Diagram {
+      shows_alone(judged, @loops[loop_index])
+        and judged.passes == [passes]
+        and judged.crossings == crossings
     }
   }
 
-  count = @diagram_alone(loop_index).coloring_count()
-  if count.compare(Integer.from_int(3)) > 0 { :knotted } else { :inconclusive }
+  alone = @diagram_alone(loop_index)
+  if polynomial_is_one(alone.passes[0], alone.crossings) { :inconclusive } else { :knotted }
 }
 
 // Simplifies one loop without the others, and draws it.
 fn Link.diagram_alone(self, loop_index: Int) -> Diagram {
   proved require 0 <= loop_index < @loops.size
 
+  claim shows_alone(result, @loops[loop_index]) and result.passes.size == 1
+
   alone: List<List<Point>> = [@loops[loop_index]]
   proof one_loop_is_link(@loops, alone, loop_index)
   Link { loops: alone }.simplified().diagram()
+}
+
+spec fn shows_alone(drawn: Diagram, points: List<Point>) -> Bool {
+  any simpler: List<List<Point>> { simplifies_to([points], simpler) and drawn.shows(simpler) }
 }

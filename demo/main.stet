@@ -38,7 +38,11 @@ fn main() {
   describe("As given", link)
   describe("Simplified", link.simplified())
   describe("With the ring reversed", link.reversed(1))
-  Console.print("The coloring test: rope {link.verdict(0)}, ring {link.verdict(1)}")
+  Console.print("Verdicts: rope {link.verdict(0)}, ring {link.verdict(1)}")
+
+  polynomial = link.alexander_polynomial(0)
+  name = polynomial.matching_knot() else "no small knot"
+  Console.print("The rope's polynomial is {polynomial}, which matches {name}")
 
   _ = Link([rope(), ring(30)]) catch refusal { Console.print("A tighter ring: {refusal}") }
 }

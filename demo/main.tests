@@ -14,7 +14,8 @@ test "the demo finds the knot and the link" {
     With the ring reversed: 16 vertices, 5 crossings
       linking number -1
       9 colorings
-    The coloring test: rope knotted, ring inconclusive
+    Verdicts: rope knotted, ring inconclusive
+    The rope's polynomial is 1,-1,1, which matches 3_1
     A tighter ring: edge 11 of loop 0 touches edge 0 of loop 1
     """
 }

@@ -6,14 +6,46 @@
 import ./elimination { Cell, Factors, Ring, determinant }
 import ./laurent { Laurent }
 import ./passes { are_among }
-import ./polynomial { Polynomial, with_positive_sum }
+import ./polynomial { Polynomial, is_one, with_positive_sum }
 import ./projection { Crossing, Pass }
+import ./residue { Residue }
+
+// Its powers run through every residue but 0, so few knots look like a circle there.
+const usual_sample = 37
 
 pub fn polynomial_of(passes: [Pass], crossings: [Crossing]) -> Polynomial {
   proved require are_among(passes, crossings.size)
 
   // The units are just signs and powers of t.
   with_positive_sum(determinant_at(Laurent([0, 1]), passes, crossings).rest.span())
+}
+
+// The answer is exact, whatever the sample is. One value of the polynomial, modulo a prime, nearly
+// always shows that it isn't 1, and a large knot's whole polynomial would take far longer.
+pub fn polynomial_is_one(
+  passes: [Pass],
+  crossings: [Crossing],
+  sample: Int = usual_sample,
+) -> Bool {
+  proved require are_among(passes, crossings.size)
+
+  could_be_one(Residue(sample), passes, crossings) and is_one(polynomial_of(passes, crossings))
+}
+
+// If the polynomial is 1, the determinant is a power of t or its negative. No entry has a power
+// other than 0 or 1, so that power is between 0 and the number of crossings.
+fn could_be_one(t: Residue, passes: [Pass], crossings: [Crossing]) -> Bool {
+  proved require are_among(passes, crossings.size)
+
+  factors = determinant_at(t, passes, crossings)
+  var value = factors.rest, power = Residue(1)
+  for unit in factors.units { value = value.times(unit) }
+  for _ in 0..=crossings.size {
+    if value == power or value == Residue(0).minus(power) { return true }
+    power = power.times(t)
+  }
+
+  false
 }
 
 fn determinant_at<R: Ring>(t: R, passes: [Pass], crossings: [Crossing]) -> Factors<R> {

@@ -1,5 +1,6 @@
 import random
 import ./laurent { Laurent }
+import ./residue { Residue }
 
 // Expands along the first row.
 fn expansion<R: Ring>(rows: [List<R>]) -> R {
@@ -42,4 +43,14 @@ test "it agrees with expansion by minors, whether or not there are units to pivo
       List.filled(source.below(3), 0) + List.filled_by(terms, _ => source.between(-reach, reach))
     )
   })
+}
+
+test "it agrees with expansion by minors modulo a prime" {
+  var rng = random.new(each(0..300))
+  reach = [1, 2, 1 << 61][rng.below(3)]
+  expect agrees_with_expansion(
+    rng.below(7),
+    edit rng,
+    (edit source) => Residue(source.between(-reach, reach)),
+  )
 }

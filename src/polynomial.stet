@@ -39,6 +39,8 @@ pub fn with_positive_sum(coefficients: [Integer]) -> Polynomial {
   Polynomial { coefficients: coefficients.map(n => if sum.negative { n.neg() } else { n }) }
 }
 
+pub fn is_one(polynomial: Polynomial) -> Bool { polynomial.has_coefficients([1]) }
+
 // Returns the absolute value at -1.
 pub fn Polynomial.determinant(self) -> Integer {
   var value = Integer.from_int(0)

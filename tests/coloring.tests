@@ -30,9 +30,9 @@ test "a closed braid has the colorings of its word, from every view" {
   }
 }
 
-test "a trefoil is knotted, and a figure eight gets the same verdict as a circle" {
+test "a trefoil and a figure eight are knotted, and a circle is inconclusive" {
   expect Link(Braid(2, [1, 1, 1]).loops()).verdict(0) == :knotted
-  expect Link(Braid(3, [1, -2, 1, -2]).loops()).verdict(0) == :inconclusive
+  expect Link(Braid(3, [1, -2, 1, -2]).loops()).verdict(0) == :knotted
   expect Link([square()]).verdict(0) == :inconclusive
 }
 
@@ -46,12 +46,13 @@ test "a loop with more than nine colorings is knotted too" {
   expect trefoils.verdict(0) == :knotted
 }
 
-test "a braid that closes into one loop is knotted exactly when its word has extra colorings" {
+test "a braid that closes into one loop is knotted exactly when its polynomial isn't 1" {
   var rng = random.new(each(0..150))
   var braid = random_braid(edit rng)
   while braid.loops().size > 1 { braid = random_braid(edit rng) }
   verdict = Link(distorted(braid.loops(), edit rng)).verdict(0)
-  expect (verdict == :knotted) == (braid.coloring_count() > 3)
+  expect (verdict == :knotted) == (braid.coefficients().size > 1)
+  expect verdict == :knotted or braid.coloring_count() == 3
 }
 
 test "a circle isn't called knotted because of another loop" {

@@ -13,6 +13,7 @@ fn expect_knot(link: Link, index: Int, coefficients: Str, determinant: Int, name
   polynomial = link.alexander_polynomial(index)
   expect "{polynomial}" == coefficients
   expect polynomial.determinant().to_int() == determinant and polynomial.matching_knot() == name
+  expect (link.verdict(index) == :knotted) == (coefficients != "1")
 }
 
 test "a trefoil is the same when it's reversed, mirrored or enlarged" {
@@ -66,7 +67,7 @@ test "thirty figure eights have coefficients beyond what an Int holds" {
   expect polynomial.coefficients.size == 61 and "{polynomial}".starts_with("1,-90,3945,")
   expect "{polynomial.coefficients[30]}" == "107038120823055828549"
   expect "{polynomial.determinant()}" == "931322574615478515625"
-  expect polynomial.matching_knot() is none
+  expect polynomial.matching_knot() is none and link.verdict(0) == :knotted
 }
 
 test "each knot of three to seven crossings is matched, from its published braid" {
@@ -116,6 +117,7 @@ fn expect_invariant(link: Link, edit rng: random.Rng) {
     for diagram in diagrams { expect diagram.alexander_polynomial(index) == alone }
     for changed in [link, link.simplified(), link.reversed(index), mirrored(link)] {
       expect changed.alexander_polynomial(index) == alone
+      expect (changed.verdict(index) == :knotted) == ("{alone}" != "1")
     }
 
     colorings = Link([points]).diagram().coloring_count()
