@@ -12,8 +12,8 @@ pub trait Ring: Owned + Copy + Equal {
   // Whether it divides 1.
   is_unit(self) -> Bool uses nothing
 
-  // How much work it is to multiply by. This only affects the order of the pivots.
-  weight(self) -> F64 uses nothing
+  // How many terms it has. This only affects the order of the pivots.
+  length(self) -> Size uses nothing
   minus(take self, other: Self) -> Self uses nothing
   times(self, other: Self) -> Self uses nothing
 
@@ -51,8 +51,12 @@ spec fn are_within<R: Ring>(entries: [Entry<R>], size: Int) -> Bool {
   every entry in entries { 0 <= entry.column < size }
 }
 
-// The cost is about how much work it would be to use.
+// The cost counts the entries that it would update, and the terms that it would add to the minors.
 type Pivot { row: Int, column: Int, is_unit: Bool, cost: F64 }
+
+// Units go first, since any other pivot multiplies the rows that it updates, and spoils their
+// units.
+fn Pivot.rank(self) -> (Bool, F64) { (not @is_unit, @cost) }
 
 // Cells in the same place are added together.
 pub fn determinant<R: Ring>(size: Size, cells: [Cell<R>]) -> Factors<R> {
@@ -85,7 +89,7 @@ pub fn determinant<R: Ring>(size: Size, cells: [Cell<R>]) -> Factors<R> {
       pivots.push(matrix.best_pivot(column) else return Factors { units: [], rest: R.from_int(0) })
     }
 
-    best = pivots.find_min_by(pivot => (not pivot.is_unit, pivot.cost)) else break
+    best = pivots.find_min_by(pivot => pivot.rank()) else break
     matrix.eliminate(pivots.remove(best))
     waiting = pivots.map(pivot => pivot.column)
     budget *= 1.5
@@ -116,17 +120,19 @@ fn Matrix.best_pivot(edit self, column: Int) -> Pivot? {
   listed.sort()
   listed.dedup()
 
-  var pivots = List<Pivot>(), column_weight = 0.0
-  for row in listed {
-    value = @rows[row].get(column) else continue
-    is_unit = value.is_unit() and @rows[row].denominator.is_unit()
-    cost = @rows[row].entries.sum(entry => entry.value.weight())
-    pivots.push(Pivot { row, column, is_unit, cost })
-    column_weight += value.weight()
-  }
+  pivots = listed.filter_map(row => {
+    Row { entries, denominator } = @rows[row]
+    value = try @rows[row].get(column)
+    updates = F64(entries.size - 1) * F64(listed.size - 1)
+    Pivot {
+      row,
+      column,
+      is_unit: value.is_unit() and denominator.is_unit(),
+      cost: updates + F64(value.length() - denominator.length()),
+    }
+  })
 
-  best = try pivots.min_by(pivot => (not pivot.is_unit, pivot.cost))
-  Pivot { ..best, cost: best.cost * (column_weight - 1.0) }
+  pivots.min_by(pivot => pivot.rank())
 }
 
 // Uses up the pivot's row to take its column out of all the others.

@@ -45,7 +45,7 @@ pub Laurent is Ring {
 
   fn is_unit(self) -> Bool { @span() is [only] and only.magnitude.to_u64() == 1 }
 
-  fn weight(self) -> F64 { F64(@span().size) }
+  fn length(self) -> Size { @span().size }
 
   fn minus(take self, other: Laurent) -> Laurent {
     origin = max(@origin, other.origin)

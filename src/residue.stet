@@ -13,7 +13,7 @@ pub Residue is Ring {
 
   fn is_unit(self) -> Bool { @value != 0 }
 
-  fn weight(self) -> F64 { 1.0 }
+  fn length(self) -> Size { 1 }
 
   fn minus(take self, other: Residue) -> Residue { Residue(@value - other.value) }
 
