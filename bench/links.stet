@@ -42,8 +42,8 @@ pub fn curtain(size: Size) -> List<List<Point>> {
 }
 
 // A closed random walk.
-pub fn polymer(size: Size, stride: Int) -> List<List<Point>> {
-  var rng = random.new(1)
+pub fn polymer(size: Size, stride: Int, seed: Int = 1) -> List<List<Point>> {
+  var rng = random.new(seed)
   axes = List.filled_by(3, _ => closed_walk(edit rng, size, stride))
   [List.filled_by(size, at => Point(axes[0][at], axes[1][at], axes[2][at]))]
 }

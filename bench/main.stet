@@ -1,13 +1,7 @@
 // Times each call on large links.
 import knots { Link, Point }
 import ./links { chain, curtain, hank, noose, polymer, rope, snarl }
-
-fn timed<T, E>(label: Str, work: fn() -> T fails E) -> T fails E {
-  start = Clock.monotonic()
-  answer = work()
-  Console.print("  {label}: {(Clock.monotonic() - start).ms()} ms")
-  answer
-}
+import ./timing { timed }
 
 fn measure(name: Str, loops: [List<Point>]) {
   Console.print("{name}, {loops.sum(points => points.size)} vertices")
