@@ -67,6 +67,7 @@ pub fn Link.reversed(self, loop_index: Int) -> Link {
 pub fn Link.simplified(self) -> Link {
   // The result comes from cutting corners one at a time, each while no strand met its triangle.
   claim simplifies_to(@loops, result.loops)
+  claim result.loops.size == @loops.size
   claim terminates
 
   Link { loops: simplify.simplified(@loops) }

@@ -51,30 +51,29 @@ fn could_be_one(t: Residue, passes: [Pass], crossings: [Crossing]) -> Bool {
 fn determinant_at<R: Ring>(t: R, passes: [Pass], crossings: [Crossing]) -> Factors<R> {
   proved require are_among(passes, crossings.size)
 
-  // Arc n ends at the crossing that has row n.
-  var rows = Map<Int, Size>()
+  // Arc n starts at the crossing that has row n.
+  var rows = Map<Int, Int>()
   for pass in passes {
     Crossing { over, under, .. } = crossings[pass.crossing]
     if not pass.is_over and over.loop_index == under.loop_index { rows[pass.crossing] = rows.size }
   }
 
   (minus_one, one_minus_t) = (R.from_int(-1), R.from_int(1).minus(t))
-  var cells = List<Cell<R>>(), arc = 0
+  var cells = List<Cell<R>>(), arc = -1
   for pass in passes {
     row = rows.get(pass.crossing) else continue
     if pass.is_over {
       cells.push(Cell { row, column: arc, value: one_minus_t })
     } else {
       is_positive = crossings[pass.crossing].sign > 0
-      arc = row + 1
-      cells.push(Cell { row, column: row, value: if is_positive { t } else { minus_one } })
+      cells.push(Cell { row, column: arc, value: if is_positive { t } else { minus_one } })
+      arc = row
       cells.push(Cell { row, column: arc, value: if is_positive { minus_one } else { t } })
     }
   }
 
-  // The arc that's left out is the one that runs through the loop's start, and so has two numbers.
+  // The last arc is left out. It runs on through the loop's start, where it was numbered -1.
   size = max(rows.size - 1, 0)
-  cells.retain(cell => cell.row < size and 1 <= cell.column <= size)
-  for edit cell in cells { cell.column -= 1 }
+  cells.retain(cell => 0 <= cell.row < size and 0 <= cell.column < size)
   determinant(size, cells)
 }

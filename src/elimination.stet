@@ -3,6 +3,7 @@
 // A pivot that's a unit clears its column as in Gaussian elimination. When there are none left, it
 // goes on by Bareiss's method, in which every entry is a minor of the matrix, so that each division
 // is exact and entries grow no more than they must.
+import ./mod3 { are_below }
 
 // What a matrix can hold. Multiplication commutes, and a product is only 0 if a factor is.
 pub trait Ring: Owned + Copy + Equal {
@@ -42,9 +43,7 @@ type Matrix<R: Ring> {
 }
   claim @rows_with.size == @rows.size
   claim every row in @rows { are_within(row.entries, @rows.size) }
-  claim every listed in @rows_with {
-    every row in listed { 0 <= row < @rows.size }
-  }
+  claim every listed in @rows_with { are_below(listed, @rows.size) }
   claim every method { @rows.size == old @rows.size }
 
 spec fn are_within<R: Ring>(entries: [Entry<R>], size: Int) -> Bool {
@@ -53,6 +52,8 @@ spec fn are_within<R: Ring>(entries: [Entry<R>], size: Int) -> Bool {
 
 // The cost counts the entries that it would update, and the terms that it would add to the minors.
 type Pivot { row: Int, column: Int, is_unit: Bool, cost: F64 }
+
+spec fn Pivot.is_within(self, size: Int) -> Bool { 0 <= @row < size and 0 <= @column < size }
 
 // Units go first, since any other pivot multiplies the rows that it updates, and spoils their
 // units.
@@ -73,10 +74,13 @@ pub fn determinant<R: Ring>(size: Size, cells: [Cell<R>]) -> Factors<R> {
   // Rows stay short if the cheapest columns go first, so each sweep has a larger budget.
   var waiting = List.filled_by(size, column => column), budget = 4.0
   while not waiting.is_empty() {
+    invariant matrix.rows.size == size and are_below(waiting, size)
     decreases waiting.size
 
     var skipped = List<Int>()
-    for column in waiting {
+    for at, column in waiting {
+      invariant matrix.rows.size == size and are_below(skipped, size) and skipped.size <= at
+
       if matrix.best_pivot(column) is some(pivot) and pivot.is_unit and pivot.cost <= budget {
         matrix.eliminate(pivot)
       } else {
@@ -85,7 +89,10 @@ pub fn determinant<R: Ring>(size: Size, cells: [Cell<R>]) -> Factors<R> {
     }
 
     var pivots = List<Pivot>()
-    for column in skipped {
+    for at, column in skipped {
+      invariant matrix.rows.size == size and pivots.size == at
+      invariant every pivot in pivots { pivot.is_within(size) }
+
       pivots.push(matrix.best_pivot(column) else return Factors { units: [], rest: R.from_int(0) })
     }
 
@@ -115,6 +122,8 @@ fn Row.get(self, column: Int) -> read R? {
 fn Matrix.best_pivot(edit self, column: Int) -> Pivot? {
   proved require 0 <= column < @rows.size
 
+  claim if result is some(pivot) { pivot.is_within(@rows.size) }
+
   edit listed = @rows_with[column]
   listed.retain(row => @rows[row].get(column) is not none)
   listed.sort()
@@ -137,7 +146,7 @@ fn Matrix.best_pivot(edit self, column: Int) -> Pivot? {
 
 // Uses up the pivot's row to take its column out of all the others.
 fn Matrix.eliminate(edit self, pivot: Pivot) {
-  proved require 0 <= pivot.row < @rows.size and 0 <= pivot.column < @rows.size
+  proved require pivot.is_within(@rows.size)
 
   var used = Row {
     entries: replace(edit @rows[pivot.row].entries, []),

@@ -42,6 +42,7 @@ pub fn simplified(loops: [List<Point>]) -> List<List<Point>> {
   proved require is_link(loops)
 
   claim is_link(result) and simplifies_to(loops, result)
+  claim result.size == loops.size
 
   var strands = Strands(loops)
   count = strands.edges.size
