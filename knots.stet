@@ -98,6 +98,12 @@ pub fn Link.diagram_from(self, direction: View) -> Diagram fails Ambiguity {
 pub fn Link.alexander_polynomial(self, loop_index: Int) -> Polynomial {
   require 0 <= loop_index < @loops.size
 
+  // It's the polynomial of a true diagram of this loop by itself, once it has been simplified.
+  claim any diagram.Diagram.alexander_polynomial returned found { result == found }
+  claim before diagram.Diagram.alexander_polynomial(drawn, _) {
+    shows_alone(drawn, @loops[loop_index])
+  }
+
   @diagram_alone(loop_index).alexander_polynomial(0)
 }
 

@@ -29,6 +29,13 @@ pub fn polynomial_is_one(
 ) -> Bool {
   proved require are_among(passes, crossings.size)
 
+  // A sample alone never settles that it's 1.
+  claim if result {
+    any polynomial_of returned polynomial { is_one(polynomial) }
+  }
+
+  claim terminates
+
   could_be_one(Residue(sample), passes, crossings) and is_one(polynomial_of(passes, crossings))
 }
 

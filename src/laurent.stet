@@ -1,6 +1,7 @@
 // Polynomials in t and 1/t, with integer coefficients of any size.
 import big { Integer }
 import ./elimination { Ring }
+import ./polynomial { has_no_zero_end }
 
 // The coefficient at position i is that of t to the power i - origin. The list is padded with zeros
 // as far as the power 0, and no further. So a power is never more than a list's size, and sums of
@@ -28,6 +29,8 @@ fn zeros(count: Size) -> List<Integer> { List.filled(count, Integer.from_int(0))
 
 // Returns the coefficients from the lowest power that it has to the highest.
 pub fn Laurent.span(self) -> [Integer] {
+  claim has_no_zero_end(result)
+
   (start, end) = @ends()
   @coefficients[start..end]
 }

@@ -25,6 +25,20 @@ const small_knots: List<Knot> = [
 
 // The lowest power comes first, and the coefficients add up to 1.
 pub type Polynomial { pub readonly coefficients: List<Integer> }
+  claim has_no_zero_end(@coefficients)
+
+pub spec fn has_no_zero_end(coefficients: [Integer]) -> Bool {
+  coefficients.size == 0
+    or (coefficients[0].value() != 0 and coefficients[coefficients.size - 1].value() != 0)
+}
+
+// Leaves out the coefficients before `start`.
+spec fn value_at(coefficients: [Integer], t: Int, start: Int) -> Int {
+  decreases max(coefficients.size - start, 0)
+
+  lowest = coefficients.get(start) else return 0
+  lowest.value() + t * value_at(coefficients, t, start + 1)
+}
 
 Polynomial is Equal
 
@@ -34,26 +48,56 @@ Polynomial is Shown {
 
 // A diagram only settles the coefficients up to their sign.
 pub fn with_positive_sum(coefficients: [Integer]) -> Polynomial {
+  proved require has_no_zero_end(coefficients)
+
   var sum = Integer.from_int(0)
   for n in coefficients { sum = sum.add(n) }
   Polynomial { coefficients: coefficients.map(n => if sum.negative { n.neg() } else { n }) }
 }
 
-pub fn is_one(polynomial: Polynomial) -> Bool { polynomial.has_coefficients([1]) }
+pub fn is_one(polynomial: Polynomial) -> Bool {
+  claim result == (polynomial.coefficients.size == 1 and polynomial.coefficients[0].value() == 1)
+
+  polynomial.has_coefficients([1])
+}
 
 // Returns the absolute value at -1.
 pub fn Polynomial.determinant(self) -> Integer {
+  claim result.value() == value_at(@coefficients, -1, 0).abs()
+
   var value = Integer.from_int(0)
-  for n in reverse @coefficients { value = n.sub(value) }
+  for at, n in reverse @coefficients {
+    invariant value.value() == value_at(@coefficients, -1, at)
+
+    value = n.sub(value)
+  }
+
   value.abs()
 }
 
 // Returns the name of the knot of three to seven crossings that has this polynomial, such as "3_1".
 // A match isn't proof, since mirror images and larger knots share these polynomials.
 pub fn Polynomial.matching_knot(self) -> Text? {
+  claim (result is none) == every knot in small_knots { not @has_coefficients(knot.coefficients) }
+  claim if result is some(name) {
+    any knot in small_knots { knot.name == name and @has_coefficients(knot.coefficients) }
+  }
+
+  // Real knots have the polynomial 1 too, so it must never get a name.
+  claim if @coefficients.size == 1 { result is none }
+
   small_knots.first_where(knot => @has_coefficients(knot.coefficients))?.name
 }
 
 fn Polynomial.has_coefficients(self, expected: [Int]) -> Bool {
-  @coefficients == expected.map(n => Integer.from_int(n))
+  claim result
+    == (@coefficients.size == expected.size
+      and every at, n in expected { @coefficients[at].value() == n })
+
+  if @coefficients.size != expected.size { return false }
+  for at, n in expected {
+    if @coefficients[at].to_int() != n { return false }
+  }
+
+  true
 }

@@ -19,6 +19,8 @@ pub Residue is Ring {
 
   // The radix leaves a remainder of 1, so adding the two digits saves a slow division.
   fn times(self, other: Residue) -> Residue {
+    claim result.value == @value * other.value % prime
+
     product = i128(@value) * other.value
     Residue(Int(product / radix) + Int(product % radix))
   }
