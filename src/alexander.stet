@@ -31,7 +31,9 @@ pub fn polynomial_is_one(
 
   // A sample alone never settles that it's 1.
   claim if result {
-    any polynomial_of returned polynomial { is_one(polynomial) }
+    any polynomial_of(given, among) returned polynomial {
+      given == passes and among == crossings and is_one(polynomial)
+    }
   }
 
   claim terminates
