@@ -1,5 +1,5 @@
 # knots
-A Stet package that finds out how closed loops in space are tangled. It projects them to a crossing diagram, computes linking numbers and three-coloring counts, and removes vertices without passing one strand through another. A coordinate can be any `Int`, and nothing is rounded.
+A Stet package that finds out how closed loops in space are tangled. It projects them to a crossing diagram, computes linking numbers and three-coloring counts, tells knots apart by their Alexander polynomials, and removes vertices without passing one strand through another. A coordinate can be any `Int`, and nothing is rounded.
 
 Add it to your project with `stet add DIR local/knots`, where DIR is this folder. Your first release takes up to a minute longer, while it proves that the package's indexes and arithmetic can't fail.
 
@@ -20,6 +20,25 @@ fn main() {
 ```
 demo/main.stet is a longer example, with a knot. Build it with `stet build demo/main.stet -o tmp/demo`, and run `tmp/demo`.
 
+## Which knot is it?
+This tallies some rings by their match, with keys such as `3_1`, `4_1` and `3_1#3_1`.
+
+```stet
+import local/knots { Link, Point }
+
+fn tally(rings: [List<Point>]) -> Map<Text, Int> {
+  var counts = Map<Text, Int>()
+  for ring in rings {
+    polynomial = Link([ring]).alexander_polynomial(0)
+    unmatched = if polynomial.coefficients.size > 1 { "another knot" } else { "inconclusive" }
+    counts.increment(polynomial.matching_knot() else unmatched)
+  }
+
+  counts
+}
+```
+**A match isn't proof.** Mirror images and larger knots share these polynomials. For example, a knot of eight crossings matches `3_1#3_1`. A circle's polynomial is 1, but so is that of real knots such as Conway's. So 1 has no match, and no loop is ever called unknotted, not even a triangle.
+
 ## Calls
 Each loop runs through its vertices in order, and then back to the first. Loops are known by their indexes, from 0. If your coordinates are floats, scale and round them first, finely enough that no strand moves through another.
 
@@ -29,7 +48,8 @@ Each loop runs through its vertices in order, and then back to the first. Loops 
 | `link.loops` | The vertices. |
 | `link.simplified()` | Removes vertices whose corner triangle nothing pierces, until no more can go. |
 | `link.reversed(i)` | Makes one loop run the other way. |
-| `link.verdict(i)` | Gives `:knotted` if that loop by itself has more than three colorings, and otherwise `:inconclusive`. Many knots, such as the figure eight, are inconclusive. |
+| `link.alexander_polynomial(i)` | The `Polynomial` of that loop by itself, whatever other loops are there. There's no need to simplify first. |
+| `link.verdict(i)` | Gives `:knotted` if that loop's polynomial isn't 1, and otherwise `:inconclusive`. For a large knot, it's far faster than the polynomial. |
 | `link.diagram()` | Finds a view with no ambiguous crossings, and returns its diagram. |
 | `link.diagram_from(View(x, y, z))` | Uses your own direction toward the viewer, or fails with an `Ambiguity`. |
 | `diagram.view` | The direction that was used. |
@@ -38,6 +58,10 @@ Each loop runs through its vertices in order, and then back to the first. Loops 
 | `diagram.linking_number(i, j)` | Half the total of the signed crossings between two loops. A 0 doesn't show that they can be pulled apart. |
 | `diagram.linking_numbers()` | Every pair whose linking number isn't 0. |
 | `diagram.coloring_count()` | The whole diagram's three-colorings, including those of one color, as a `big.Integer`. |
+| `diagram.alexander_polynomial(i)` | The same polynomial as the link's, from any view. |
+| `polynomial.coefficients` | Exact `big.Integer`s, lowest power first. They add up to 1, and neither end is 0. Polynomials can be compared with `==`, and print as in `1,-1,1`. |
+| `polynomial.determinant()` | The absolute value at -1, as a `big.Integer`. |
+| `polynomial.matching_knot()` | The name of the knot of three to seven crossings that has this polynomial, or none. The names are `3_1`, `4_1`, `5_1`, `5_2`, `6_1` to `6_3`, `7_1` to `7_7`, `3_1#3_1` and `3_1#4_1`. |
 
 ## Speed
 These are seconds on one core, from bench/main.stet, which peaks at about 800 MB. The diagrams are of the loops as given. Simplifying first usually makes one far smaller.
@@ -54,28 +78,45 @@ These are seconds on one core, from bench/main.stet, which peaks at about 800 MB
 
 Edges are compared whenever the boxes around them overlap. So if many long edges lie close together on a slant, as in the last row, time grows with the square of their number.
 
+These are from bench/polynomials.stet, with the argument `all`. They're calls on a link, so they include simplifying.
+
+| Link | Vertices | Call | Answer | Seconds |
+|-|-:|-|-|-:|
+| A rope in a trefoil | 1,000,000 | Polynomial | 3 coefficients | 1.6 |
+| A closed random walk | 3,000 | Polynomial | 55 coefficients | 0.03 |
+| A closed random walk | 10,000 | Polynomial | 89 coefficients | 0.09 |
+| A closed random walk | 30,000 | Polynomial | 329 coefficients | 17 |
+| A closed random walk | 100,000 | Verdict | Knotted | 0.3 |
+| 1,000 closed random walks | 300 each | Verdicts | 630 knotted | 0.4 |
+| Random points in a cube | 1,000 | Verdict | Knotted | 1.8 |
+
+No size is refused, but a polynomial's time climbs steeply with how tangled the loop is once it's simplified, and varies tenfold among walks of one size. A verdict first works out one value of the polynomial modulo a prime, which nearly always settles a knot. If it doesn't, the verdict needs the whole polynomial, so `inconclusive` can be slow for a tangle that simplifying can't undo.
+
 Coordinates that differ by more than about 2^40 need big integers, which are several times slower.
 
 ## What's proved and what's tested
-These are proved of the public calls, for all loops and coordinates. The claims are in knots.stet, proved.stet, src/diagram.stet and src/mod3.stet. Their words are defined in src/loops.stet, src/cutting.stet and src/picture.stet, in terms of the points that edges share or seem to share.
+These are proved of the public calls, for all loops and coordinates. The claims are in knots.stet, proved.stet, src/diagram.stet, src/mod3.stet, src/alexander.stet and src/polynomial.stet. Their words are defined in src/loops.stet, src/cutting.stet and src/picture.stet, in terms of the points that edges share or seem to share.
 
 | Proved | Where the proof stops |
 |-|-|
 | `Link(loops)` accepts loops exactly if each has three different vertices and no two strands touch. A refusal names a real fault. No `Link` has a touch, even after it's reversed or simplified. | "Touch" means sharing a rational point, which edges with integer ends do if they share any. |
-| Simplifying only cuts corners, one at a time, whose triangle no strand meets. So it never passes one strand through another. | That such cuts keep linking numbers and coloring counts is a theorem of knot theory, and is only tested here. So is that it cuts every corner that it can. |
+| Simplifying only cuts corners, one at a time, whose triangle no strand meets. So it never passes one strand through another. | That such cuts keep linking numbers, coloring counts and polynomials is a theorem of knot theory, and is only tested here. So is that it cuts every corner that it can. |
 | No diagram has a vertex that lines up with another edge, or three edges that cross at one point. `diagram_from` accepts every other view, and a refusal names a real ambiguity. | |
 | `crossings` has every pair of edges that cross, once, and no others. Each has the nearer edge over, and the right sign. `passes` has just each loop's own, in the order that it runs. | |
 | A linking number is exactly half the total of the signed crossings, and is the same from every view. Reversing a loop flips its linking numbers, and changes no others. `linking_numbers()` has every pair whose number isn't 0, once and in order, and no other. | |
 | The elimination behind a coloring count finds exactly how many solutions its equations have. | That `coloring_count` gives it the right arcs for each crossing, and returns that number, is only tested. So is that the count is the same from every view. |
-| A verdict is `knotted` exactly if `coloring_count` is more than 3 for a true diagram of that loop by itself, once it's simplified. | That such a loop is knotted is a theorem of knot theory. |
+| A link's polynomial comes from a true diagram of that loop by itself, once it's simplified. No polynomial has a zero at either end. | Working out the coefficients from a diagram is only tested. So is that they add up to 1, and ignore the view, reversing, mirroring and a diagram's other loops. |
+| A determinant is the polynomial's absolute value at -1. | That 3 divides it exactly if the loop by itself has more than three colorings is only tested. |
+| A polynomial has a match exactly if the package's table has a knot with its coefficients, and the match is that knot's name. The polynomial 1 has none. | The table itself is only tested. |
+| A verdict judges a true diagram of that loop by itself, once it's simplified. It's only `inconclusive` if the whole polynomial was worked out, and came to 1. | That it's only `knotted` if the polynomial isn't 1 is only tested. That such a loop is knotted is a theorem of knot theory. |
 | No index is out of range, nothing overflows, and the package never calls `panic`. | It panics if you give it a loop index that's out of range, or ask for a loop's linking number with itself. Stet's own libraries are trusted, and memory can run out. |
-| Checking, simplifying and `diagram_from` always finish, and so does the elimination behind a coloring count. | The search for a clear view, in `diagram` and `verdict`, isn't proved to end. It's the one loop that `stet add` warns of. Nearly every view is clear, and those after the first come from a hash of the loops, so that a link can't be aimed at them. It's tested on links that try, and on 29 spoiled views in a row. |
+| Checking, simplifying and `diagram_from` always finish, and so do a diagram's polynomial and the elimination behind a coloring count. | The search for a clear view, in a link's `diagram`, `alexander_polynomial` and `verdict`, isn't proved to end. It's the one loop that `stet add` warns of. Nearly every view is clear, and those after the first come from a hash of the loops, so that a link can't be aimed at them. It's tested on links that try, and on 29 spoiled views in a row. |
 
 The tests compare the package with models that share no code with it.
 - Refusals, ambiguous views, Gauss codes and the corners that simplifying leaves are tested against a model that compares every pair of edges, on tangles crowded into small grids.
-- Linking numbers, coloring counts and verdicts are tested against those of closed braids, which are worked out from the braid's word, and against well-known knots. The numbers and counts are tested from many views, and linking numbers also against Gauss's integral.
-- That simplifying keeps both invariants is tested on random braids, crowded tangles and large random knots.
+- Linking numbers, coloring counts, polynomials and verdicts are tested against those of closed braids, which are worked out from the braid's word, and against well-known knots. The numbers, counts and polynomials are tested from many views, and linking numbers also against Gauss's integral. Each of the 16 matches is tested on a braid of that knot.
+- That simplifying keeps all three invariants is tested on random braids, crowded tangles and large random knots.
 
-test/growth.sh checks that work grows about in step with size, on ropes, chains and coils. `stet test --scripts` runs it.
+test/growth.sh checks that work grows about in step with size, on ropes, chains and coils. test/sizes.sh runs the second table's jobs, but for the slowest, under a time limit. `stet test --scripts` runs both.
 
 slow/importer.sh checks that a new program can add the package and be released. It takes over a minute, so `stet test` doesn't run it.
