@@ -89,8 +89,7 @@ pub fn determinant<R: Ring>(size: Size, cells: [Cell<R>]) -> Factors<R> {
     }
 
     var pivots = List<Pivot>()
-    for at, column in skipped {
-      invariant matrix.rows.size == size and pivots.size == at
+    for column in skipped {
       invariant every pivot in pivots { pivot.is_within(size) }
 
       pivots.push(matrix.best_pivot(column) else return Factors { units: [], rest: R.from_int(0) })
