@@ -1,5 +1,5 @@
 // Arithmetic that never rounds or overflows. Every geometric decision in the package comes down to
-// the sign of a determinant, or to the order of two fractions of determinants.
+// the sign of a determinant, or to the order of two fractions of determinants or two squared areas.
 import big { Integer }
 
 // Six products of three numbers of this size add up to less than 2^127.
@@ -44,6 +44,25 @@ fn large_determinant(u: Vector, v: Vector, w: Vector) -> Integer {
 
 fn product(a: i128, b: i128) -> Integer { Integer.from_i128(a).mul(Integer.from_i128(b)) }
 
+// Returns the square of the area of the parallelogram that two vectors span. Unlike the area, it's
+// a whole number.
+pub fn squared_area(u: Vector, v: Vector) -> Number {
+  spec normal = u.ideal().cross(v.ideal())
+
+  claim result.value() == normal.dot(normal)
+
+  x = minor(u.y, v.z, u.z, v.y)
+  y = minor(u.z, v.x, u.x, v.z)
+  z = minor(u.x, v.y, u.y, v.x)
+  x.times(x).plus(y.times(y)).plus(z.times(z))
+}
+
+fn minor(a: i128, b: i128, c: i128, d: i128) -> Number {
+  claim result.value() == a * b - c * d
+
+  Number.small(a).times(:small(b)).minus(Number.small(c).times(:small(d)))
+}
+
 // Returns -1, 0 or 1.
 pub fn Number.sign(self) -> Int {
   claim result == sign_of(@value())
@@ -66,11 +85,26 @@ pub fn Fraction.compare(self, other: Fraction) -> Int {
   order * @denominator.sign() * other.denominator.sign()
 }
 
-fn Number.compare(self, other: Number) -> Int {
+// Returns -1, 0 or 1, as this number is less than, equal to or greater than the other.
+pub fn Number.compare(self, other: Number) -> Int {
   claim result == sign_of(@value() - other.value())
 
   if self is :small(a) and other is :small(b) { return Int(a > b) - Int(a < b) }
   @to_integer().compare(other.to_integer())
+}
+
+fn Number.plus(self, other: Number) -> Number {
+  claim result.value() == @value() + other.value()
+
+  if self is :small(a) and other is :small(b) and a.checked_add(b) is some(n) { return :small(n) }
+  :large(@to_integer().add(other.to_integer()))
+}
+
+fn Number.minus(self, other: Number) -> Number {
+  claim result.value() == @value() - other.value()
+
+  if self is :small(a) and other is :small(b) and a.checked_sub(b) is some(n) { return :small(n) }
+  :large(@to_integer().sub(other.to_integer()))
 }
 
 fn Number.times(self, other: Number) -> Number {

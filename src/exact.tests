@@ -22,3 +22,19 @@ test "fractions that differ by less than 2^-250 are told apart" {
   n = i128.max_value()
   expect fraction(n - 2, n - 1).compare(fraction(n - 1, n)) == -1
 }
+
+test "a squared area is exact on both sides of the switch to big integers" {
+  n = i128(1) << each(0..=64)
+  u = Vector { x: n, y: n, z: 0 }
+  v = Vector { x: -n, y: n, z: n }
+  expect squared_area(u, v).to_integer() == Integer.from_i128(n).pow(4).mul_int(6)
+  expect squared_area(u, u).sign() == 0
+}
+
+test "squared areas that differ by one part in 2^126 are told apart" {
+  n = i128(1) << 63
+  u = Vector { x: n, y: 0, z: 1 }
+  expect squared_area(u, Vector { x: 0, y: n, z: 0 })
+      .compare(squared_area(u, Vector { x: 0, y: n, z: 1 }))
+    == -1
+}
