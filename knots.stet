@@ -73,6 +73,15 @@ pub fn Link.simplified(self) -> Link {
   Link { loops: simplify.simplified(@loops) }
 }
 
+// Drops repeated vertices, and then removes others one at a time until each loop is down to the
+// target, always the one whose corner triangle has the smallest area. A vertex stays for as long as
+// a strand pierces or touches its triangle, so a tangled loop can end with more than the target.
+pub fn Link.simplified_to(self, target: Int) -> Link {
+  require target >= 3
+
+  Link { loops: simplify.simplified_to(@loops, target) }
+}
+
 // Finds a view with no ambiguous crossings, and returns its diagram. The same loops always get the
 // same view.
 pub fn Link.diagram(self) -> Diagram {

@@ -10,6 +10,7 @@ import ./cutting {
 import ./edges { Edge, edges_of, tree_of }
 import ./loops { is_link }
 import ./piercing { piercing_is_found, piercing_is_near }
+import ./ranking { Ranking }
 import ./space { Point, Segment }
 import ./touching { flat_means_parallel }
 
@@ -96,6 +97,35 @@ pub fn simplified(loops: [List<Point>]) -> List<List<Point>> {
   simpler
 }
 
+// Always cuts the smallest clear corner of the loops that have more vertices than the target. When
+// it returns, every loop is within the target or has only blocked corners.
+pub fn simplified_to(loops: [List<Point>], target: Int) -> List<List<Point>> {
+  proved require is_link(loops)
+
+  var strands = Strands(loops)
+  count = strands.edges.size
+  var sizes = strands.loops().map(points => points.size)
+  var ranking = Ranking(count)
+  strands.rank(edit ranking, List.filled_by(count, corner => corner))
+
+  var blocked_by = List.filled(count, List<Int>())
+  while ranking.take_smallest() is some(corner) {
+    loop_index = strands.edges[corner].id.loop_index
+    if sizes[loop_index] <= target or not strands.can_spare(corner) { continue }
+    if strands.obstacle(corner) is some(edge) {
+      blocked_by[edge].push(corner)
+      continue
+    }
+
+    affected = take_affected(edit blocked_by, strands, corner)
+    strands.cut(corner)
+    sizes[loop_index] -= 1
+    strands.rank(edit ranking, affected)
+  }
+
+  strands.loops()
+}
+
 // Lists the corners that a cut will change or may unblock, and forgets what blocked the latter.
 fn take_affected(edit blocked_by: [List<Int>], strands: Strands, corner: Int) -> List<Int> {
   spec count = strands.edges.size
@@ -134,6 +164,10 @@ fn Strands.schedule(self, edit agenda: Agenda, corners: [Int]) {
   claim agenda.corner_count == @edges.size
 
   for corner in corners { agenda.add(corner, scale_of(@triangle(corner))) }
+}
+
+fn Strands.rank(self, edit ranking: Ranking, corners: [Int]) {
+  for corner in corners { ranking.add(corner, @edges[corner].next, @triangle(corner)) }
 }
 
 // Whether the corner is still there, in a loop that's more than a triangle.

@@ -1,0 +1,87 @@
+import knots { Link, Point }
+import sim
+import tasks { StopReport }
+import ./shapes { hook, path, square, trefoil }
+
+fn cut_down(points: List<Point>, target: Int) -> List<Point> {
+  Link([points]).simplified_to(target).loops[0]
+}
+
+fn without(points: [Point], gone: [(Int, Int, Int)]) -> List<Point> {
+  points.filter(point => not path(gone).has(point))
+}
+
+test "the smallest corner goes first, and the earliest of those that tie" {
+  points = path([(0, 0, 0), (4, 0, 0), (10, 0, 0), (10, 6, 0), (5, 7, 0), (0, 6, 0)])
+  expect cut_down(points, each(Int.max_value(), 9, 6)) == points
+  expect cut_down(points, 5) == without(points, [(4, 0, 0)])
+  expect cut_down(points, 4) == without(points, [(4, 0, 0), (5, 7, 0)])
+  expect cut_down(points, 3) == path([(10, 0, 0), (10, 6, 0), (0, 6, 0)])
+}
+
+test "repeats go first, and don't count" {
+  points = path([(0, 0, 0), (0, 0, 0), (4, 0, 0), (4, 4, 0), (0, 4, 0), (0, 0, 0)])
+  expect cut_down(points, each(10, 4)) == square()
+  expect cut_down(points, 3) == path([(4, 0, 0), (4, 4, 0), (0, 4, 0)])
+}
+
+test "a corner is measured with the neighbors that it now has" {
+  points = path([(0, 4, 2), (3, 0, 4), (1, 1, 4), (4, 2, 6), (9, 4, 2), (0, 8, 0)])
+  expect cut_down(points, 5) == without(points, [(3, 0, 4)])
+  expect cut_down(points, 4) == path([(1, 1, 4), (4, 2, 6), (9, 4, 2), (0, 8, 0)])
+}
+
+test "huge areas are compared exactly" {
+  m = 1_000_000_000_000_000_000
+  points = path([(0, 0, 0), (m, 0, 0), (m, m, 0), (0, m + 1, 0)])
+  expect cut_down(points, 3) == without(points, [(m, 0, 0)])
+}
+
+test "corners that span every Int are compared exactly too" {
+  (low, high) = (Int.min_value(), Int.max_value())
+  points = path([(low, low, low), (high, low, low), (high, high - 1, high), (low, high, high)])
+  expect cut_down(points, 3) == without(points, [(high, low, low)])
+}
+
+test "a loop that's within the target is left alone" {
+  ring = path([(0, 0, 0), (4, -1, 0), (8, 0, 0), (8, 8, 0), (0, 8, 0)])
+  small = path([(4, 3, -2), (4, 5, 2), (16, 4, 0)])
+  expect Link([ring, small]).simplified_to(4).loops == [without(ring, [(4, -1, 0)]), small]
+}
+
+test "a trefoil loses the vertices along its sides" {
+  points = path([(18, 16, 16), (11, 10, 10), (4, 4, 4), (5, 2, 11), (6, 0, 18), (9, 8, 17)])
+    + path([(12, 16, 16), (10, 11, 9), (8, 6, 2), (8, 8, 10), (8, 10, 18), (13, 13, 17)])
+  expect cut_down(points, 9) == without(points, [(11, 10, 10), (5, 2, 11), (9, 8, 17)])
+  expect cut_down(points, 6)
+    == path([(18, 16, 16), (4, 4, 4), (6, 0, 18), (12, 16, 16), (8, 6, 2), (8, 10, 18)])
+}
+
+test "a target below 3 panics, for any link" {
+  link = if each(true, false) { Link([square(), hook()]) } else { Link([]) }
+  target = each(2, 0, -1, Int.min_value())
+  sim.allow_panics(1)
+  expect tasks.isolated(() => link.simplified_to(target)) fails StopReport { .. }
+}
+
+expect Link([]).simplified_to(3).loops.is_empty()
+
+test "a knot stays over the target rather than come untied" {
+  expect cut_down(trefoil(), each(3..=5)) == trefoil()
+}
+
+// The other loop goes through the smallest corner's triangle, or touches its third side.
+test "the next smallest corner goes if the smallest has a strand in its way" {
+  ring = path([(0, 0, 0), (4, -2, 0), (8, 0, 0), (8, 8, 0), (0, 8, 0)])
+  y = each(-1, 0)
+  link = Link([ring, path([(4, y, -2), (4, y, 2), (4, -9, 0)])])
+  expect link.simplified_to(4).loops == [without(ring, [(0, 0, 0)]), link.loops[1]]
+}
+
+// The second loop's spike pokes through that corner's triangle, and is a larger corner itself.
+test "a corner that had to wait goes once its way is clear" {
+  ring = path([(0, 0, 0), (4, -2, 0), (8, 0, 0), (8, 80, 0), (0, 80, 0)])
+  spiked = path([(3, -1, 20), (4, -1, -1), (5, -1, 20), (50, -1, 90), (-50, -1, 90)])
+  expect Link([ring, spiked]).simplified_to(4).loops
+    == [without(ring, [(4, -2, 0)]), without(spiked, [(4, -1, -1)])]
+}
