@@ -69,3 +69,49 @@ pub fn Side.meeting(self, other: Side, view: View) -> Meeting? {
 
   Meeting { place: F64(s) / F64(whole), other: other.id, crossing }
 }
+
+// Whether any side meets the triangle, apart from at the corners that it's joined to.
+pub fn is_blocked(triangle: [Point], sides: [Side]) -> Bool {
+  sides.any(side => {
+    free_ends = [side.from, side.to].filter(end => not triangle.has(end))
+    not free_ends.is_empty() and hulls_meet(triangle, free_ends)
+  })
+}
+
+// Measures every corner afresh before each removal.
+pub fn slowly_simplified_to(given: [List<Point>], target: Int) -> List<List<Point>> {
+  var loops = given.map(points => without_repeats(points))
+  while next_to_go(loops, target) is some((index, vertex)) { loops[index].remove(vertex) }
+  loops
+}
+
+fn without_repeats(points: [Point]) -> List<Point> {
+  var kept = copy points
+  kept.dedup()
+  if kept.last() == kept.first() { _ = kept.pop() }
+  kept
+}
+
+fn next_to_go(loops: [List<Point>], target: Int) -> (Int, Int)? {
+  var corners = List<(Int, Int, Int)>()
+  for index, points in loops {
+    if points.size <= target { continue }
+    for vertex in 0..points.size {
+      [a, b, c] = corner_at(points, vertex)
+      normal = cross(minus(a, b), minus(c, b))
+      corners.push((dot(normal, normal), index, vertex))
+    }
+  }
+
+  sides = sides_of(loops)
+  for (_, index, vertex) in corners.sorted() {
+    if not is_blocked(corner_at(loops[index], vertex), sides) { return (index, vertex) }
+  }
+
+  none
+}
+
+fn corner_at(points: [Point], vertex: Int) -> [Point; 3] {
+  size = points.size
+  [points[(vertex + size - 1) % size], points[vertex], points[(vertex + 1) % size]]
+}

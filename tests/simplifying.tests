@@ -1,8 +1,8 @@
 import knots { Link, Point }
 import random
 import ./braids { distorted, random_braid, several_diagrams }
-import ./hulls { cross, hulls_meet, minus }
-import ./model { sides_of }
+import ./hulls { cross, minus }
+import ./model { is_blocked, sides_of }
 import ./shapes { crowded_link, path, square }
 
 test "a loop with nothing in its way becomes a triangle" {
@@ -69,10 +69,7 @@ test "every corner that's left has a strand in its way, unless its loop is a tri
     for at, a in points {
       (b, c) = (points[(at + 1) % points.size], points[(at + 2) % points.size])
       expect cross(minus(b, a), minus(c, a)) != Point(0, 0, 0)
-      expect sides.any(side => {
-        free_ends = [side.from, side.to].filter(end => not [a, b, c].has(end))
-        not free_ends.is_empty() and hulls_meet([a, b, c], free_ends)
-      })
+      expect is_blocked([a, b, c], sides)
     }
   }
 }

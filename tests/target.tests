@@ -1,7 +1,11 @@
 import knots { Link, Point }
+import random
 import sim
 import tasks { StopReport }
-import ./shapes { hook, path, square, trefoil }
+import ./braids { distorted, random_braid }
+import ./hulls { times }
+import ./model { slowly_simplified_to }
+import ./shapes { crowded_link, hook, path, square, trefoil }
 
 fn cut_down(points: List<Point>, target: Int) -> List<Point> {
   Link([points]).simplified_to(target).loops[0]
@@ -84,4 +88,49 @@ test "a corner that had to wait goes once its way is clear" {
   spiked = path([(3, -1, 20), (4, -1, -1), (5, -1, 20), (50, -1, 90), (-50, -1, 90)])
   expect Link([ring, spiked]).simplified_to(4).loops
     == [without(ring, [(4, -2, 0)]), without(spiked, [(4, -1, -1)])]
+}
+
+// Repeats some vertices, and closes some loops with their first vertex again.
+fn stuttered(link: Link, edit rng: random.Rng) -> Link {
+  Link(link.loops.map(points => {
+    points.flat_map(point => List.filled(1 + rng.below(4) / 3, point))
+      + List.filled(rng.below(3), points[0])
+  }))
+}
+
+test "a crowded tangle loses the same vertices as in the model" {
+  var rng = random.new(each(0..500))
+  link = stuttered(crowded_link(edit rng), edit rng)
+  target = 3 + rng.below(8)
+  expect link.simplified_to(target).loops == slowly_simplified_to(link.loops, target)
+}
+
+fn enlarged(link: Link, factor: Int) -> Link {
+  Link(link.loops.map(points => points.map(point => times(point, factor))))
+}
+
+test "a tangle loses the same vertices at any scale" {
+  var rng = random.new(each(0..200))
+  link = crowded_link(edit rng)
+  (target, factor) = (3 + rng.below(8), (1 << (28 + rng.below(33))) - 1)
+  expect enlarged(link, factor).simplified_to(target).loops
+    == enlarged(link.simplified_to(target), factor).loops
+}
+
+test "no target changes a linking number, a coloring count or a polynomial" {
+  var rng = random.new(each(0..200))
+  link = if each(true, false) {
+    Link(distorted(random_braid(edit rng).loops(), edit rng))
+  } else {
+    crowded_link(edit rng)
+  }
+
+  // Building it again shows that no strands touch.
+  simpler = Link(link.simplified_to(3 + rng.below(8)).loops)
+  (before, after) = (link.diagram(), simpler.diagram())
+  expect after.linking_numbers() == before.linking_numbers()
+  expect after.coloring_count() == before.coloring_count()
+  for index in 0..link.loops.size {
+    expect after.alexander_polynomial(index) == before.alexander_polynomial(index)
+  }
 }
