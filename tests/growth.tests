@@ -34,3 +34,12 @@ fn simplifying_keeps_invariants(loops: [List<Point>]) -> Bool {
 test "simplifying keeps the invariants of each shape" {
   expect simplifying_keeps_invariants(shape(each(0..shape_count), 200))
 }
+
+fn target_keeps_linking(loops: [List<Point>]) -> Bool {
+  link = Link(loops)
+  link.simplified_to(3).diagram().linking_numbers() == link.diagram().linking_numbers()
+}
+
+test "the lowest target keeps the linking numbers of each shape" {
+  expect target_keeps_linking(shape(each(0..shape_count), 200))
+}

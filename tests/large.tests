@@ -10,6 +10,14 @@ test "a long rope in a trefoil comes down to a few vertices, and is knotted" {
   expect link.alexander_polynomial(0).matching_knot() == "3_1"
 }
 
+test "a long rope comes down to its target, or as near as it can, and is still a trefoil" {
+  link = Link(rope(10_000))
+  (coarse, coarsest) = (link.simplified_to(200), link.simplified_to(3))
+  expect coarse.loops[0].size == 200 and 6 <= coarsest.loops[0].size <= 12
+  expect coarse.alexander_polynomial(0).matching_knot() == "3_1"
+  expect coarsest.alexander_polynomial(0).matching_knot() == "3_1"
+}
+
 test "each ring of a hanging chain is linked to its neighbors, and crosses few others" {
   diagram = Link(chain(10_000)).diagram()
   pairs = diagram.linking_numbers().map(pair => (pair.first, pair.second, pair.number.abs()))
