@@ -79,6 +79,11 @@ pub fn Link.simplified(self) -> Link {
 pub fn Link.simplified_to(self, target: Int) -> Link {
   require target >= 3
 
+  // The result comes from cutting corners one at a time, each while no strand met its triangle.
+  claim simplifies_to(@loops, result.loops)
+  claim result.loops.size == @loops.size
+  claim terminates
+
   Link { loops: simplify.simplified_to(@loops, target) }
 }
 

@@ -9,14 +9,22 @@ type Entry { squared_area: Number, vertex: Int, corner: Int }
 
 // A heap can't change an entry, so it also holds old ones. Only those in `current` count.
 pub type Ranking { pub readonly corner_count: Size, heap: Heap<Entry>, current: List<Entry?> }
+  claim @current.size == @corner_count
+  claim every entry in @heap.items() { 0 <= entry.corner < @corner_count }
+
+pub spec fn Ranking.entry_count(self) -> Int { @heap.size }
 
 pub fn Ranking.new(corner_count: Size) -> Ranking {
+  claim result.corner_count == corner_count
+
   Ranking { corner_count, heap: Heap(), current: List.filled(corner_count, none) }
 }
 
 // If the corner is already waiting, this moves it to its new place.
 pub fn Ranking.add(edit self, corner: Int, vertex: Int, triangle: Triangle) {
   proved require 0 <= corner < @corner_count
+
+  claim @corner_count == old @corner_count
 
   Triangle { a, b, c } = triangle
   entry = Entry { squared_area: squared_area(offset(a, b), offset(a, c)), vertex, corner }
@@ -25,7 +33,16 @@ pub fn Ranking.add(edit self, corner: Int, vertex: Int, triangle: Triangle) {
 }
 
 pub fn Ranking.take_smallest(edit self) -> Int? {
+  claim @corner_count == old @corner_count
+  claim if result is some(corner) {
+    0 <= corner < @corner_count and @entry_count() < (old self).entry_count()
+  }
+
   while @heap.pop(goes_before) is some(entry) {
+    invariant @heap.size <= old @heap.size
+    invariant every other in @heap.items() { 0 <= other.corner < @corner_count }
+    decreases @heap.size
+
     if @current[entry.corner] == entry {
       @current[entry.corner] = none
       return entry.corner

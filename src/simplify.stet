@@ -100,16 +100,29 @@ pub fn simplified(loops: [List<Point>]) -> List<List<Point>> {
 // Always cuts the smallest clear corner of the loops that have more vertices than the target. When
 // it returns, every loop is within the target or has only blocked corners.
 pub fn simplified_to(loops: [List<Point>], target: Int) -> List<List<Point>> {
-  proved require is_link(loops)
+  proved require is_link(loops) and target >= 3
+
+  claim is_link(result) and simplifies_to(loops, result)
+  claim result.size == loops.size
 
   var strands = Strands(loops)
   count = strands.edges.size
+  spec start = strands.tangle()
+  spec var cuts: List<Int> = []
+  proof link_starts_sound(start, loops)
+
   var sizes = strands.loops().map(points => points.size)
   var ranking = Ranking(count)
   strands.rank(edit ranking, List.filled_by(count, corner => corner))
 
   var blocked_by = List.filled(count, List<Int>())
   while ranking.take_smallest() is some(corner) {
+    invariant strands.edges.size == count and ranking.corner_count == count
+    invariant sizes.size == loops.size and strands.loop_count == loops.size
+    invariant blocked_by.size == count and every corners in blocked_by { are_below(corners, count) }
+    invariant strands.tangle().is_sound() and start.after(cuts) == strands.tangle()
+    decreases (count - strands.cut_count(), ranking.entry_count())
+
     loop_index = strands.edges[corner].id.loop_index
     if sizes[loop_index] <= target or not strands.can_spare(corner) { continue }
     if strands.obstacle(corner) is some(edge) {
@@ -118,12 +131,17 @@ pub fn simplified_to(loops: [List<Point>], target: Int) -> List<List<Point>> {
     }
 
     affected = take_affected(edit blocked_by, strands, corner)
+    proof cut_stays_sound(strands.tangle(), corner)
     strands.cut(corner)
+    spec cuts = cuts + [corner]
     sizes[loop_index] -= 1
     strands.rank(edit ranking, affected)
   }
 
-  strands.loops()
+  simpler = strands.loops()
+  proof sound_tangle_is_link(strands.tangle(), simpler)
+  prove Cuts { start, corners: cuts }.lead(loops, simpler)
+  simpler
 }
 
 // Lists the corners that a cut will change or may unblock, and forgets what blocked the latter.
@@ -167,6 +185,10 @@ fn Strands.schedule(self, edit agenda: Agenda, corners: [Int]) {
 }
 
 fn Strands.rank(self, edit ranking: Ranking, corners: [Int]) {
+  proved require ranking.corner_count == @edges.size and are_below(corners, @edges.size)
+
+  claim ranking.corner_count == @edges.size
+
   for corner in corners { ranking.add(corner, @edges[corner].next, @triangle(corner)) }
 }
 
