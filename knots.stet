@@ -9,7 +9,7 @@ import ./src/alexander { polynomial_is_one }
 import ./src/cutting { simplifies_to }
 import ./src/diagram
 import ./src/edges
-import ./src/loops { is_link, one_loop_is_link, reversing_keeps_link }
+import ./src/loops { is_link, one_loop_is_link, respects_target, reversing_keeps_link }
 import ./src/picture { is_clear }
 import ./src/polynomial
 import ./src/projection
@@ -83,6 +83,12 @@ pub fn Link.simplified_to(self, target: Int) -> Link {
   claim simplifies_to(@loops, result.loops)
   claim result.loops.size == @loops.size
   claim terminates
+
+  // Each loop keeps some of its own vertices, in order and without repeats. That's all of them if
+  // it was within the target, and otherwise at least the target.
+  claim every index in 0..@loops.size {
+    respects_target(@loops[index], result.loops[index], target)
+  }
 
   Link { loops: simplify.simplified_to(@loops, target) }
 }

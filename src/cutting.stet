@@ -1,14 +1,15 @@
 // What simplifying is allowed to do: cut corners, one at a time, that no strand is in the way of.
-part cutting_proofs
+part cutting_proofs, keeping_proofs
 
 import ./contact { Triangle }
 import ./edges {
-  Edge, EdgeId, are_edges_of, edges_are_joined, is_joined, is_true_edge, short_loop_lacks_vertices,
-  three_vertices, touch_in, touches_match,
+  Edge, EdgeId, are_edges_of, edges_are_joined, is_joined, is_true_edge, lists,
+  short_loop_lacks_vertices, three_vertices, touch_in, touches_match,
 }
 import ./loops {
   can_be_numbered, has_three_vertices, is_edge, is_link, is_on_the_way, is_repeated, is_vertex,
-  leads_to, segment_at, strands_touch,
+  leads_to, segment_at, strands_touch, is_subsequence, respects_target, unrepeated_before,
+  without_repeats,
 }
 import ./piercing { keeps_off, pierces, shortcut_is_untouched, straight_run_is_clear }
 import ./space { Point, Segment, arrow }

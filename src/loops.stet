@@ -78,3 +78,33 @@ pub spec fn only_repeats(points: [Point], from: Int, to: Int) -> Bool {
 pub spec fn is_on_the_way(from: Int, at: Int, to: Int) -> Bool {
   if from < to { from < at < to } else { from < at or at < to }
 }
+
+// A loop's vertices, leaving out each that's the same as the next one round.
+pub spec fn without_repeats(points: [Point]) -> [Point] { unrepeated_before(points, points.size) }
+
+pub spec fn unrepeated_before(points: [Point], end: Int) -> [Point] {
+  decreases max(end, 0)
+
+  if not (0 < end <= points.size) { return [] }
+  earlier = unrepeated_before(points, end - 1)
+  if is_repeated(points, end - 1) { earlier } else { earlier + [points[end - 1]] }
+}
+
+// Whether leaving some points out of `all`, and moving none, gives `kept`.
+pub spec fn is_subsequence(kept: [Point], all: [Point]) -> Bool {
+  decreases all.size
+
+  claim if result { kept.size <= all.size }
+
+  last = all.last() else return kept.size == 0
+  earlier = all[..all.size - 1]
+  is_subsequence(kept, earlier)
+    or (kept.last() == last and is_subsequence(kept[..kept.size - 1], earlier))
+}
+
+// Whether a loop still has what simplifying to a target has to leave it.
+pub spec fn respects_target(before: [Point], after: [Point], target: Int) -> Bool {
+  all = without_repeats(before)
+  is_subsequence(after, all)
+    and if all.size <= target { after == all } else { after.size >= target }
+}

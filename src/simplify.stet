@@ -4,11 +4,11 @@ import ./agenda { Agenda, scale_count, scale_of }
 import ./bounds_tree { BoundsTree, overlaps }
 import ./contact { Triangle }
 import ./cutting {
-  Cuts, Tangle, cut_stays_sound, flat_corner_is_clear, link_starts_sound, other_keeps_off,
-  simplifies_to, sound_tangle_is_link,
+  Cuts, Tangle, cut_stays_sound, cut_takes_one_vertex, cuts_respect_target, loops_have_their_sizes,
+  flat_corner_is_clear, link_starts_sound, other_keeps_off, simplifies_to, sound_tangle_is_link,
 }
 import ./edges { Edge, edges_of, tree_of }
-import ./loops { is_link }
+import ./loops { is_link, respects_target }
 import ./piercing { piercing_is_found, piercing_is_near }
 import ./ranking { Ranking }
 import ./space { Point, Segment }
@@ -104,6 +104,7 @@ pub fn simplified_to(loops: [List<Point>], target: Int) -> List<List<Point>> {
 
   claim is_link(result) and simplifies_to(loops, result)
   claim result.size == loops.size
+  claim every index in 0..loops.size { respects_target(loops[index], result[index], target) }
 
   var strands = Strands(loops)
   count = strands.edges.size
@@ -111,7 +112,7 @@ pub fn simplified_to(loops: [List<Point>], target: Int) -> List<List<Point>> {
   spec var cuts: List<Int> = []
   proof link_starts_sound(start, loops)
 
-  var sizes = strands.loops().map(points => points.size)
+  var sizes = strands.loop_sizes()
   var ranking = Ranking(count)
   strands.rank(edit ranking, List.filled_by(count, corner => corner))
 
@@ -121,6 +122,11 @@ pub fn simplified_to(loops: [List<Point>], target: Int) -> List<List<Point>> {
     invariant sizes.size == loops.size and strands.loop_count == loops.size
     invariant blocked_by.size == count and every corners in blocked_by { are_below(corners, count) }
     invariant strands.tangle().is_sound() and start.after(cuts) == strands.tangle()
+    invariant every index in 0..loops.size {
+      sizes[index] == strands.tangle().loop_size(index)
+        and sizes[index] >= min(start.loop_size(index), target)
+    }
+
     decreases (count - strands.cut_count(), ranking.entry_count())
 
     loop_index = strands.edges[corner].id.loop_index
@@ -132,6 +138,7 @@ pub fn simplified_to(loops: [List<Point>], target: Int) -> List<List<Point>> {
 
     affected = take_affected(edit blocked_by, strands, corner)
     proof cut_stays_sound(strands.tangle(), corner)
+    proof cut_takes_one_vertex(strands.tangle(), corner)
     strands.cut(corner)
     spec cuts = cuts + [corner]
     sizes[loop_index] -= 1
@@ -141,6 +148,17 @@ pub fn simplified_to(loops: [List<Point>], target: Int) -> List<List<Point>> {
   simpler = strands.loops()
   proof sound_tangle_is_link(strands.tangle(), simpler)
   prove Cuts { start, corners: cuts }.lead(loops, simpler)
+  prove every index in 0..loops.size { respects_target(loops[index], simpler[index], target) } by {
+    cuts_respect_target(
+      Cuts { start, corners: cuts },
+      strands.tangle(),
+      loops,
+      simpler,
+      index,
+      target,
+    )
+  }
+
   simpler
 }
 
@@ -299,4 +317,13 @@ fn Strands.loops(self) -> List<List<Point>> {
   }
 
   loops
+}
+
+fn Strands.loop_sizes(self) -> List<Int> {
+  claim result.size == @loop_count
+  claim every index in 0..@loop_count { result[index] == @tangle().loop_size(index) }
+
+  loops = @loops()
+  proof loops_have_their_sizes(@tangle(), loops)
+  loops.map(points => points.size)
 }
