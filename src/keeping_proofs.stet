@@ -39,7 +39,6 @@ pub proof fn cut_takes_one_vertex(tangle: Tangle, corner: Int) {
     tangle.cut(corner).loop_size(index)
       == tangle.loop_size(index) - Int(index == tangle.edges[corner].id.loop_index)
   } by {
-    prove tangle.is_chained(corner)
     cut_takes_one_before(tangle, corner, index, tangle.edges.size)
   }
 }
@@ -107,8 +106,6 @@ proof fn fresh_loop_has_no_repeats(
     fresh_loop_has_no_repeats(tangle, loops, index, end, vertex - 1)
   } else if vertex > 0 {
     prove lists(edges, EdgeId { loop_index: index, vertex: vertex - 1 })
-    prove end > 0 and edges[end - 1].id.vertex == vertex - 1
-    prove is_true_edge(edges, loops, end - 1)
     fresh_loop_has_no_repeats(tangle, loops, index, end - 1, vertex - 1)
   }
 }

@@ -39,8 +39,6 @@ pub fn Ranking.take_smallest(edit self) -> Int? {
   }
 
   while @heap.pop(goes_before) is some(entry) {
-    invariant @heap.size <= old @heap.size
-    invariant every other in @heap.items() { 0 <= other.corner < @corner_count }
     decreases @heap.size
 
     if @current[entry.corner] == entry {

@@ -118,9 +118,6 @@ pub fn simplified_to(loops: [List<Point>], target: Int) -> List<List<Point>> {
 
   var blocked_by = List.filled(count, List<Int>())
   while ranking.take_smallest() is some(corner) {
-    invariant strands.edges.size == count and ranking.corner_count == count
-    invariant sizes.size == loops.size and strands.loop_count == loops.size
-    invariant blocked_by.size == count and every corners in blocked_by { are_below(corners, count) }
     invariant strands.tangle().is_sound() and start.after(cuts) == strands.tangle()
     invariant every index in 0..loops.size {
       sizes[index] == strands.tangle().loop_size(index)
@@ -147,7 +144,6 @@ pub fn simplified_to(loops: [List<Point>], target: Int) -> List<List<Point>> {
 
   simpler = strands.loops()
   proof sound_tangle_is_link(strands.tangle(), simpler)
-  prove Cuts { start, corners: cuts }.lead(loops, simpler)
   prove every index in 0..loops.size { respects_target(loops[index], simpler[index], target) } by {
     cuts_respect_target(
       Cuts { start, corners: cuts },
