@@ -50,6 +50,9 @@ fn main() {
   is_same = polynomial == diagram.alexander_polynomial(0)
   Console.print("{polynomial} {polynomial.determinant()} {is_same}")
   for name, count in tally(link.loops + [trefoil]) { Console.print("{name} {count}") }
+
+  coarse = Link([link.loops[0]]).simplified_to(3)
+  Console.print("{coarse.loops[0].size} {Link([trefoil]).simplified_to(3).loops[0].size}")
 }
 END
 
@@ -60,6 +63,7 @@ diff - "$work/printed" <<'END'
 1,-1,1 3 false
 inconclusive 2
 3_1 1
+3 6
 END
 
 stet prove deps

@@ -12,7 +12,7 @@ pub type Ranking { pub readonly corner_count: Size, heap: Heap<Entry>, current: 
   claim @current.size == @corner_count
   claim every entry in @heap.items() { 0 <= entry.corner < @corner_count }
 
-pub spec fn Ranking.entry_count(self) -> Int { @heap.size }
+pub fn Ranking.entry_count(self) -> Size { @heap.size }
 
 pub fn Ranking.new(corner_count: Size) -> Ranking {
   claim result.corner_count == corner_count

@@ -117,28 +117,22 @@ pub fn simplified_to(loops: [List<Point>], target: Int) -> List<List<Point>> {
   strands.rank(edit ranking, List.filled_by(count, corner => corner))
 
   var blocked_by = List.filled(count, List<Int>())
-  while ranking.take_smallest() is some(corner) {
+
+  // Each pass removes an edge, so the corners run out before the passes do.
+  for _ in 0..count {
     invariant strands.tangle().is_sound() and start.after(cuts) == strands.tangle()
     invariant every index in 0..loops.size {
       sizes[index] == strands.tangle().loop_size(index)
         and sizes[index] >= min(start.loop_size(index), target)
     }
 
-    decreases (count - strands.cut_count(), ranking.entry_count())
-
-    loop_index = strands.edges[corner].id.loop_index
-    if sizes[loop_index] <= target or not strands.can_spare(corner) { continue }
-    if strands.obstacle(corner) is some(edge) {
-      blocked_by[edge].push(corner)
-      continue
-    }
-
+    corner = strands.next_to_cut(edit ranking, edit blocked_by, sizes, target) else break
     affected = take_affected(edit blocked_by, strands, corner)
     proof cut_stays_sound(strands.tangle(), corner)
     proof cut_takes_one_vertex(strands.tangle(), corner)
     strands.cut(corner)
     spec cuts = cuts + [corner]
-    sizes[loop_index] -= 1
+    sizes[strands.edges[corner].id.loop_index] -= 1
     strands.rank(edit ranking, affected)
   }
 
@@ -156,6 +150,37 @@ pub fn simplified_to(loops: [List<Point>], target: Int) -> List<List<Point>> {
   }
 
   simpler
+}
+
+// Returns the smallest clear corner of the loops that are over the target. The smaller ones that
+// are blocked are set aside, until they change or the edge that's in their way does.
+fn Strands.next_to_cut(
+  self,
+  edit ranking: Ranking,
+  edit blocked_by: [List<Int>],
+  sizes: [Int],
+  target: Int,
+) -> Int? {
+  spec count = @edges.size
+
+  proved require ranking.corner_count == count and blocked_by.size == count
+  proved require every corners in blocked_by { are_below(corners, count) }
+  proved require sizes.size == @loop_count and @tangle().is_sound()
+
+  claim ranking.corner_count == count and every corners in blocked_by { are_below(corners, count) }
+  claim if result is some(corner) {
+    @tangle().is_clear(corner) and sizes[@edges[corner].id.loop_index] > target
+  }
+
+  while ranking.take_smallest() is some(corner) {
+    decreases ranking.entry_count()
+
+    if sizes[@edges[corner].id.loop_index] <= target or not @can_spare(corner) { continue }
+    edge = @obstacle(corner) else return corner
+    blocked_by[edge].push(corner)
+  }
+
+  none
 }
 
 // Lists the corners that a cut will change or may unblock, and forgets what blocked the latter.
