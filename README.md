@@ -39,6 +39,16 @@ fn tally(rings: [List<Point>]) -> Map<Text, Int> {
 ```
 **A match isn't proof.** Mirror images and larger knots share these polynomials. For example, a knot of eight crossings matches `3_1#3_1`. A circle's polynomial is 1, but so is that of real knots such as Conway's. So 1 has no match, and no loop is ever called unknotted, not even a triangle.
 
+## Keeping the shape
+`link.simplified()` goes as far as it can, and what's left looks nothing like the rope. To draw a link, or pass it to a coarser simulation, give a target instead.
+
+```stet
+coarse = link.simplified_to(200)  // 200 vertices a loop
+```
+Repeated vertices are dropped first. Then vertices go one at a time from the loops that are over the target, always the one whose triangle with its two neighbors has the smallest area. Areas are compared exactly, and a tie goes to the lower loop index, and then to the earlier vertex.
+
+**A loop can end with more vertices than the target.** No strand is ever passed through another, so a vertex stays for as long as a strand pierces or touches its triangle, and the next smallest goes instead. A trefoil never gets below six, and a very tangled loop may keep thousands. Check `coarse.loops[i].size` if you need a hard limit.
+
 ## Calls
 Each loop runs through its vertices in order, and then back to the first. Loops are known by their indexes, from 0. If your coordinates are floats, scale and round them first, finely enough that no strand moves through another.
 
@@ -47,6 +57,7 @@ Each loop runs through its vertices in order, and then back to the first. Loops 
 | `Link(loops)` | Checks the loops. It fails with a `Refusal` that names two edges that touch, or a loop with too few vertices. |
 | `link.loops` | The vertices. |
 | `link.simplified()` | Removes vertices whose corner triangle nothing pierces, until no more can go. |
+| `link.simplified_to(target)` | Removes such vertices, smallest triangle first, until each loop is down to the target or no more can go. The target has to be at least 3. |
 | `link.reversed(i)` | Makes one loop run the other way. |
 | `link.alexander_polynomial(i)` | The `Polynomial` of that loop by itself, whatever other loops are there. There's no need to simplify first. |
 | `link.verdict(i)` | Gives `:knotted` if that loop's polynomial isn't 1, and otherwise `:inconclusive`. For a large knot, it's far faster than the polynomial. |
@@ -78,6 +89,18 @@ These are seconds on one core, from bench/main.stet, which peaks at about 800 MB
 
 Edges are compared whenever the boxes around them overlap. So if many long edges lie close together on a slant, as in the last row, time grows with the square of their number.
 
+These are `link.simplified_to(1_000)`, from bench/targets.stet with the argument `all`.
+
+| Link | Vertices | Vertices left | Seconds |
+|-|-:|-:|-:|
+| A rope in a trefoil | 1,000,000 | 1,000 | 6 |
+| The same, with coordinates of about 10^18 | 1,000,000 | 1,000 | 14 |
+| A noose | 1,000,000 | 1,000 | 1.8 |
+| A closed random walk | 1,000,000 | 42,680 | 8 |
+| A coil round three straight strands | 100,000 | 1,000 | 4 |
+
+Whenever an edge moves, every corner that it was in the way of is tried again. So if one edge runs through thousands of turns, as in the last row, time can grow with the square of their number. That coil takes about a minute at 400,000 vertices.
+
 These are from bench/polynomials.stet, with the argument `all`. They're calls on a link, so they include simplifying.
 
 | Link | Vertices | Call | Answer | Seconds |
@@ -95,12 +118,13 @@ No size is refused, but a polynomial's time climbs steeply with how tangled the 
 Coordinates that differ by more than about 2^40 need big integers, which are several times slower.
 
 ## What's proved and what's tested
-These are proved of the public calls, for all loops and coordinates. The claims are in knots.stet, proved.stet, src/diagram.stet, src/mod3.stet, src/alexander.stet and src/polynomial.stet. Their words are defined in src/loops.stet, src/cutting.stet and src/picture.stet, in terms of the points that edges share or seem to share.
+These are proved of the public calls, for all loops and coordinates. The claims are in knots.stet, proved.stet, src/diagram.stet, src/exact.stet, src/mod3.stet, src/alexander.stet and src/polynomial.stet. Their words are defined in src/loops.stet, src/cutting.stet and src/picture.stet, in terms of the points that edges share or seem to share.
 
 | Proved | Where the proof stops |
 |-|-|
 | `Link(loops)` accepts loops exactly if each has three different vertices and no two strands touch. A refusal names a real fault. No `Link` has a touch, even after it's reversed or simplified. | "Touch" means sharing a rational point, which edges with integer ends do if they share any. |
-| Simplifying only cuts corners, one at a time, whose triangle no strand meets. So it never passes one strand through another. | That such cuts keep linking numbers, coloring counts and polynomials is a theorem of knot theory, and is only tested here. So is that it cuts every corner that it can. |
+| Simplifying, with a target or without, only cuts corners, one at a time, whose triangle no strand meets. So it never passes one strand through another. | That such cuts keep linking numbers, coloring counts and polynomials is a theorem of knot theory, and is only tested here. So is that it cuts every corner that it can. |
+| With a target, each loop keeps its index, and its vertices are the caller's, unmoved, in order and without repeats. A loop that's within the target loses only its repeats, and no other is cut to fewer than the target. The arithmetic that squares and compares areas is exact. | That the smallest clear corner goes first, how ties are settled, and that a loop gets down to the target if it can, are only tested. |
 | No diagram has a vertex that lines up with another edge, or three edges that cross at one point. `diagram_from` accepts every other view, and a refusal names a real ambiguity. | |
 | `crossings` has every pair of edges that cross, once, and no others. Each has the nearer edge over, and the right sign. `passes` has just each loop's own, in the order that it runs. | |
 | A linking number is exactly half the total of the signed crossings, and is the same from every view. Reversing a loop flips its linking numbers, and changes no others. `linking_numbers()` has every pair whose number isn't 0, once and in order, and no other. | |
@@ -109,14 +133,15 @@ These are proved of the public calls, for all loops and coordinates. The claims 
 | A determinant is the polynomial's absolute value at -1. | That 3 divides it exactly if the loop by itself has more than three colorings is only tested. |
 | A polynomial has a match exactly if the package's table has a knot with its coefficients, and the match is that knot's name. The polynomial 1 has none. | The table itself is only tested. |
 | A verdict judges a true diagram of that loop by itself, once it's simplified. It's only `inconclusive` if the whole polynomial was worked out, and came to 1. | That it's only `knotted` if the polynomial isn't 1 is only tested. That such a loop is knotted is a theorem of knot theory. |
-| No index is out of range, nothing overflows, and the package never calls `panic`. | It panics if you give it a loop index that's out of range, or ask for a loop's linking number with itself. Stet's own libraries are trusted, and memory can run out. |
+| No index is out of range, nothing overflows, and the package never calls `panic`. | It panics if you give it a loop index that's out of range or a target below 3, or ask for a loop's linking number with itself. Stet's own libraries are trusted, and memory can run out. |
 | Checking, simplifying and `diagram_from` always finish, and so do a diagram's polynomial and the elimination behind a coloring count. | The search for a clear view, in a link's `diagram`, `alexander_polynomial` and `verdict`, isn't proved to end. It's the one loop that `stet add` warns of. Nearly every view is clear, and those after the first come from a hash of the loops, so that a link can't be aimed at them. It's tested on links that try, and on 29 spoiled views in a row. |
 
 The tests compare the package with models that share no code with it.
 - Refusals, ambiguous views, Gauss codes and the corners that simplifying leaves are tested against a model that compares every pair of edges, on tangles crowded into small grids.
+- The vertices that a target leaves are tested against a model that measures every corner afresh before each removal, on such tangles. The same tangles are tried at scales up to 2^60.
 - Linking numbers, coloring counts, polynomials and verdicts are tested against those of closed braids, which are worked out from the braid's word, and against well-known knots. The numbers, counts and polynomials are tested from many views, and linking numbers also against Gauss's integral. Each of the 16 matches is tested on a braid of that knot.
-- That simplifying keeps all three invariants is tested on random braids, crowded tangles and large random knots.
+- That simplifying keeps all three invariants is tested on random braids, crowded tangles and large random knots. With a target, it's tested on the first two.
 
-test/growth.sh checks that work grows about in step with size, on ropes, chains and coils. test/sizes.sh runs the second table's jobs, but for the slowest, under a time limit. `stet test --scripts` runs both.
+test/growth.sh checks that work grows about in step with size, on ropes, chains and coils of up to 4,000 vertices. test/sizes.sh runs the third table's jobs, but for the slowest, under a time limit, and test/target.sh runs the first of the second table's. `stet test --scripts` runs all three.
 
 slow/importer.sh checks that a new program can add the package and be released. It takes over a minute, so `stet test` doesn't run it.

@@ -1,6 +1,6 @@
 // Times simplifying to a target. With the argument `all`, it adds links other than the trefoil.
 import knots { Link, Point }
-import ./links { noose, polymer, rope }
+import ./links { noose, polymer, rope, winding }
 import ./timing { timed }
 
 const target = 1_000
@@ -22,4 +22,5 @@ fn main() {
   measure("huge rope", [enlarged(rope(1_000_000)[0], 1_000_000_000)])
   measure("noose", noose(1_000_000))
   measure("walk", polymer(1_000_000, 1_000_000))
+  measure("coil", winding(100_000, 12))
 }
