@@ -118,23 +118,27 @@ No size is refused, but a polynomial's time climbs steeply with how tangled the 
 Coordinates that differ by more than about 2^40 need big integers, which are several times slower.
 
 ## What's proved and what's tested
-These are proved of the public calls, for all loops and coordinates. The claims are in knots.stet, proved.stet, src/diagram.stet, src/exact.stet, src/mod3.stet, src/alexander.stet and src/polynomial.stet. Their words are defined in src/loops.stet, src/cutting.stet and src/picture.stet, in terms of the points that edges share or seem to share.
+Refusals, diagrams and linking numbers are proved right, and simplifying is proved never to pass one strand through another. **That a coloring count, a polynomial or a verdict is right is only tested**, though some steps toward each are proved. A determinant and a match are only as right as their polynomial.
+
+The left column holds for all loops and coordinates.
 
 | Proved | Where the proof stops |
 |-|-|
-| `Link(loops)` accepts loops exactly if each has three different vertices and no two strands touch. A refusal names a real fault. No `Link` has a touch, even after it's reversed or simplified. | "Touch" means sharing a rational point, which edges with integer ends do if they share any. |
-| Simplifying, with a target or without, only cuts corners, one at a time, whose triangle no strand meets. So it never passes one strand through another. | That such cuts keep linking numbers, coloring counts and polynomials is a theorem of knot theory, and is only tested here. So is that it cuts every corner that it can. |
-| With a target, each loop keeps its index, and its vertices are the caller's, unmoved, in order and without repeats. A loop that's within the target loses only its repeats, and no other is cut to fewer than the target. The arithmetic that squares and compares areas is exact. | That the smallest clear corner goes first, how ties are settled, and that a loop gets down to the target if it can, are only tested. |
-| No diagram has a vertex that lines up with another edge, or three edges that cross at one point. `diagram_from` accepts every other view, and a refusal names a real ambiguity. | |
-| `crossings` has every pair of edges that cross, once, and no others. Each has the nearer edge over, and the right sign. `passes` has just each loop's own, in the order that it runs. | |
+| `Link(loops)` accepts loops exactly if each has at least three different vertices and no two strands touch. A refusal names a real fault. No `Link` has a touch, even after it's reversed or simplified. | "Touch" means sharing a rational point, which edges with integer ends do if they share any. |
+| Simplifying, with a target or without, cuts corners one at a time, and only when no strand meets the corner's triangle. So it never passes one strand through another. | Such cuts keep linking numbers, coloring counts and polynomials by a theorem of knot theory, which is only tested here. It's also only tested that simplifying goes on until it reaches the target or no more corners can go. |
+| With a target, each loop keeps its index, and its vertices are the caller's, unmoved, in order and without repeats. A loop that's within the target loses only its repeats, and no other is cut to fewer than the target. The arithmetic on areas is exact. | The order of the cuts is only tested: smallest triangle first, and how ties are settled. |
+| No diagram has a vertex that lines up with another edge, or three edges that cross at one point. `diagram_from` refuses just the views that do, and names a real ambiguity. | |
+| `crossings` has every pair of edges that cross, once, and no others. Each has the nearer edge over, and the right sign. `passes` has just the crossings that each loop goes through, in order. | |
 | A linking number is exactly half the total of the signed crossings, and is the same from every view. Reversing a loop flips its linking numbers, and changes no others. `linking_numbers()` has every pair whose number isn't 0, once and in order, and no other. | |
-| The elimination behind a coloring count finds exactly how many solutions its equations have. | That `coloring_count` gives it the right arcs for each crossing, and returns that number, is only tested. So is that the count is the same from every view. |
-| A link's polynomial comes from a true diagram of that loop by itself, once it's simplified. No polynomial has a zero at either end. | Working out the coefficients from a diagram is only tested. So is that they add up to 1, and ignore the view, reversing, mirroring and a diagram's other loops. |
-| A determinant is the polynomial's absolute value at -1. | That 3 divides it exactly if the loop by itself has more than three colorings is only tested. |
+| Colorings are counted by solving equations, and the solver counts their solutions exactly. | Making the equations from a diagram, and returning the solver's count, are only tested. So is getting the same count from every view. |
+| A link's polynomials and verdicts come from a true diagram of the loop that you asked about, simplified by itself. No polynomial has a zero at either end. | Working out the coefficients from a diagram is only tested. That includes that they add up to 1, and don't change with the view, reversing, mirroring or a diagram's other loops. |
+| A verdict is never `inconclusive` unless the whole polynomial was worked out, and came to 1. | A loop should only be called `knotted` if it is. That rests on tests that its polynomial isn't 1, and on a theorem of knot theory. |
+| A determinant is the polynomial's absolute value at -1. | It's only tested that 3 divides it exactly if the loop by itself has more than three colorings. |
 | A polynomial has a match exactly if the package's table has a knot with its coefficients, and the match is that knot's name. The polynomial 1 has none. | The table itself is only tested. |
-| A verdict judges a true diagram of that loop by itself, once it's simplified. It's only `inconclusive` if the whole polynomial was worked out, and came to 1. | That it's only `knotted` if the polynomial isn't 1 is only tested. That such a loop is knotted is a theorem of knot theory. |
-| No index is out of range, nothing overflows, and the package never calls `panic`. | It panics if you give it a loop index that's out of range or a target below 3, or ask for a loop's linking number with itself. Stet's own libraries are trusted, and memory can run out. |
-| Checking, simplifying and `diagram_from` always finish, and so do a diagram's polynomial and the elimination behind a coloring count. | The search for a clear view, in a link's `diagram`, `alexander_polynomial` and `verdict`, isn't proved to end. It's the one loop that `stet add` warns of. Nearly every view is clear, and those after the first come from a hash of the loops, so that a link can't be aimed at them. It's tested on links that try, and on 29 spoiled views in a row. |
+| With valid arguments, no call panics or overflows. | A call panics if you give it a loop index that's out of range or a target below 3, or ask for a loop's linking number with itself. Stet's own libraries are trusted, and memory can run out. |
+| Checking, simplifying and `diagram_from` always finish, and so do a diagram's polynomial and the solver for colorings. | Nothing is proved about how long they take. A link's `diagram`, `alexander_polynomial` and `verdict` search for a clear view, and that search isn't proved to end, as `stet add` warns. Nearly every view is clear, and those after the first come from a hash of the loops, so that a link can't be built to spoil them. The search is tested on links that try, and on 29 spoiled views in a row. |
+
+The claims are in knots.stet, proved.stet, src/diagram.stet, src/exact.stet, src/mod3.stet, src/alexander.stet and src/polynomial.stet. The terms that they use are defined in src/loops.stet, src/cutting.stet and src/picture.stet.
 
 The tests compare the package with models that share no code with it.
 - Refusals, ambiguous views, Gauss codes and the corners that simplifying leaves are tested against a model that compares every pair of edges, on tangles crowded into small grids.
