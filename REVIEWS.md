@@ -44,3 +44,69 @@ README.md or NOTES.md names the first four, and I count none of them as a bug.
 - No loops, an empty loop, one point three times, three points in a line, the view (0, 0, 0), and targets of 2 and the largest Int.
 - Times on large torus knots, supercoils, springs, filled lattices, chain mail, rings on a rod, nested circles and flat spirals, some of them also on a slant. A spiral of 2,000 turns and 200,000 vertices took 43 s to simplify, which is the limit on long, close, slanted edges that the owner has accepted.
 - Each thing that README.md calls proved, against its claims and their definitions. None says more than its claims do.
+
+## 2027-01-08, a second review, at f00ae0f
+I looked where the review above didn't. I found two more bugs in speed, and no wrong answer or panic. The code hasn't changed since that review, so its bug is still open. The times in the two tables were taken with nothing else running.
+
+### Bug: a target takes minutes on a flat zigzag that's not tangled at all
+**Input.** One loop of 50,000 vertices, which zigzags along the x axis and comes back beside itself.
+
+```stet
+n = 25_000
+out = List.filled_by(n, x => Point(x, x % 2, 0))
+back = List.filled_by(n, x => Point(x, x % 2 + 1, 0)).reversed()
+coarse = Link([out + back]).simplified_to(200)
+```
+**The right answer** is a loop of 200 vertices, in about a second. README.md gives 6 s for a trefoil that's twenty times the size. Neither of its warnings fits. The edges that are given are all short, and no corner is ever blocked and tried again (I counted, in a scratch copy, for n up to 1,000).
+
+**The program** took 129 s to return its 200 vertices. The time grows with the square of the size.
+
+| Vertices | Seconds with the target | With no target |
+|-:|-:|-:|
+| 10,000 | 6 | 0.05 |
+| 20,000 | 21 | 0.1 |
+| 50,000 | 129 | 0.2 |
+
+With `+ 2` in place of `+ 1`, the first row takes 0.05 s. So it does if the loop is scaled up and its vertices are moved a little at random. But the zigzag isn't a lone case. I made loops of 30,000 vertices from two strands that each repeat a short random pattern on a grid, flat or not, and dozens of them took from 4 to over 30 s, against 0.2 s at most with no target.
+
+### Bug: a link takes minutes over a coil's polynomial, and its own diagram takes a second
+**Input.** A smooth rope of 24,060 vertices, coiled 401 times into a hoop. It's the torus knot (401, 2).
+
+```stet
+fn whole(x: F64) -> Int { (x * 1e6).round().to_int() else panic("too large") }
+
+p = 401
+points = List.filled_by(60 * p, at => {
+  t = tau * F64(at) / F64(60 * p)
+  (radius, angle) = (2.0 + (2.0 * t).cos(), F64(p) * t)
+  Point(whole(radius * angle.cos()), whole(radius * angle.sin()), whole((2.0 * t).sin()))
+})
+
+polynomial = Link([points]).alexander_polynomial(0)
+```
+**The right answer** is the 401 coefficients 1,-1,1,…,1, in a few seconds. `link.diagram().alexander_polynomial(0)` finds them in 1.1 s, including the drawing. README.md says that the time depends on how tangled a loop is once it's simplified, but nothing there suggests that the link's call could be 130 times slower than not simplifying at all.
+
+**The program** took 144 s. Its coefficients were right.
+
+| p | Seconds from the link | From its diagram | Crossings as given | After `simplified()` |
+|-:|-:|-:|-:|-:|
+| 101 | 0.5 | 0.04 | 3,416 | 12,546 |
+| 201 | 7 | 0.2 | 13,426 | 49,527 |
+| 301 | 40 | 0.3 | 30,000 | 107,017 |
+| 401 | 144 | 1.1 | 53,220 | 189,918 |
+
+The torus knot (101, 30), with 6,060 vertices, takes 13 s against 0.4 s. This isn't the first review's bug over again, since there the diagram was slow too.
+
+### For the owner to decide
+- **A diagram's polynomial is slow on a twisted ring that isn't knotted.** A ring twisted 40,000 times, like a rubber band, has 480,000 vertices and 80,000 crossings. Its diagram took 82 s to give the polynomial 1, and the link took 1.3 s. README.md gives no times for a diagram's polynomial, so I don't count this as a bug. But with the coil above, it means that neither call is always the quick one.
+- **`knotted` can be slow too.** README.md only warns of `inconclusive`. The verdict on the coil above, with p = 1,001 and 60,060 vertices, took 48 s with other jobs running.
+
+### What I tried
+All but the two bugs' own runs went through a new program that added the package with `stet add`.
+- 1,000 knots whose polynomials are known by formula: pretzel knots (some with the polynomial 1), torus knots, two-bridge knots, sums of up to 25 knots, and cables of cables. Each had its axes swapped or mirrored, its direction and its first vertex picked at random, and about 300 were scaled to the ends of Int. The link, its diagram and a random view after a target all gave the right polynomial, and the verdicts and coloring counts agreed with it.
+- 500 closed braids of up to 50 strands and about 1,000 crossings, built to have many colorings. The counts matched those worked out from the word, and neither kind of simplifying changed them or a linking number.
+- 500 random walks simplified twice, and to a target in two stages. The vertices were the same as from doing it once.
+- Times on a million separate rings, 30,000 rings on a hoop, a million vertices that are nearly all repeats, long straight runs and staircases, twist knots of 5,000 crossings, and the verdicts of six more walks of 100,000 vertices. None took over 12 s. Another trefoil of a million vertices came down to 1,000 within 15 s, at six scales from 10^4 to 3 × 10^18.
+- slow/importer.sh, which the gate doesn't run. Its release, its answers and `stet prove deps` all passed.
+
+As the issue asked, I didn't go through what README.md calls proved again.
