@@ -1,7 +1,7 @@
 # Notes
 
 ## Open questions
-- Should a target ever override rule 5? Simplifying to a target is meant to remove the vertex with the smallest corner triangle, but a strand may go through that triangle, and removing it could then untie a knot or leave strands touching. For now rule 5 wins. That vertex waits until its triangle is clear, and the next smallest goes. So a loop can end with more vertices than the target: a trefoil never gets below six.
+None.
 
 ## Rules that must always hold
 1. Loops are refused if any two strands touch, and never for a near miss, however large the coordinates are.
@@ -15,6 +15,7 @@
 9. A loop is `knotted` exactly if its polynomial isn't 1.
 10. Simplifying to a target keeps the loops' indexes. Every vertex that's left is one of the caller's, unmoved and in its old order.
 11. No loop is cut to fewer vertices than the target, and one that's already within it loses only its repeats.
+12. Rule 5 outranks a target. A vertex waits for as long as a strand is in its triangle's way, and the next smallest goes. So a loop may end far over the target, with only its size to show it.
 
 ## Other rules
 - A vertex may be repeated in a row, and a loop may end with its first vertex again. Neither is a touch. Coming back to a vertex later is one, and so is an edge that runs back along the one before it.
