@@ -103,3 +103,19 @@ pub fn hank(size: Size, slant: Int) -> List<List<Point>> {
   corners = folds + [(-1, size / 2), (-1, 0)]
   [corners.map(((x, y)) => Point(x - slant * y, y + slant * x, 0))]
 }
+
+// A rope with knots tied one after another. Each lies in a cube of that width at the origin.
+pub fn row(knots: [List<Point>], width: Int) -> List<List<Point>> {
+  var points = List<Point>()
+  for at, knot in knots {
+    points.append(knot.map(p => Point(p.x + width * at, p.y, p.z)))
+  }
+
+  for x in [width * knots.size, 0] { points.push(Point(x, width * 4 / 5, 2 * width)) }
+  [points]
+}
+
+pub fn trefoils(count: Size) -> List<List<Point>> {
+  corners = [(8, 8, 9), (2, 2, 2), (9, 0, 3), (8, 8, 6), (1, 3, 4), (9, 5, 4), (9, 8, 9)]
+  row(List.filled(count, corners.map(((x, y, z)) => Point(x, y, z))), 10)
+}

@@ -3,7 +3,7 @@ import knots { Link, Point, Polynomial }
 import random
 import sim
 import tasks { StopReport }
-import ../bench/links { snarl }
+import ../bench/links { snarl, trefoils }
 import ./braids { Braid, distorted, random_braid, random_knot, several_diagrams }
 import ./shapes { crowded_link, figure_eight, mirrored, ringed_figure_eight, trefoil }
 
@@ -57,6 +57,10 @@ test "two trefoils share their polynomial with a knot of eight crossings" {
   expect polynomial_of(granny) == polynomial_of(other)
   expect polynomial_of(granny) != polynomial_of([trefoil()])
   expect_knot(Link(each(granny, other)), 0, "1,-2,3,-2,1", 9, "3_1#3_1")
+}
+
+test "a row of two trefoils has the square of one's polynomial" {
+  expect_knot(Link(trefoils(2)), 0, "1,-2,3,-2,1", 9, "3_1#3_1")
 }
 
 test "thirty figure eights have coefficients beyond what an Int holds" {
