@@ -119,3 +119,18 @@ pub fn trefoils(count: Size) -> List<List<Point>> {
   corners = [(8, 8, 9), (2, 2, 2), (9, 0, 3), (8, 8, 6), (1, 3, 4), (9, 5, 4), (9, 8, 9)]
   row(List.filled(count, corners.map(((x, y, z)) => Point(x, y, z))), 10)
 }
+
+// Swaps and mirrors a loop's axes, and picks its direction and first vertex, all at random.
+pub fn reoriented(points: [Point], edit rng: random.Rng) -> List<Point> {
+  var axes = [0, 1, 2]
+  rng.shuffle(edit axes)
+  signs = List.filled_by(3, _ => 2 * rng.below(2) - 1)
+  var moved = points.map(p => {
+    mirrored = [signs[0] * p.x, signs[1] * p.y, signs[2] * p.z]
+    Point(mirrored[axes[0]], mirrored[axes[1]], mirrored[axes[2]])
+  })
+
+  if rng.chance(0.5) { moved.reverse() }
+  start = rng.below(moved.size)
+  moved[start..] + moved[..start]
+}

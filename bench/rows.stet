@@ -1,10 +1,12 @@
 // Times the polynomial of a row of knots, which is the product of theirs.
 import big { Integer }
 import knots { Link, Point }
-import ./jobs { job_name, measure_both_polynomials }
-import ./links { trefoils }
+import random
+import ./jobs { job_name, job_rng, measure_both_polynomials }
+import ./links { reoriented, row, trefoils }
 
 const count = 130
+const width = 1_000_000
 
 fn product(factors: [List<Integer>]) -> List<Integer> {
   var total: List<Integer> = [Integer.from_int(1)]
@@ -25,6 +27,33 @@ fn measure_trefoils(points: List<Point>) {
   measure_both_polynomials(Link([points]), product(List.filled(count, one_trefoil)))
 }
 
+// A knotted path from one face of a cube to the opposite one.
+fn random_knot(edit rng: random.Rng) -> List<Point> {
+  loop {
+    inside =
+      List.filled_by(16, _ => Point(rng.between(1, width - 2), rng.below(width), rng.below(width)))
+    knot = [Point(0, width / 2, width / 2)] + inside + [Point(width - 1, width / 2, width / 2)]
+    if coefficients_of(knot).size > 1 { return knot }
+  }
+}
+
+fn coefficients_of(knot: List<Point>) -> List<Integer> {
+  Link(row([knot], width)).alexander_polynomial(0).coefficients
+}
+
+// Either the trefoils or a few random knots in turn, any way round.
+fn measure_drawn() {
+  var rng = job_rng()
+  if rng.chance(0.5) {
+    return measure_trefoils(reoriented(trefoils(count)[0], edit rng))
+  }
+
+  kinds = List.filled_by(1 + rng.below(3), _ => random_knot(edit rng))
+  knots = List.filled_by(count, at => kinds[at % kinds.size])
+  link = Link([reoriented(row(knots, width)[0], edit rng)])
+  measure_both_polynomials(link, product(knots.map(knot => coefficients_of(knot))))
+}
+
 fn main() {
   points = trefoils(count)[0]
   match job_name() {
@@ -33,6 +62,6 @@ fn main() {
     "swapped" => measure_trefoils(points.map(p => Point(p.z, p.y, p.x)))
     "mirrored" => measure_trefoils(points.map(p => Point(p.x, -p.y, p.z)))
     "restarted" => measure_trefoils(points[456..] + points[..456])
-    else => panic("there's no such job")
+    else => measure_drawn()
   }
 }

@@ -7,6 +7,6 @@ work=$(mktemp -d)
 trap 'rm -rf "$work"' EXIT
 
 stet build bench/rows.stet -o "$work/rows"
-for job in trefoils reversed swapped mirrored restarted; do
+for job in trefoils reversed swapped mirrored restarted $(seq 40); do
   (ulimit -t 10 && "$work/rows" "$job")
 done
