@@ -3,6 +3,7 @@
 // A pivot that's a unit clears its column as in Gaussian elimination. When there are none left, it
 // goes on by Bareiss's method, in which every entry is a minor of the matrix, so that each division
 // is exact and entries grow no more than they must.
+import ./minors { Minors }
 import ./mod3 { are_below }
 
 // What a matrix can hold. Multiplication commutes, and a product is only 0 if a factor is.
@@ -30,19 +31,22 @@ pub data Factors<R: Ring> { units: List<R>, rest: R }
 type Entry<R: Ring> { column: Int, value: R }
 
 // The entries are in the order of their columns, and none is 0. Bareiss's method would scale every
-// row at every step. Here each has its own denominator, so that a step can leave most rows alone.
-type Row<R: Ring> { entries: List<Entry<R>>, denominator: R }
+// row at every step. Here a row's denominator is the product of the minors of just those groups
+// that have updated it, so the rows of one part of a knot don't grow with the work on another.
+type Row<R: Ring> { entries: List<Entry<R>>, denominator: R, groups: List<Int> }
 
 type Matrix<R: Ring> {
   rows: List<Row<R>>,
   // For each column, the rows that have an entry in it. A row stays listed after its entry cancels,
   // until `best_pivot` is called.
   rows_with: List<List<Int>>,
-  // The determinant of the rows and columns that have been eliminated.
-  done: Factors<R>,
+  // The product of these two is the determinant of the rows and columns that have been eliminated.
+  units: List<R>,
+  minors: Minors<R>,
 }
   claim @rows_with.size == @rows.size
   claim every row in @rows { are_within(row.entries, @rows.size) }
+  claim every row in @rows { are_below(row.groups, @minors.size()) }
   claim every listed in @rows_with { are_below(listed, @rows.size) }
   claim every method { @rows.size == old @rows.size }
 
@@ -101,14 +105,15 @@ pub fn determinant<R: Ring>(size: Size, cells: [Cell<R>]) -> Factors<R> {
     budget *= 1.5
   }
 
-  matrix.done
+  Factors { units: matrix.units, rest: matrix.minors.product() }
 }
 
 fn Matrix.new(size: Size) -> Matrix<R> {
   Matrix {
-    rows: List.filled(size, Row<R> { entries: [], denominator: R.from_int(1) }),
+    rows: List.filled(size, Row<R>.new()),
     rows_with: List.filled(size, List<Int>()),
-    done: Factors { units: [], rest: R.from_int(1) },
+    units: [],
+    minors: Minors<R>.new(),
   }
 }
 
@@ -129,13 +134,13 @@ fn Matrix.best_pivot(edit self, column: Int) -> Pivot? {
   listed.dedup()
 
   pivots = listed.filter_map(row => {
-    Row { entries, denominator } = @rows[row]
+    Row { entries, denominator, groups } = @rows[row]
     value = try @rows[row].get(column)
     updates = F64(entries.size - 1) * F64(listed.size - 1)
     Pivot {
       row,
       column,
-      is_unit: value.is_unit() and denominator.is_unit(),
+      is_unit: value.is_unit() and groups.is_empty(),
       cost: updates + F64(value.length() - denominator.length()),
     }
   })
@@ -147,35 +152,46 @@ fn Matrix.best_pivot(edit self, column: Int) -> Pivot? {
 fn Matrix.eliminate(edit self, pivot: Pivot) {
   proved require pivot.is_within(@rows.size)
 
-  var used = Row {
-    entries: replace(edit @rows[pivot.row].entries, []),
-    denominator: @rows[pivot.row].denominator,
+  var used = replace(edit @rows[pivot.row], Row<R>.new())
+  if pivot.is_unit {
+    unit = used.remove(pivot.column) else return
+    used.multiply(R.from_int(1).divided_by(unit))
+    @units.push(unit)
+    for row in replace(edit @rows_with[pivot.column], []) {
+      if @rows[row].remove(pivot.column) is some(factor) { @subtract(row, factor, used.entries) }
+    }
+  } else {
+    @eliminate_by_bareiss(used, pivot.column)
   }
+}
 
-  if not pivot.is_unit and used.denominator != @done.rest {
-    used.multiply(@done.rest)
+fn Matrix.eliminate_by_bareiss(edit self, take used: Row<R>, column: Int) {
+  proved require 0 <= column < @rows.size and are_within(used.entries, @rows.size)
+  proved require are_below(used.groups, @minors.size())
+
+  // Its groups may have grown since they last updated it.
+  parts = @minors.current(used.groups)
+  if parts != used.groups {
+    used.multiply(@minors.product_of(parts))
     used.divide(used.denominator)
   }
 
-  leading = used.remove(pivot.column) else return
-  if pivot.is_unit {
-    used.multiply(R.from_int(1).divided_by(leading))
-    @done.units.push(leading.divided_by(used.denominator))
-  } else {
-    @done.rest = leading
-  }
+  minor = used.remove(column) else return
+  group = @minors.join(parts, minor)
+  for row in replace(edit @rows_with[column], []) {
+    factor = @rows[row].remove(column) else continue
+    @rows[row].multiply(minor)
+    @subtract(row, factor, used.entries)
 
-  for row in replace(edit @rows_with[pivot.column], []) {
-    factor = @rows[row].remove(pivot.column) else continue
-    if pivot.is_unit {
-      @subtract(row, factor, used.entries)
-    } else {
-      @rows[row].multiply(leading)
-      @subtract(row, factor, used.entries)
-      @rows[row].divide(replace(edit @rows[row].denominator, leading))
-    }
+    others = @minors.current(@rows[row].groups).filter(other => other != group)
+    scale = @minors.product_of(others)
+    if not others.is_empty() { @rows[row].multiply(scale) }
+    @rows[row].divide(replace(edit @rows[row].denominator, scale.times(minor)))
+    @rows[row].groups = others + [group]
   }
 }
+
+fn Row.new() -> Row<R> { Row { entries: [], denominator: R.from_int(1), groups: [] } }
 
 fn Row.remove(edit self, column: Int) -> R? {
   at = try @entries.find_where(entry => entry.column == column)

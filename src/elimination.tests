@@ -23,6 +23,10 @@ fn agrees_with_expansion<R: Ring>(
     Cell { row: rng.below(size), column: rng.below(size), value: draw(edit rng) }
   })
 
+  is_as_expanded(size, cells)
+}
+
+fn is_as_expanded<R: Ring>(size: Size, cells: [Cell<R>]) -> Bool {
   zero = R.from_int(0)
   var rows = List.filled(size, List.filled(size, zero))
   for Cell { row, column, value } in cells {
@@ -53,4 +57,22 @@ test "it agrees with expansion by minors modulo a prime" {
     edit rng,
     (edit source) => Residue(source.between(-reach, reach)),
   )
+}
+
+// Pivots that are far apart along the band start groups of their own, which meet later.
+test "it agrees with expansion by minors on a shuffled band" {
+  var rng = random.new(each(0..150))
+  size = 6 + rng.below(6)
+  var columns = List.filled_by(size, column => column), cells = List<Cell<Laurent>>()
+  rng.shuffle(edit columns)
+  for row in 0..size {
+    // A factor that a whole row shares often leaves other rows as multiples of their denominators.
+    common = Laurent([1 + rng.below(2), rng.below(2)])
+    for step in 0..2 + rng.below(2) {
+      value = Laurent([rng.between(-2, 2), rng.between(-1, 1)]).times(common)
+      cells.push(Cell { row, column: columns[(row + step) % size], value })
+    }
+  }
+
+  expect is_as_expanded(size, cells)
 }
