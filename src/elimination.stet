@@ -19,7 +19,7 @@ pub trait Ring: Owned + Copy + Equal {
   minus(take self, other: Self) -> Self uses nothing
   times(self, other: Self) -> Self uses nothing
 
-  // It has to be a multiple of the divisor.
+  // If it isn't a multiple of the divisor, the result could be anything.
   divided_by(take self, divisor: Self) -> Self uses nothing
 }
 
@@ -188,6 +188,7 @@ fn Matrix.eliminate_by_bareiss(edit self, take used: Row<R>, column: Int) {
     if not others.is_empty() { @rows[row].multiply(scale) }
     @rows[row].divide(replace(edit @rows[row].denominator, scale.times(minor)))
     @rows[row].groups = others + [group]
+    @rows[row].cancel_denominator()
   }
 }
 
@@ -204,6 +205,20 @@ fn Row.multiply(edit self, factor: R) {
 
 fn Row.divide(edit self, divisor: R) {
   for edit entry in @entries { entry.value = entry.value.divided_by(divisor) }
+}
+
+// A row whose entries are all multiples of its denominator is as good as one that was never
+// updated. So where one knot of a rope ends, the next one's group needn't join it.
+fn Row.cancel_denominator(edit self) {
+  var quotients = List<Entry<R>>()
+  for Entry { column, value } in @entries {
+    if value.length() < @denominator.length() { return }
+    quotient = value.divided_by(@denominator)
+    if quotient.times(@denominator) != value { return }
+    quotients.push(Entry { column, value: quotient })
+  }
+
+  self = Row { ..Row<R>.new(), entries: quotients }
 }
 
 // Subtracts a multiple of some entries from a row.
