@@ -1,8 +1,8 @@
 // Finds the determinant of a sparse matrix, without fractions.
 //
-// A pivot that's a unit clears its column as in Gaussian elimination. When there are none left, it
-// goes on by Bareiss's method, in which every entry is a minor of the matrix, so that each division
-// is exact and entries grow no more than they must.
+// A pivot that's a unit clears its column as in Gaussian elimination. Any other does so by
+// Bareiss's method, in which every entry is a minor of the matrix, so that each division is exact
+// and entries grow no more than they must.
 import ./minors { Minors }
 import ./mod3 { are_below }
 
@@ -33,7 +33,13 @@ type Entry<R: Ring> { column: Int, value: R }
 // The entries are in the order of their columns, and none is 0. Bareiss's method would scale every
 // row at every step. Here a row's denominator is the product of the minors of just those groups
 // that have updated it, so the rows of one part of a knot don't grow with the work on another.
-type Row<R: Ring> { entries: List<Entry<R>>, denominator: R, groups: List<Int> }
+type Row<R: Ring> {
+  entries: List<Entry<R>>,
+  denominator: R,
+  groups: List<Int>,
+  // The total length of the entries. This only affects the order of the pivots.
+  terms: F64,
+}
 
 type Matrix<R: Ring> {
   rows: List<Row<R>>,
@@ -54,14 +60,10 @@ spec fn are_within<R: Ring>(entries: [Entry<R>], size: Int) -> Bool {
   every entry in entries { 0 <= entry.column < size }
 }
 
-// The cost counts the entries that it would update, and the terms that it would add to the minors.
+// The cost is about how many pairs of terms it would multiply.
 type Pivot { row: Int, column: Int, is_unit: Bool, cost: F64 }
 
 spec fn Pivot.is_within(self, size: Int) -> Bool { 0 <= @row < size and 0 <= @column < size }
-
-// Units go first, since any other pivot multiplies the rows that it updates, and spoils their
-// units.
-fn Pivot.rank(self) -> (Bool, F64) { (not @is_unit, @cost) }
 
 // Cells in the same place are added together.
 pub fn determinant<R: Ring>(size: Size, cells: [Cell<R>]) -> Factors<R> {
@@ -85,7 +87,7 @@ pub fn determinant<R: Ring>(size: Size, cells: [Cell<R>]) -> Factors<R> {
     for at, column in waiting {
       invariant matrix.rows.size == size and are_below(skipped, size) and skipped.size <= at
 
-      if matrix.best_pivot(column) is some(pivot) and pivot.is_unit and pivot.cost <= budget {
+      if matrix.best_pivot(column) is some(pivot) and pivot.cost <= budget {
         matrix.eliminate(pivot)
       } else {
         skipped.push(column)
@@ -99,10 +101,10 @@ pub fn determinant<R: Ring>(size: Size, cells: [Cell<R>]) -> Factors<R> {
       pivots.push(matrix.best_pivot(column) else return Factors { units: [], rest: R.from_int(0) })
     }
 
-    best = pivots.find_min_by(pivot => pivot.rank()) else break
+    best = pivots.find_min_by(pivot => pivot.cost) else break
+    budget = 1.5 * max(budget, pivots[best].cost)
     matrix.eliminate(pivots.remove(best))
     waiting = pivots.map(pivot => pivot.column)
-    budget *= 1.5
   }
 
   Factors { units: matrix.units, rest: matrix.minors.product() }
@@ -133,19 +135,25 @@ fn Matrix.best_pivot(edit self, column: Int) -> Pivot? {
   listed.sort()
   listed.dedup()
 
+  var in_column = 0.0, in_rows = 0.0
+  for row in listed {
+    if @rows[row].get(column) is some(value) { in_column += F64(value.length()) }
+    in_rows += @rows[row].terms
+  }
+
   pivots = listed.filter_map(row => {
-    Row { entries, denominator, groups } = @rows[row]
+    Row { groups, terms, .. } = @rows[row]
     value = try @rows[row].get(column)
-    updates = F64(entries.size - 1) * F64(listed.size - 1)
-    Pivot {
-      row,
-      column,
-      is_unit: value.is_unit() and groups.is_empty(),
-      cost: updates + F64(value.length() - denominator.length()),
-    }
+    (length, is_unit) = (F64(value.length()), value.is_unit() and groups.is_empty())
+
+    // A unit doesn't scale the rows that it updates. It gets no other preference, since a long
+    // chain of units can fill the matrix with long entries.
+    subtracting = (terms - length) * (in_column - length)
+    scaling = if is_unit { 0.0 } else { length * (in_rows - terms + 1.0) }
+    Pivot { row, column, is_unit, cost: subtracting + scaling }
   })
 
-  pivots.min_by(pivot => pivot.rank())
+  pivots.min_by(pivot => pivot.cost)
 }
 
 // Uses up the pivot's row to take its column out of all the others.
@@ -189,10 +197,15 @@ fn Matrix.eliminate_by_bareiss(edit self, take used: Row<R>, column: Int) {
     @rows[row].divide(replace(edit @rows[row].denominator, scale.times(minor)))
     @rows[row].groups = others + [group]
     @rows[row].cancel_denominator()
+    @rows[row].count_terms()
   }
 }
 
-fn Row.new() -> Row<R> { Row { entries: [], denominator: R.from_int(1), groups: [] } }
+fn Row.new() -> Row<R> {
+  Row { entries: [], denominator: R.from_int(1), groups: [], terms: 0.0 }
+}
+
+fn Row.count_terms(edit self) { @terms = @entries.sum(entry => F64(entry.value.length())) }
 
 fn Row.remove(edit self, column: Int) -> R? {
   at = try @entries.find_where(entry => entry.column == column)
@@ -243,4 +256,5 @@ fn Matrix.subtract(edit self, row: Int, factor: R, others: [Entry<R>]) {
   rest.reverse()
   merged.append(rest)
   @rows[row].entries = merged
+  @rows[row].count_terms()
 }
