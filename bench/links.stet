@@ -18,8 +18,8 @@ pub fn rope(size: Size) -> List<List<Point>> {
   [points]
 }
 
-fn scaled(x: F64) -> Int {
-  (x * 1e9).round().to_int() else panic("the rope is a few units wide")
+fn scaled(x: F64, scale: F64 = 1e9) -> Int {
+  (x * scale).round().to_int() else panic("the rope is a few units wide")
 }
 
 // Square rings, each hanging from the one before.
@@ -118,6 +118,22 @@ pub fn row(knots: [List<Point>], width: Int) -> List<List<Point>> {
 pub fn trefoils(count: Size) -> List<List<Point>> {
   corners = [(8, 8, 9), (2, 2, 2), (9, 0, 3), (8, 8, 6), (1, 3, 4), (9, 5, 4), (9, 8, 9)]
   row(List.filled(count, corners.map(((x, y, z)) => Point(x, y, z))), 10)
+}
+
+// A rope that's coiled into a hoop, and goes round the hoop's own thickness `twists` times.
+pub fn hoop(turns: Size, twists: Int, sides: Size = 60) -> List<List<Point>> {
+  points = List.filled_by(sides * turns, at => {
+    t = tau * F64(at) / F64(sides * turns)
+    (along, around) = (F64(turns) * t, F64(twists) * t)
+    radius = 2.0 + around.cos()
+    Point(
+      scaled(radius * along.cos(), 1e6),
+      scaled(radius * along.sin(), 1e6),
+      scaled(around.sin(), 1e6),
+    )
+  })
+
+  [points]
 }
 
 // Swaps and mirrors a loop's axes, and picks its direction and first vertex, all at random.

@@ -1,0 +1,44 @@
+// Times the polynomial and the verdict of a rope that's coiled into a hoop, which is a torus knot.
+import big { Integer }
+import knots { Link }
+import ./jobs { job_name, measure_both_polynomials }
+import ./links { hoop }
+import ./timing { timed }
+
+// It's 1 - t times the sum of the powers of t that can be made by adding up turns and twists.
+fn torus_coefficients(turns: Int, twists: Int) -> List<Integer> {
+  var is_made: List<Bool> = [true]
+  for power in 1..=(turns - 1) * (twists - 1) {
+    is_made.push(is_made.get(power - turns) == true or is_made.get(power - twists) == true)
+  }
+
+  List.filled_by(is_made.size, power => {
+    Integer.from_int(Int(is_made[power]) - Int(is_made.get(power - 1) == true))
+  })
+}
+
+// With an even number of twists, the determinant is the number of turns.
+fn measure_hoop(turns: Size, twists: Int) {
+  link = Link(hoop(turns, twists))
+  measure_both_polynomials(link, torus_coefficients(turns, twists))
+  if link.alexander_polynomial(0).determinant().to_int() != turns {
+    panic("the determinant is wrong")
+  }
+
+  if link.verdict(0) != :knotted { panic("the verdict is wrong") }
+}
+
+fn measure_verdict(turns: Size) {
+  link = Link(hoop(turns, 2))
+  Console.print("{job_name()}: {link.loops[0].size} vertices")
+  if timed("verdict", () => link.verdict(0)) != :knotted { panic("the verdict is wrong") }
+}
+
+fn main() {
+  match job_name() {
+    "long" => measure_hoop(401, 2)
+    "twisted" => measure_hoop(101, 30)
+    "verdict" => measure_verdict(1_001)
+    else => panic("there's no such job")
+  }
+}
