@@ -1,8 +1,8 @@
 // Times the polynomial and the verdict of a rope that's coiled into a hoop, which is a torus knot.
 import big { Integer }
 import knots { Link }
-import ./jobs { job_name, measure_both_polynomials }
-import ./links { hoop }
+import ./jobs { job_name, job_rng, measure_both_polynomials }
+import ./links { hoop, reoriented }
 import ./timing { timed }
 
 // It's 1 - t times the sum of the powers of t that can be made by adding up turns and twists.
@@ -34,11 +34,20 @@ fn measure_verdict(turns: Size) {
   if timed("verdict", () => link.verdict(0)) != :knotted { panic("the verdict is wrong") }
 }
 
+// Its turns are coarse or smooth, and it's any way round.
+fn measure_drawn() {
+  var rng = job_rng()
+  twists = rng.between(2, 6)
+  turns = rng.between(300, 400) / twists * twists + 1
+  points = hoop(turns, twists, [12, 30, 60, 200][rng.below(4)])[0]
+  measure_both_polynomials(Link([reoriented(points, edit rng)]), torus_coefficients(turns, twists))
+}
+
 fn main() {
   match job_name() {
     "long" => measure_hoop(401, 2)
     "twisted" => measure_hoop(101, 30)
     "verdict" => measure_verdict(1_001)
-    else => panic("there's no such job")
+    else => measure_drawn()
   }
 }

@@ -8,6 +8,6 @@ work=$(mktemp -d)
 trap 'rm -rf "$work"' EXIT
 
 stet build bench/hoops.stet -o "$work/hoops"
-for job in long twisted verdict; do
+for job in long twisted verdict $(seq 8); do
   (ulimit -t 10 && "$work/hoops" "$job")
 done
