@@ -6,6 +6,7 @@ pub module
 must not panic
 
 import ./src/alexander { polynomial_is_one }
+import ./src/crowding { simplifying_helped }
 import ./src/cutting { simplifies_to }
 import ./src/diagram
 import ./src/edges
@@ -118,7 +119,7 @@ pub fn Link.diagram_from(self, direction: View) -> Diagram fails Ambiguity {
 pub fn Link.alexander_polynomial(self, loop_index: Int) -> Polynomial {
   require 0 <= loop_index < @loops.size
 
-  // It's the polynomial of a true diagram of this loop by itself, once it has been simplified.
+  // It's the polynomial of a true diagram of this loop by itself, simplified or as it is.
   claim any diagram.Diagram.alexander_polynomial returned found { result == found }
   claim before diagram.Diagram.alexander_polynomial(drawn, _) {
     shows_alone(drawn, @loops[loop_index])
@@ -134,7 +135,7 @@ pub fn Link.verdict(self, loop_index: Int) -> Verdict {
 
   claim any polynomial_is_one returned is_one { (result == :knotted) == not is_one }
 
-  // What's judged is a true diagram of this loop by itself, once it has been simplified.
+  // What's judged is a true diagram of this loop by itself, simplified or as it is.
   claim before polynomial_is_one(passes, crossings, _) {
     any judged: Diagram {
       shows_alone(judged, @loops[loop_index])
@@ -147,7 +148,7 @@ pub fn Link.verdict(self, loop_index: Int) -> Verdict {
   if polynomial_is_one(alone.passes[0], alone.crossings) { :inconclusive } else { :knotted }
 }
 
-// Simplifies one loop without the others, and draws it.
+// Draws one loop without the others, after simplifying it if that helps.
 fn Link.diagram_alone(self, loop_index: Int) -> Diagram {
   proved require 0 <= loop_index < @loops.size
 
@@ -155,9 +156,16 @@ fn Link.diagram_alone(self, loop_index: Int) -> Diagram {
 
   alone: List<List<Point>> = [@loops[loop_index]]
   proof one_loop_is_link(@loops, alone, loop_index)
-  Link { loops: alone }.simplified().diagram()
+  given = Link { loops: alone }
+  simpler = given.simplified()
+  if simplifying_helped(given.loops[0], simpler.loops[0]) {
+    simpler.diagram()
+  } else {
+    given.diagram()
+  }
 }
 
 spec fn shows_alone(drawn: Diagram, points: List<Point>) -> Bool {
-  any simpler: List<List<Point>> { simplifies_to([points], simpler) and drawn.shows(simpler) }
+  drawn.shows([points])
+    or any simpler: List<List<Point>> { simplifies_to([points], simpler) and drawn.shows(simpler) }
 }

@@ -16,7 +16,7 @@ import ./view { View }
 
 // This view and the later ones keep well away from the axes and diagonals. Along those, a lattice
 // hides its own vertices, and every link of a hanging chain crosses every other.
-const first_view = View(104_940, 245_614, 465_503)
+internal const first_view = View(104_940, 245_614, 465_503)
 
 // A picture in which no vertex lines up with another strand, and just two edges meet at a crossing.
 pub type Diagram {
