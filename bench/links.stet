@@ -136,6 +136,16 @@ pub fn hoop(turns: Size, twists: Int, sides: Size = 60) -> List<List<Point>> {
   [points]
 }
 
+// A twisted rubber band. Each strand has `sides` edges to a twist, and rises that much along each.
+pub fn band(twists: Size, sides: Size = 6, rise: Int = 5_000) -> List<List<Point>> {
+  up = List.filled_by(sides * twists, at => {
+    t = tau * F64(at) / F64(sides)
+    Point(scaled(t.cos(), 1e4), scaled(t.sin(), 1e4), rise * at)
+  })
+
+  [up + up.reversed().map(p => Point(-p.x, -p.y, p.z))]
+}
+
 // Swaps and mirrors a loop's axes, and picks its direction and first vertex, all at random.
 pub fn reoriented(points: [Point], edit rng: random.Rng) -> List<Point> {
   var axes = [0, 1, 2]
