@@ -7,6 +7,6 @@ work=$(mktemp -d)
 trap 'rm -rf "$work"' EXIT
 
 stet build bench/bands.stet -o "$work/bands"
-for job in band; do
+for job in band long $(seq 6); do
   (ulimit -t 10 && "$work/bands" "$job")
 done
