@@ -1,101 +1,91 @@
 // Polynomials in t and 1/t, with integer coefficients of any size.
 import big { Integer }
 import ./elimination { Ring }
+import ./exact { Number }
 import ./polynomial { has_no_zero_end }
 
-// The coefficient at position i is that of t to the power i - origin. The list is padded with zeros
-// as far as the power 0, and no further. So a power is never more than a list's size, and sums of
-// powers can't overflow.
-pub type Laurent { coefficients: List<Integer>, origin: Int }
-  claim 0 <= @origin <= @coefficients.size
+// The coefficients start with that of the lowest power, which is 0 if there are none. Each twist of
+// a rope can multiply an entry by t, so a high power mustn't take more room than a low one.
+pub type Laurent { pub readonly coefficients: List<Integer>, lowest: Number }
+  claim has_no_zero_end(@coefficients)
 
 // The coefficients start with the constant.
 pub fn Laurent.new(coefficients: [Int]) -> Laurent {
-  trimmed(coefficients.map(n => Integer.from_int(n)), 0)
+  trimmed(coefficients.map(n => Integer.from_int(n)), :small(0))
 }
 
-fn trimmed(take coefficients: List<Integer>, origin: Int) -> Laurent {
-  proved require 0 <= origin <= coefficients.size
+fn trimmed(take coefficients: List<Integer>, lowest: Number) -> Laurent {
+  last = coefficients.find_last_where(n => not n.is_zero()) else -1
+  coefficients.truncate(last + 1)
+  first = coefficients.find_where(n => not n.is_zero())
+    else return Laurent { coefficients: [], lowest: :small(0) }
 
-  first = coefficients.find_where(n => not n.is_zero()) else origin
-  last = coefficients.find_last_where(n => not n.is_zero()) else (origin - 1)
-  start = min(first, origin)
-  coefficients.truncate(max(last + 1, origin))
-  coefficients.remove_range(0, start)
-  Laurent { coefficients, origin: origin - start }
+  coefficients.remove_range(0, first)
+  Laurent { coefficients, lowest: lowest.plus(:small(first)) }
 }
 
-fn zeros(count: Size) -> List<Integer> { List.filled(count, Integer.from_int(0)) }
+// Adds zeros until there are at least that many coefficients, and returns the count as a size.
+fn pad_to(edit coefficients: List<Integer>, count: Number) -> Size {
+  proved require count.value() >= 0
 
-// Returns the coefficients from the lowest power that it has to the highest.
-pub fn Laurent.span(self) -> [Integer] {
-  claim has_no_zero_end(result)
+  claim result == count.value() and result <= coefficients.size
 
-  (start, end) = @ends()
-  @coefficients[start..end]
-}
+  while count.compare(:small(coefficients.size)) > 0 {
+    decreases count.value() - coefficients.size
 
-fn Laurent.ends(self) -> (Int, Int) {
-  first = @coefficients.find_where(n => not n.is_zero()) else return (0, 0)
-  last = @coefficients.find_last_where(n => not n.is_zero()) else return (0, 0)
-  (first, last + 1)
+    coefficients.push(Integer.from_int(0))
+  }
+
+  count.to_int() else never
 }
 
 pub Laurent is Ring {
   fn from_int(n: Int) -> Laurent { Laurent([n]) }
 
-  fn is_zero(self) -> Bool { @span().is_empty() }
+  fn is_zero(self) -> Bool { @coefficients.is_empty() }
 
-  fn is_unit(self) -> Bool { @span() is [only] and only.magnitude.to_u64() == 1 }
+  fn is_unit(self) -> Bool { @coefficients is [only] and only.magnitude.to_u64() == 1 }
 
-  fn length(self) -> Size { @span().size }
+  fn length(self) -> Size { @coefficients.size }
 
   fn minus(take self, other: Laurent) -> Laurent {
-    origin = max(@origin, other.origin)
-    offset = origin - other.origin
-    var difference = zeros(origin - @origin)
+    if other.is_zero() { return self }
+    own = if @is_zero() { other.lowest } else { @lowest }
+    lowest = if own.compare(other.lowest) < 0 { own } else { other.lowest }
+
+    var difference = List<Integer>()
+    _ = pad_to(edit difference, own.minus(lowest))
     difference.append(take @coefficients)
+    offset = pad_to(edit difference, other.lowest.minus(lowest))
     difference.grow_to(offset + other.coefficients.size, Integer.from_int(0))
     for at, n in other.coefficients {
       if not n.is_zero() { difference[offset + at] = difference[offset + at].sub(n) }
     }
 
-    trimmed(difference, origin)
+    trimmed(difference, lowest)
   }
 
   fn times(self, other: Laurent) -> Laurent {
-    var product = zeros(@coefficients.size + other.coefficients.size)
-    (start, end) = other.ends()
-    for at, n in @coefficients {
-      add_multiple(edit product[at + start..], n, other.coefficients[start..end])
-    }
-
-    trimmed(product, @origin + other.origin)
+    var product = List.filled(@coefficients.size + other.coefficients.size, Integer.from_int(0))
+    for at, n in @coefficients { add_multiple(edit product[at..], n, other.coefficients) }
+    trimmed(product, @lowest.plus(other.lowest))
   }
 
   fn divided_by(take self, divisor: Laurent) -> Laurent {
-    (start, end) = divisor.ends()
-    if start == end { return self }  // Only 0 is a multiple of 0.
-    lowest = divisor.coefficients[start]
+    first = divisor.coefficients.first() else return self  // Only 0 is a multiple of 0.
+    others = divisor.coefficients[1..]
+    lowest = @lowest.minus(divisor.lowest)
 
     // Each coefficient in turn is replaced by the quotient's, and takes its share out of the rest.
-    var quotient = zeros(divisor.origin)
-    origin = @origin + start
-    quotient.append(take @coefficients)
-    count = quotient.size
-    quotient.grow_by(end, Integer.from_int(0))
-    for at in 0..count {
+    var quotient = take @coefficients
+    for at in 0..quotient.size - others.size {
       if quotient[at].is_zero() { continue }
-      division = quotient[at].div_rem_truncated(lowest) else never
-      add_multiple(
-        edit quotient[at + 1..],
-        division.quotient.neg(),
-        divisor.coefficients[start + 1..end],
-      )
+      division = quotient[at].div_rem_truncated(first) else never
+      add_multiple(edit quotient[at + 1..], division.quotient.neg(), others)
       quotient[at] = division.quotient
     }
 
-    trimmed(quotient, origin)
+    trimmed(quotient, lowest)
   }
 }
 
