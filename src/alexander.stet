@@ -17,7 +17,7 @@ pub fn polynomial_of(passes: [Pass], crossings: [Crossing]) -> Polynomial {
   proved require are_among(passes, crossings.size)
 
   // The units are just signs and powers of t.
-  with_positive_sum(determinant_at(Laurent([0, 1]), passes, crossings).rest.coefficients)
+  with_positive_sum(determinant_at(Laurent([0, 1]), passes, crossings).rest.span())
 }
 
 // The answer is exact, whatever the sample is. One value of the polynomial, modulo a prime, nearly

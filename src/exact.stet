@@ -93,14 +93,14 @@ pub fn Number.compare(self, other: Number) -> Int {
   @to_integer().compare(other.to_integer())
 }
 
-pub fn Number.plus(self, other: Number) -> Number {
+fn Number.plus(self, other: Number) -> Number {
   claim result.value() == @value() + other.value()
 
   if self is :small(a) and other is :small(b) and a.checked_add(b) is some(n) { return :small(n) }
   :large(@to_integer().add(other.to_integer()))
 }
 
-pub fn Number.minus(self, other: Number) -> Number {
+fn Number.minus(self, other: Number) -> Number {
   claim result.value() == @value() - other.value()
 
   if self is :small(a) and other is :small(b) and a.checked_sub(b) is some(n) { return :small(n) }
@@ -112,19 +112,6 @@ fn Number.times(self, other: Number) -> Number {
 
   if self is :small(a) and other is :small(b) and a.checked_mul(b) is some(n) { return :small(n) }
   :large(@to_integer().mul(other.to_integer()))
-}
-
-pub fn Number.to_int(self) -> Int? {
-  claim if Int.min_value() <= @value() <= Int.max_value() {
-    result is some(n) and n == @value()
-  } else {
-    result is none
-  }
-
-  match self {
-    :small(n) => Int.of(n)
-    :large(n) => n.to_int()
-  }
 }
 
 fn Number.to_integer(self) -> Integer {

@@ -1,20 +1,21 @@
 // Polynomials in t and 1/t, with integer coefficients of any size.
 import big { Integer }
 import ./elimination { Ring }
-import ./exact { Number }
 import ./polynomial { has_no_zero_end }
+import ./whole { Whole }
 
 // The coefficients start with that of the lowest power, which is 0 if there are none. Each twist of
 // a rope can multiply an entry by t, so a high power mustn't take more room than a low one.
-pub type Laurent { pub readonly coefficients: List<Integer>, lowest: Number }
-  claim has_no_zero_end(@coefficients)
+pub type Laurent { coefficients: List<Whole>, lowest: Whole }
+  claim @coefficients.size == 0
+    or (@coefficients[0].value() != 0 and @coefficients[@coefficients.size - 1].value() != 0)
 
 // The coefficients start with the constant.
 pub fn Laurent.new(coefficients: [Int]) -> Laurent {
-  trimmed(coefficients.map(n => Integer.from_int(n)), :small(0))
+  trimmed(coefficients.map(n => Whole.small(n)), :small(0))
 }
 
-fn trimmed(take coefficients: List<Integer>, lowest: Number) -> Laurent {
+fn trimmed(take coefficients: List<Whole>, lowest: Whole) -> Laurent {
   last = coefficients.find_last_where(n => not n.is_zero()) else -1
   coefficients.truncate(last + 1)
   first = coefficients.find_where(n => not n.is_zero())
@@ -25,18 +26,25 @@ fn trimmed(take coefficients: List<Integer>, lowest: Number) -> Laurent {
 }
 
 // Adds zeros until there are at least that many coefficients, and returns the count as a size.
-fn pad_to(edit coefficients: List<Integer>, count: Number) -> Size {
+fn pad_to(edit coefficients: List<Whole>, count: Whole) -> Size {
   proved require count.value() >= 0
 
   claim result == count.value() and result <= coefficients.size
 
-  while count.compare(:small(coefficients.size)) > 0 {
+  while Whole.small(coefficients.size).is_below(count) {
     decreases count.value() - coefficients.size
 
-    coefficients.push(Integer.from_int(0))
+    coefficients.push(Whole.small(0))
   }
 
   count.to_int() else never
+}
+
+// Returns the coefficients from the lowest power that it has to the highest.
+pub fn Laurent.span(self) -> List<Integer> {
+  claim has_no_zero_end(result)
+
+  @coefficients.map(n => n.to_integer())
 }
 
 pub Laurent is Ring {
@@ -44,29 +52,29 @@ pub Laurent is Ring {
 
   fn is_zero(self) -> Bool { @coefficients.is_empty() }
 
-  fn is_unit(self) -> Bool { @coefficients is [only] and only.magnitude.to_u64() == 1 }
+  fn is_unit(self) -> Bool { @coefficients is [:small(1 | -1)] }
 
   fn length(self) -> Size { @coefficients.size }
 
   fn minus(take self, other: Laurent) -> Laurent {
     if other.is_zero() { return self }
     own = if @is_zero() { other.lowest } else { @lowest }
-    lowest = if own.compare(other.lowest) < 0 { own } else { other.lowest }
+    lowest = if own.is_below(other.lowest) { own } else { other.lowest }
 
-    var difference = List<Integer>()
+    var difference = List<Whole>()
     _ = pad_to(edit difference, own.minus(lowest))
     difference.append(take @coefficients)
     offset = pad_to(edit difference, other.lowest.minus(lowest))
-    difference.grow_to(offset + other.coefficients.size, Integer.from_int(0))
+    difference.grow_to(offset + other.coefficients.size, Whole.small(0))
     for at, n in other.coefficients {
-      if not n.is_zero() { difference[offset + at] = difference[offset + at].sub(n) }
+      if not n.is_zero() { difference[offset + at] = difference[offset + at].minus(n) }
     }
 
     trimmed(difference, lowest)
   }
 
   fn times(self, other: Laurent) -> Laurent {
-    var product = List.filled(@coefficients.size + other.coefficients.size, Integer.from_int(0))
+    var product = List.filled(@coefficients.size + other.coefficients.size, Whole.small(0))
     for at, n in @coefficients { add_multiple(edit product[at..], n, other.coefficients) }
     trimmed(product, @lowest.plus(other.lowest))
   }
@@ -80,20 +88,20 @@ pub Laurent is Ring {
     var quotient = take @coefficients
     for at in 0..quotient.size - others.size {
       if quotient[at].is_zero() { continue }
-      division = quotient[at].div_rem_truncated(first) else never
-      add_multiple(edit quotient[at + 1..], division.quotient.neg(), others)
-      quotient[at] = division.quotient
+      share = quotient[at].divided_by(first)
+      add_multiple(edit quotient[at + 1..], Whole.small(0).minus(share), others)
+      quotient[at] = share
     }
 
     trimmed(quotient, lowest)
   }
 }
 
-fn add_multiple(edit sums: [Integer], factor: Integer, added: [Integer]) {
+fn add_multiple(edit sums: [Whole], factor: Whole, added: [Whole]) {
   proved require added.size <= sums.size
 
   if factor.is_zero() { return }
   for at, n in added {
-    if not n.is_zero() { sums[at] = sums[at].add(factor.mul(n)) }
+    if not n.is_zero() { sums[at] = sums[at].plus_product(factor, n) }
   }
 }

@@ -5,7 +5,7 @@ data Drawn { coefficients: List<Int>, lowest: Power }
 
 fn Drawn.laurent(self) -> Laurent {
   padded = List.filled(6 + @lowest, 0) + @coefficients + List.filled(6, 0)
-  trimmed(padded.map(n => Integer.from_int(n)), :small(-6))
+  trimmed(padded.map(n => Whole.small(n)), :small(-6))
 }
 
 fn Drawn.coefficient(self, power: Int) -> Integer {
@@ -14,7 +14,7 @@ fn Drawn.coefficient(self, power: Int) -> Integer {
 
 fn Laurent.of_power(self, power: Int) -> Integer {
   lowest = @lowest.to_int() else panic("these powers are small")
-  @coefficients.get(power - lowest) else Integer.from_int(0)
+  @span().get(power - lowest) else Integer.from_int(0)
 }
 
 test "subtracting and multiplying go power by power" (a: Drawn, b: Drawn) {
@@ -36,9 +36,9 @@ test "dividing undoes multiplying" (a: Drawn, b: Drawn) {
   expect a.laurent().times(b.laurent()).divided_by(b.laurent()) == a.laurent()
 }
 
-test "a polynomial drops the zeros at its ends, and keeps those inside" {
-  expect "{Laurent([0, 0, 2, 0, -1, 0]).coefficients}" == "[2, 0, -1]"
-  expect Laurent([0, 0]).coefficients.is_empty()
+test "a span drops the zeros at its ends, and keeps those inside" {
+  expect "{Laurent([0, 0, 2, 0, -1, 0]).span()}" == "[2, 0, -1]"
+  expect Laurent([0, 0]).span().is_empty()
 }
 
 test "a power of t is one coefficient, even if the power is beyond an i128" {
@@ -48,6 +48,6 @@ test "a power of t is one coefficient, even if the power is beyond an i128" {
   expect power.coefficients.size == 1
 
   difference = power.minus(power.times(t).times(t))
-  expect "{difference.coefficients}" == "[1, 0, -1]"
+  expect "{difference.span()}" == "[1, 0, -1]"
   expect difference.divided_by(power).minus(Laurent([1, 0, -1])).is_zero()
 }
