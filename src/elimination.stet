@@ -146,11 +146,11 @@ fn Matrix.best_pivot(edit self, column: Int) -> Pivot? {
     value = try @rows[row].get(column)
     (length, is_unit) = (F64(value.length()), value.is_unit() and groups.is_empty())
 
-    // A unit doesn't scale the rows that it updates. It gets no other preference, since a long
-    // chain of units can fill the matrix with long entries.
+    // A unit only moves the entries of the rows that it updates, and doesn't scale them. It gets no
+    // other preference, since a long chain of units can fill the matrix with long entries.
     subtracting = (terms - length) * (in_column - length)
-    scaling = if is_unit { 0.0 } else { length * (in_rows - terms + 1.0) }
-    Pivot { row, column, is_unit, cost: subtracting + scaling }
+    rewriting = (if is_unit { 0.03 } else { length }) * (in_rows - terms + 1.0)
+    Pivot { row, column, is_unit, cost: subtracting + rewriting }
   })
 
   pivots.min_by(pivot => pivot.cost)
