@@ -146,6 +146,12 @@ pub fn band(twists: Size, sides: Size = 6, rise: Int = 5_000) -> List<List<Point
   [up + up.reversed().map(p => Point(-p.x, -p.y, p.z))]
 }
 
+// A flat strand that zigzags along the x axis, and comes back just beside itself.
+pub fn zigzag(length: Size) -> List<List<Point>> {
+  out = List.filled_by(length, x => Point(x, x % 2, 0))
+  [out + out.reversed().map(p => Point(p.x, p.y + 1, 0))]
+}
+
 // Swaps and mirrors a loop's axes, and picks its direction and first vertex, all at random.
 pub fn reoriented(points: [Point], edit rng: random.Rng) -> List<Point> {
   var axes = [0, 1, 2]

@@ -2,6 +2,7 @@ import knots { Link, Point }
 import random
 import sim
 import tasks { StopReport }
+import ../bench/links { zigzag }
 import ./braids { distorted, random_braid }
 import ./hulls { times }
 import ./model { slowly_simplified_to }
@@ -59,6 +60,11 @@ test "a trefoil loses the vertices along its sides" {
   expect cut_down(points, 9) == without(points, [(11, 10, 10), (5, 2, 11), (9, 8, 17)])
   expect cut_down(points, 6)
     == path([(18, 16, 16), (4, 4, 4), (6, 0, 18), (12, 16, 16), (8, 6, 2), (8, 10, 18)])
+}
+
+test "a zigzag is straightened from its start" {
+  points = zigzag(20)[0]
+  expect cut_down(points, 10) == [16, 24, 31].map(at => points[at]) + points[33..]
 }
 
 test "a target below 3 panics, for any link" {
