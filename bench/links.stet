@@ -1,5 +1,5 @@
 // Large links of several shapes, for the benchmark and the tests.
-import knots { Point }
+import knots { Link, Point }
 import math { tau }
 import random
 
@@ -150,6 +150,26 @@ pub fn band(twists: Size, sides: Size = 6, rise: Int = 5_000) -> List<List<Point
 pub fn zigzag(length: Size) -> List<List<Point>> {
   out = List.filled_by(length, x => Point(x, x % 2, 0))
   [out + out.reversed().map(p => Point(p.x, p.y + 1, 0))]
+}
+
+// Two close strands, joined at their ends, that each repeat a short random pattern on a grid. They
+// may be flat, and may run on a slant.
+pub fn lattice_pair(length: Size, edit rng: random.Rng) -> List<List<Point>> {
+  loop {
+    (width, depth, gap) = (rng.between(2, 3), rng.between(1, 3), rng.below(3))
+    slant = if rng.chance(0.5) { (0, 0) } else { (rng.below(3), rng.below(2)) }
+    strands = List.filled_by(2, side => {
+      pattern =
+        List.filled_by(rng.between(2, 4), _ => (rng.below(width) + side * gap, rng.below(depth)))
+      List.filled_by(length, x => {
+        (y, z) = pattern[x % pattern.size]
+        Point(x, y + slant.0 * x, z + slant.1 * x)
+      })
+    })
+
+    link = Link([strands[0] + strands[1].reversed()]) catch _ { continue }
+    return [reoriented(link.loops[0], edit rng)]
+  }
 }
 
 // Swaps and mirrors a loop's axes, and picks its direction and first vertex, all at random.

@@ -1,7 +1,7 @@
 // Times simplifying a long loop on a grid to a target.
 import knots { Link, Point }
-import ./jobs { job_name }
-import ./links { zigzag }
+import ./jobs { job_name, job_rng }
+import ./links { lattice_pair, zigzag }
 import ./timing { timed }
 
 const length = 25_000
@@ -19,9 +19,24 @@ fn measure_zigzag() {
   if measure_target(points) != expected { panic("the wrong vertices are left") }
 }
 
+// A zigzag that comes back by one long edge.
+fn measure_saw() {
+  points = zigzag(length)[0][length..] + [Point(length, 0, 0)]
+  if measure_target(points.reversed()).size != target { panic("the target was missed") }
+}
+
+// Some of these are knotted all along, and so stay over the target.
+fn measure_drawn() {
+  var rng = job_rng()
+  left = measure_target(lattice_pair(length, edit rng)[0])
+  is_stuck = Link([left]).simplified().loops == [left]
+  if left.size != target and not is_stuck { panic("the target was missed") }
+}
+
 fn main() {
   match job_name() {
     "zigzag" => measure_zigzag()
-    else => panic("there's no such job")
+    "saw" => measure_saw()
+    else => measure_drawn()
   }
 }

@@ -8,6 +8,6 @@ work=$(mktemp -d)
 trap 'rm -rf "$work"' EXIT
 
 stet build bench/strands.stet -o "$work/strands"
-for job in zigzag; do
+for job in zigzag saw $(seq 40); do
   (ulimit -t 10 && "$work/strands" "$job")
 done

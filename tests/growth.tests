@@ -1,9 +1,9 @@
 // The shapes and the calls whose work test/growth.sh counts.
 import knots { Link, Point }
 import random
-import ../bench/links { chain, curtain, noose, polymer, rope, winding }
+import ../bench/links { chain, curtain, noose, polymer, rope, winding, zigzag }
 
-const shape_count = 22
+const shape_count = 23
 
 fn shape(number: Int, size: Size) -> List<List<Point>> {
   match number {
@@ -13,7 +13,8 @@ fn shape(number: Int, size: Size) -> List<List<Point>> {
     3 => polymer(size, 1_000_000)
     4 => noose(size)
     5 => shuffled(chain(size / 4))
-    else => winding(size, number - 1)
+    6 => zigzag(size / 2)
+    else => winding(size, number - 2)
   }
 }
 
