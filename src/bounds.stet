@@ -16,6 +16,37 @@ pub fn Bounds.overlaps(self, other: Bounds) -> Bool {
   is_at_most(@low, other.high) and is_at_most(other.low, @high)
 }
 
+// Returns boxes that cover whatever part of this one is outside the other.
+pub fn Bounds.parts_outside(self, other: Bounds?) -> List<Bounds> {
+  Bounds { low, high } = other else return [self]
+  var parts = List<Bounds>()
+  if @low.x < low.x {
+    parts.push(Bounds { ..self, high: Point { ..@high, x: low.x } })
+  }
+
+  if @low.y < low.y {
+    parts.push(Bounds { ..self, high: Point { ..@high, y: low.y } })
+  }
+
+  if @low.z < low.z {
+    parts.push(Bounds { ..self, high: Point { ..@high, z: low.z } })
+  }
+
+  if @high.x > high.x {
+    parts.push(Bounds { ..self, low: Point { ..@low, x: high.x } })
+  }
+
+  if @high.y > high.y {
+    parts.push(Bounds { ..self, low: Point { ..@low, y: high.y } })
+  }
+
+  if @high.z > high.z {
+    parts.push(Bounds { ..self, low: Point { ..@low, z: high.z } })
+  }
+
+  parts
+}
+
 pub spec fn Bounds.encloses(self, other: Bounds) -> Bool {
   is_at_most(@low, other.low) and is_at_most(other.high, @high)
 }

@@ -81,6 +81,28 @@ pub fn BoundsTree.find(self, bounds: Bounds, from: Int) -> Found? {
   Found { item: @entries[rank].item, rank }
 }
 
+// Lists the items whose boxes overlap the given one.
+pub fn BoundsTree.overlapping(self, bounds: Bounds) -> List<Int> {
+  claim every item in result { 0 <= item < @size() }
+  claim every item in 0..@size() {
+    if overlaps(@box_of(item), bounds) { result.has(item) }
+  }
+
+  var items = List<Int>(), searched = 0
+  while @find(bounds, searched) is some(found) {
+    invariant every item in 0..@size() {
+      if @ranks_below(item, searched) and overlaps(@box_of(item), bounds) { items.has(item) }
+    }
+
+    decreases @size() - searched
+
+    items.push(found.item)
+    searched = found.rank + 1
+  }
+
+  items
+}
+
 // Lists the greater items whose boxes overlap this one's.
 pub fn BoundsTree.partners(self, item: Int) -> List<Int> {
   require 0 <= item < @size()

@@ -32,16 +32,9 @@ fn estimated_crossings(points: List<Point>, enough: F64) -> F64 {
     if at % stride != 0 { continue }
 
     // Each crossing is shared by two edges.
-    var searched = 0
-    while tree.find(boxes[edge], searched) is some(found) {
-      decreases tree.size() - searched
-
-      if first_view.shows_crossing(segments[edge], segments[found.item]) {
-        estimate += F64(stride) / 2.0
-      }
-
-      searched = found.rank + 1
-    }
+    others = tree.overlapping(boxes[edge])
+    count = others.count(other => first_view.shows_crossing(segments[edge], segments[other]))
+    estimate += F64(count) * F64(stride) / 2.0
   }
 
   estimate

@@ -8,6 +8,7 @@ import ./cutting {
   flat_corner_is_clear, link_starts_sound, other_keeps_off, simplifies_to, sound_tangle_is_link,
 }
 import ./edges { Edge, edges_of, tree_of }
+import ./fan { Fan }
 import ./loops { is_link, respects_target }
 import ./piercing { piercing_is_found, piercing_is_near }
 import ./ranking { Ranking }
@@ -116,7 +117,7 @@ pub fn simplified_to(loops: [List<Point>], target: Int) -> List<List<Point>> {
   var ranking = Ranking(count)
   strands.rank(edit ranking, List.filled_by(count, corner => corner))
 
-  var blocked_by = List.filled(count, List<Int>())
+  var blocked_by = List.filled(count, List<Int>()), fan = Fan(count)
 
   // Each pass removes an edge, so the corners run out before the passes do.
   for _ in 0..count {
@@ -126,8 +127,9 @@ pub fn simplified_to(loops: [List<Point>], target: Int) -> List<List<Point>> {
         and sizes[index] >= min(start.loop_size(index), target)
     }
 
-    corner = strands.next_to_cut(edit ranking, edit blocked_by, sizes, target) else break
+    corner = strands.next_to_cut(edit ranking, edit blocked_by, edit fan, sizes, target) else break
     affected = take_affected(edit blocked_by, strands, corner)
+    fan.follow_cut(corner, strands.triangle(corner))
     proof cut_stays_sound(strands.tangle(), corner)
     proof cut_takes_one_vertex(strands.tangle(), corner)
     strands.cut(corner)
@@ -158,6 +160,7 @@ fn Strands.next_to_cut(
   self,
   edit ranking: Ranking,
   edit blocked_by: [List<Int>],
+  edit fan: Fan,
   sizes: [Int],
   target: Int,
 ) -> Int? {
@@ -176,7 +179,7 @@ fn Strands.next_to_cut(
     decreases ranking.entry_count()
 
     if sizes[@edges[corner].id.loop_index] <= target or not @can_spare(corner) { continue }
-    edge = @obstacle(corner) else return corner
+    edge = @obstacle_by(edit fan, corner) else return corner
     blocked_by[edge].push(corner)
   }
 
@@ -279,6 +282,19 @@ fn Strands.obstacle(self, corner: Int) -> Int? {
     if tangle.is_sound() { not tangle.blocks(other, corner) }
   } by {
     piercing_is_near(@edges[other].segment, triangle, tangle.joints(other, corner))
+  }
+
+  none
+}
+
+// Like `obstacle`, but quicker for a corner that the fan holds. It may find a different edge.
+fn Strands.obstacle_by(self, edit fan: Fan, corner: Int) -> Int? {
+  triangle = @triangle(corner)
+  if not fan.holds(triangle) { return @obstacle(corner) }
+
+  near = fan.edges_near(triangle.bounds(), @tree, @edges, @is_removed)
+  for other in near {
+    if @is_in_the_way(other, corner, triangle) { return other }
   }
 
   none

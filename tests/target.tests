@@ -2,7 +2,7 @@ import knots { Link, Point }
 import random
 import sim
 import tasks { StopReport }
-import ../bench/links { zigzag }
+import ../bench/links { lattice_pair, zigzag }
 import ./braids { distorted, random_braid }
 import ./hulls { times }
 import ./model { slowly_simplified_to }
@@ -109,6 +109,38 @@ test "a crowded tangle loses the same vertices as in the model" {
   link = stuttered(crowded_link(edit rng), edit rng)
   target = 3 + rng.below(8)
   expect link.simplified_to(target).loops == slowly_simplified_to(link.loops, target)
+}
+
+// Their long edges move a step at a time, until they come to a dent or a small loop.
+fn dented_strands(edit rng: random.Rng) -> Link {
+  var link = Link(if rng.chance(0.3) { zigzag(40) } else { lattice_pair(40, edit rng) })
+  for _ in 0..rng.below(12) {
+    var loops = link.loops
+    at = rng.below(loops[0].size)
+    Point { x, y, z } = loops[0][at]
+    nearby = List.filled_by(
+      4,
+      _ => Point(x + rng.between(-2, 2), y + rng.between(-2, 2), z + rng.between(-2, 2)),
+    )
+    if rng.chance(0.5) { loops[0][at] = nearby[0] } else { loops.push(nearby) }
+    link = Link(loops) catch _ { continue }
+  }
+
+  link
+}
+
+test "strands that repeat on a grid lose the same vertices as in the model" {
+  var rng = random.new(each(0..60))
+  link = dented_strands(edit rng)
+  target = 3 + rng.below(12)
+  expect link.simplified_to(target).loops == slowly_simplified_to(link.loops, target)
+}
+
+test "a zigzag that spans every Int loses the same vertices as a small one" {
+  points = zigzag(128)[0].map(p => Point(p.x - 64, p.y, 0))
+  link = Link([if each(true, false) { points } else { points.reversed() }])
+  expect enlarged(link, 1 << 57).simplified_to(20).loops
+    == enlarged(link.simplified_to(20), 1 << 57).loops
 }
 
 fn enlarged(link: Link, factor: Int) -> Link {
