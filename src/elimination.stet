@@ -60,6 +60,10 @@ spec fn are_within<R: Ring>(entries: [Entry<R>], size: Int) -> Bool {
   every entry in entries { 0 <= entry.column < size }
 }
 
+spec fn have_same_columns<R: Ring>(first: [Entry<R>], second: [Entry<R>]) -> Bool {
+  first.size == second.size and every at in 0..first.size { first[at].column == second[at].column }
+}
+
 // The cost is about how many pairs of terms it would multiply.
 type Pivot { row: Int, column: Int, is_unit: Bool, cost: F64 }
 
@@ -177,28 +181,44 @@ fn Matrix.eliminate_by_bareiss(edit self, take used: Row<R>, column: Int) {
   proved require 0 <= column < @rows.size and are_within(used.entries, @rows.size)
   proved require are_below(used.groups, @minors.size())
 
-  // Its groups may have grown since they last updated it.
-  parts = @minors.current(used.groups)
-  if parts != used.groups {
-    used.multiply(@minors.product_of(parts))
-    used.divide(used.denominator)
-  }
-
+  used.catch_up(@minors)
   minor = used.remove(column) else return
-  group = @minors.join(parts, minor)
+  group = @minors.join(used.groups, minor)
   for row in replace(edit @rows_with[column], []) {
     factor = @rows[row].remove(column) else continue
     @rows[row].multiply(minor)
     @subtract(row, factor, used.entries)
-
-    others = @minors.current(@rows[row].groups).filter(other => other != group)
-    scale = @minors.product_of(others)
-    if not others.is_empty() { @rows[row].multiply(scale) }
-    @rows[row].divide(replace(edit @rows[row].denominator, scale.times(minor)))
-    @rows[row].groups = others + [group]
-    @rows[row].cancel_denominator()
-    @rows[row].count_terms()
+    @rows[row].rescale(@minors, group)
   }
+}
+
+// Its groups may have grown since they last updated it.
+fn Row.catch_up(edit self, minors: Minors<R>) {
+  proved require are_below(@groups, minors.size())
+
+  claim are_below(@groups, minors.size()) and have_same_columns(@entries, old @entries)
+
+  current = minors.current(@groups)
+  if current == @groups { return }
+  scale = minors.product_of(current)
+  @multiply(scale)
+  @divide(replace(edit @denominator, scale))
+  @groups = current
+}
+
+// Finishes a step of Bareiss's method, for a row that the group's newest pivot has just updated.
+fn Row.rescale(edit self, minors: Minors<R>, group: Int) {
+  proved require are_below(@groups, minors.size()) and 0 <= group < minors.size()
+
+  claim are_below(@groups, minors.size()) and have_same_columns(@entries, old @entries)
+
+  others = minors.current(@groups).filter(other => other != group)
+  if not others.is_empty() { @multiply(minors.product_of(others)) }
+  @divide(@denominator)
+  @groups = others + [group]
+  @denominator = minors.product_of(@groups)
+  @cancel_denominator()
+  @count_terms()
 }
 
 fn Row.new() -> Row<R> {
@@ -208,23 +228,36 @@ fn Row.new() -> Row<R> {
 fn Row.count_terms(edit self) { @terms = @entries.sum(entry => F64(entry.value.length())) }
 
 fn Row.remove(edit self, column: Int) -> R? {
+  claim every size: Int {
+    if are_within(old @entries, size) { are_within(@entries, size) }
+  }
+
   at = try @entries.find_where(entry => entry.column == column)
   @entries.remove(at).value
 }
 
 fn Row.multiply(edit self, factor: R) {
+  claim have_same_columns(@entries, old @entries)
+
   for edit entry in @entries { entry.value = entry.value.times(factor) }
 }
 
 fn Row.divide(edit self, divisor: R) {
+  claim have_same_columns(@entries, old @entries)
+
   for edit entry in @entries { entry.value = entry.value.divided_by(divisor) }
 }
 
 // A row whose entries are all multiples of its denominator is as good as one that was never
 // updated. So where one knot of a rope ends, the next one's group needn't join it.
 fn Row.cancel_denominator(edit self) {
+  claim have_same_columns(@entries, old @entries)
+  claim @groups.is_empty() or @groups == old @groups
+
   var quotients = List<Entry<R>>()
-  for Entry { column, value } in @entries {
+  for at, Entry { column, value } in @entries {
+    invariant have_same_columns(quotients, @entries[..at])
+
     if value.length() < @denominator.length() { return }
     quotient = value.divided_by(@denominator)
     if quotient.times(@denominator) != value { return }
