@@ -18,6 +18,12 @@ pub fn Bounds.overlaps(self, other: Bounds) -> Bool {
 
 // Returns boxes that cover whatever part of this one is outside the other.
 pub fn Bounds.parts_outside(self, other: Bounds?) -> List<Bounds> {
+  claim every box: Bounds {
+    if box.has_a_point() and box.overlaps(self) {
+      (other is some(known) and box.overlaps(known)) or any part in result { box.overlaps(part) }
+    }
+  }
+
   Bounds { low, high } = other else return [self]
   var parts = List<Bounds>()
   if @low.x < low.x {
@@ -46,6 +52,8 @@ pub fn Bounds.parts_outside(self, other: Bounds?) -> List<Bounds> {
 
   parts
 }
+
+pub spec fn Bounds.has_a_point(self) -> Bool { is_at_most(@low, @high) }
 
 pub spec fn Bounds.encloses(self, other: Bounds) -> Bool {
   is_at_most(@low, other.low) and is_at_most(other.high, @high)

@@ -3,12 +3,16 @@
 // On a grid, thousands of corners can tie for the smallest area, and then they go in order. One end
 // of a long edge stays at a hub, while the other steps along a straight line. All those thin
 // triangles lie in one larger one, so an edge that misses that needn't be looked at again.
+part fan_proofs
+
 import ./bounds { Bounds }
 import ./bounds_tree { BoundsTree, overlaps }
-import ./contact { Triangle, segments_touch }
+import ./contact { Triangle, Weights, segments_touch, share_point }
 import ./edges { Edge }
 import ./mod3 { are_below }
+import ./piercing { pierces, pierces_at, piercing_meets }
 import ./space { Point, Segment, offset }
+import ./touching { Joints, Places, meet_at, segments_touch_is_exact, touch, touch_at }
 
 // A fan isn't worth starting unless the long edge is this many steps long.
 const fewest_steps = 8
@@ -16,7 +20,7 @@ const fewest_steps = 8
 pub type Fan {
   pub readonly edge_count: Size,
   // Its hub is at a, and its rim runs from b to c.
-  region: Triangle,
+  pub readonly region: Triangle,
   // `near` has every edge whose box overlaps this one and that meets the region.
   searched: Bounds?,
   near: List<Int>,
@@ -25,6 +29,11 @@ pub type Fan {
 
 // At first its region is just a point.
 pub fn Fan.new(edge_count: Size) -> Fan {
+  claim result.edge_count == edge_count
+  claim every at: Int {
+    every edge: Edge { result.accounts_for(at, edge) }
+  }
+
   origin = Point(0, 0, 0)
   Fan { edge_count, region: Triangle { a: origin, b: origin, c: origin }, searched: none, near: [] }
 }
@@ -47,32 +56,98 @@ pub fn Fan.edges_near(
   edges: [Edge],
   is_removed: [Bool],
 ) -> List<Int> {
-  var found = replace(edit @near, [])
-  for box in bounds.parts_outside(@searched) { found.append(tree.overlapping(box)) }
-  found.sort()
-  found.dedup()
+  proved require @accounts_for_all(edges, is_removed) and tree.size() == edges.size
+  proved require every at in 0..edges.size {
+    is_removed[at] or tree.box_of(at) == edges[at].bounds()
+  }
 
+  claim @accounts_for_all(edges, is_removed) and @region == old @region
+  claim are_below(result, edges.size)
+  claim every at in 0..edges.size {
+    if not is_removed[at] and matters(edges[at], @region, bounds) { result.has(at) }
+  }
+
+  var found = replace(edit @near, [])
+  found.append(newly_overlapping(tree, bounds, @searched))
+  prove every at in 0..edges.size {
+    if not is_removed[at] and matters(edges[at], @region, bounds) { found.has(at) }
+  }
+
+  @near = still_near(found, edges, is_removed, @region, bounds)
   @searched = bounds
-  for at in found {
-    if not is_removed[at]
-        and edges[at].bounds().overlaps(bounds)
-        and @region.meets(edges[at].segment) {
-      @near.push(at)
+  @near
+}
+
+// Lists at least the items that overlap the bounds and didn't overlap the earlier ones.
+fn newly_overlapping(tree: BoundsTree, bounds: Bounds, earlier: Bounds?) -> List<Int> {
+  claim are_below(result, tree.size())
+  claim every item in 0..tree.size() {
+    if tree.box_of(item) is some(box) and box.has_a_point() and box.overlaps(bounds) {
+      overlaps(earlier, box) or result.has(item)
     }
   }
 
-  @near
+  var items = List<Int>()
+  parts = bounds.parts_outside(earlier)
+  for at, part in parts {
+    invariant every item in 0..tree.size() {
+      every done in parts[..at] {
+        if overlaps(tree.box_of(item), done) { items.has(item) }
+      }
+    }
+
+    items.append(tree.overlapping(part))
+  }
+
+  items
+}
+
+// Drops the repeats, and the edges that are gone or can't matter.
+fn still_near(
+  take found: List<Int>,
+  edges: [Edge],
+  is_removed: [Bool],
+  region: Triangle,
+  bounds: Bounds,
+) -> List<Int> {
+  proved require are_below(found, edges.size) and is_removed.size == edges.size
+
+  claim are_below(result, edges.size)
+  claim every at in old found {
+    if not is_removed[at] and matters(edges[at], region, bounds) { result.has(at) }
+  }
+
+  found.sort()
+  var near = List<Int>()
+  for count, at in found {
+    invariant every done in found[..count] {
+      if not is_removed[done] and matters(edges[done], region, bounds) { near.has(done) }
+    }
+
+    if near.last() == at or is_removed[at] { continue }
+    proof piercing_meets(edges[at].segment, region)
+    if edges[at].bounds().overlaps(bounds) and region.meets(edges[at].segment) { near.push(at) }
+  }
+
+  near
 }
 
 // Notes that an edge has been stretched across its corner's triangle. If that looks like the first
 // step of another fan, this one moves there.
-pub fn Fan.follow_cut(edit self, edge: Int, triangle: Triangle) {
-  proved require 0 <= edge < @edge_count
+pub fn Fan.follow_cut(edit self, corner: Int, triangle: Triangle) {
+  proved require 0 <= corner < @edge_count
+
+  claim @edge_count == old @edge_count
+  claim every at: Int {
+    every edge: Edge {
+      if at == corner or (old self).accounts_for(at, edge) { @accounts_for(at, edge) }
+    }
+  }
 
   if not @holds(triangle) and region_after(triangle) is some(region) {
     self = Fan { edge_count: @edge_count, region, searched: none, near: [] }
   } else if @searched is not none {
-    @near.push(edge)
+    @near.push(corner)
   }
 }
 

@@ -11,7 +11,12 @@ pub spec fn pierces(edge: Segment, triangle: Triangle, joints: Joints) -> Bool {
   any weights: Weights { pierces_at(edge, triangle, joints, weights) }
 }
 
-spec fn pierces_at(edge: Segment, triangle: Triangle, joints: Joints, weights: Weights) -> Bool {
+pub spec fn pierces_at(
+  edge: Segment,
+  triangle: Triangle,
+  joints: Joints,
+  weights: Weights,
+) -> Bool {
   opaque
   share_point(edge, triangle, weights)
     and not (joints.first_leads and weights.from == 0)
@@ -43,6 +48,16 @@ pub proof fn piercing_is_near(edge: Segment, triangle: Triangle, joints: Joints)
     ranges_overlap(weights, edge.from.x, edge.to.x, a.x, b.x, c.x)
     ranges_overlap(weights, edge.from.y, edge.to.y, a.y, b.y, c.y)
     ranges_overlap(weights, edge.from.z, edge.to.z, a.z, b.z, c.z)
+  }
+}
+
+pub proof fn piercing_meets(edge: Segment, triangle: Triangle) {
+  claim if pierces(edge, triangle, Joints {}) { triangle.meets(edge) }
+
+  prove every weights: Weights {
+    if pierces_at(edge, triangle, Joints {}, weights) { triangle.meets(edge) }
+  } by {
+    no_piercing_is_missed(edge, triangle, weights)
   }
 }
 

@@ -8,7 +8,7 @@ import ./cutting {
   flat_corner_is_clear, link_starts_sound, other_keeps_off, simplifies_to, sound_tangle_is_link,
 }
 import ./edges { Edge, edges_of, tree_of }
-import ./fan { Fan }
+import ./fan { Fan, piercing_meets_region }
 import ./loops { is_link, respects_target }
 import ./piercing { piercing_is_found, piercing_is_near }
 import ./ranking { Ranking }
@@ -122,6 +122,7 @@ pub fn simplified_to(loops: [List<Point>], target: Int) -> List<List<Point>> {
   // Each pass removes an edge, so the corners run out before the passes do.
   for _ in 0..count {
     invariant strands.tangle().is_sound() and start.after(cuts) == strands.tangle()
+    invariant fan.accounts_for_all(strands.edges, strands.is_removed)
     invariant every index in 0..loops.size {
       sizes[index] == strands.tangle().loop_size(index)
         and sizes[index] >= min(start.loop_size(index), target)
@@ -169,7 +170,9 @@ fn Strands.next_to_cut(
   proved require ranking.corner_count == count and blocked_by.size == count
   proved require every corners in blocked_by { are_below(corners, count) }
   proved require sizes.size == @loop_count and @tangle().is_sound()
+  proved require fan.accounts_for_all(@edges, @is_removed)
 
+  claim fan.accounts_for_all(@edges, @is_removed)
   claim ranking.corner_count == count and every corners in blocked_by { are_below(corners, count) }
   claim if result is some(corner) {
     @tangle().is_clear(corner) and sizes[@edges[corner].id.loop_index] > target
@@ -289,12 +292,27 @@ fn Strands.obstacle(self, corner: Int) -> Int? {
 
 // Like `obstacle`, but quicker for a corner that the fan holds. It may find a different edge.
 fn Strands.obstacle_by(self, edit fan: Fan, corner: Int) -> Int? {
+  spec tangle = @tangle()
+
+  proved require tangle.can_spare(corner) and tangle.is_sound()
+  proved require fan.accounts_for_all(@edges, @is_removed)
+
+  claim fan.accounts_for_all(@edges, @is_removed)
+  claim if result is some(edge) { 0 <= edge < @edges.size } else { tangle.is_clear(corner) }
+
   triangle = @triangle(corner)
   if not fan.holds(triangle) { return @obstacle(corner) }
 
   near = fan.edges_near(triangle.bounds(), @tree, @edges, @is_removed)
-  for other in near {
+  for at, other in near {
+    invariant every done in near[..at] { not tangle.blocks(done, corner) }
+
     if @is_in_the_way(other, corner, triangle) { return other }
+  }
+
+  prove every other in 0..@edges.size { not tangle.blocks(other, corner) } by {
+    piercing_is_near(@edges[other].segment, triangle, tangle.joints(other, corner))
+    piercing_meets_region(fan, @edges[other].segment, triangle, tangle.joints(other, corner))
   }
 
   none
