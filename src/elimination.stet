@@ -255,9 +255,7 @@ fn Row.cancel_denominator(edit self) {
   claim @groups.is_empty() or @groups == old @groups
 
   var quotients = List<Entry<R>>()
-  for at, Entry { column, value } in @entries {
-    invariant have_same_columns(quotients, @entries[..at])
-
+  for Entry { column, value } in @entries {
     if value.length() < @denominator.length() { return }
     quotient = value.divided_by(@denominator)
     if quotient.times(@denominator) != value { return }

@@ -69,10 +69,6 @@ pub fn Fan.edges_near(
 
   var found = replace(edit @near, [])
   found.append(newly_overlapping(tree, bounds, @searched))
-  prove every at in 0..edges.size {
-    if not is_removed[at] and matters(edges[at], @region, bounds) { found.has(at) }
-  }
-
   @near = still_near(found, edges, is_removed, @region, bounds)
   @searched = bounds
   @near

@@ -79,6 +79,8 @@ proof fn weights_move_to_ends(
   balance_is_kept(w, at_p, at_q, edge.from.y, edge.to.y, a.y, b.y, c.y, p.y, q.y)
   balance_is_kept(w, at_p, at_q, edge.from.z, edge.to.z, a.z, b.z, c.z, p.z, q.z)
   weights_stay_valid(w, at_p, at_q)
+
+  // The new weights pick the same point.
   prove pierces_at(edge, region, Joints {}, on_ends(w, at_p, at_q))
 }
 

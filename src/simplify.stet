@@ -122,11 +122,13 @@ pub fn simplified_to(loops: [List<Point>], target: Int) -> List<List<Point>> {
   // Each pass removes an edge, so the corners run out before the passes do.
   for _ in 0..count {
     invariant strands.tangle().is_sound() and start.after(cuts) == strands.tangle()
-    invariant fan.accounts_for_all(strands.edges, strands.is_removed)
     invariant every index in 0..loops.size {
       sizes[index] == strands.tangle().loop_size(index)
         and sizes[index] >= min(start.loop_size(index), target)
     }
+
+    // No cut makes the fan lose track of an edge.
+    invariant fan.accounts_for_all(strands.edges, strands.is_removed)
 
     corner = strands.next_to_cut(edit ranking, edit blocked_by, edit fan, sizes, target) else break
     affected = take_affected(edit blocked_by, strands, corner)
