@@ -56,6 +56,35 @@ fn closed_walk(edit rng: random.Rng, size: Size, stride: Int) -> List<Int> {
   places
 }
 
+// A ring of random unit steps, which is kept within a radius of its start.
+pub fn confined_ring(size: Size, radius: F64) -> List<List<Point>> {
+  var rng = random.new(1)
+  loop {
+    var points = List<Point>(), place = [0.0; 3]
+    while points.size < size {
+      step = [rng.normal(), rng.normal(), rng.normal()]
+      var next = place
+      for axis in 0..3 { next[axis] += step[axis] / length_of(step) }
+      if length_of(next) > radius { continue }
+      points.push(Point(scaled(place[0]), scaled(place[1]), scaled(place[2])))
+      place = next
+    }
+
+    if length_of(place) < 0.5 { return [points] }
+  }
+}
+
+fn length_of(vector: [F64]) -> F64 { vector.sum(x => x * x).sqrt() }
+
+// Closed random walks that are packed closely together.
+pub fn melt(count: Size, size: Size) -> List<List<Point>> {
+  var rng = random.new(1)
+  List.filled_by(count, seed => {
+    Point { x, y, z } = random_point(edit rng, 12_000_000)
+    polymer(size, 1_000_000, seed)[0].map(p => Point(p.x + x, p.y + y, p.z + z))
+  })
+}
+
 // Every edge spans the whole cube, so crossings grow with the square of the size.
 pub fn snarl(size: Size, reach: Int) -> List<List<Point>> {
   var rng = random.new(2)
@@ -113,6 +142,13 @@ pub fn row(knots: [List<Point>], width: Int) -> List<List<Point>> {
 
   for x in [width * knots.size, 0] { points.push(Point(x, width * 4 / 5, 2 * width)) }
   [points]
+}
+
+// It goes from one face of a cube to the opposite one, by way of that many random points.
+pub fn random_path(size: Size, width: Int, edit rng: random.Rng) -> List<Point> {
+  inside =
+    List.filled_by(size, _ => Point(rng.between(1, width - 2), rng.below(width), rng.below(width)))
+  [Point(0, width / 2, width / 2)] + inside + [Point(width - 1, width / 2, width / 2)]
 }
 
 pub fn trefoils(count: Size) -> List<List<Point>> {

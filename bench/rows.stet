@@ -3,7 +3,7 @@ import big { Integer }
 import knots { Link, Point }
 import random
 import ./jobs { job_name, job_rng, measure_both_polynomials }
-import ./links { reoriented, row, trefoils }
+import ./links { random_path, reoriented, row, trefoils }
 
 const count = 130
 const width = 1_000_000
@@ -27,12 +27,9 @@ fn measure_trefoils(points: List<Point>) {
   measure_both_polynomials(Link([points]), product(List.filled(count, one_trefoil)))
 }
 
-// A knotted path from one face of a cube to the opposite one.
 fn random_knot(edit rng: random.Rng) -> List<Point> {
   loop {
-    inside =
-      List.filled_by(16, _ => Point(rng.between(1, width - 2), rng.below(width), rng.below(width)))
-    knot = [Point(0, width / 2, width / 2)] + inside + [Point(width - 1, width / 2, width / 2)]
+    knot = random_path(16, width, edit rng)
     if coefficients_of(knot).size > 1 { return knot }
   }
 }

@@ -1,0 +1,53 @@
+// Times the jobs that README.md warns are slow. Each run does the one that its argument names.
+import knots { Link, Point }
+import random
+import ./jobs { job_name }
+import ./links { band, confined_ring, hoop, melt, random_path, reoriented, row }
+import ./timing { timed }
+
+fn measure_link(link: Link) {
+  verdict = timed("verdict", () => link.verdict(0))
+  polynomial = timed("polynomial", () => link.alexander_polynomial(0))
+  Console.print("  {verdict}, {polynomial.coefficients.size} coefficients")
+}
+
+fn measure_diagram(link: Link) {
+  diagram = timed("diagram", () => link.diagram())
+  polynomial = timed("polynomial", () => diagram.alexander_polynomial(0))
+  Console.print("  {diagram.crossings.size} crossings, {polynomial.coefficients.size} coefficients")
+}
+
+fn measure_colorings(link: Link) {
+  diagram = timed("diagram", () => link.diagram())
+  Console.print("  {diagram.crossings.size} crossings")
+  Console.print("  {timed("colorings", () => diagram.coloring_count())} colorings")
+}
+
+// Two strands that repeat on a grid, of which the second winds round the first.
+fn measure_wound_pair() {
+  (inner, outer) = ([(2, 2), (3, 1)], [(2, 0), (2, 2), (4, 2), (5, 1)])
+  out = List.filled_by(25_000, x => Point(x, inner[x % 2].0, inner[x % 2].1))
+  back = List.filled_by(25_000, x => Point(x, outer[x % 4].0, outer[x % 4].1))
+  link = Link([out + back.reversed()])
+  simpler = timed("simplify", () => link.simplified_to(200))
+  Console.print("  {simpler.loops[0].size} vertices left")
+}
+
+fn row_of_large_knots() -> Link {
+  var rng = random.new(4)
+  knots = List.filled(130, random_path(30, 1_000_000, edit rng))
+  Link([reoriented(row(knots, 1_000_000)[0], edit rng)])
+}
+
+fn main() {
+  match job_name() {
+    "ring" => measure_link(Link(confined_ring(3_000, 6.0)))
+    "melt" => measure_colorings(Link(melt(1_000, 100)))
+    "row" => measure_link(row_of_large_knots())
+    "hoop" => measure_link(Link(hoop(401, 2)).simplified())
+    "upright" => measure_link(Link([hoop(1_001, 2)[0].map(p => Point(p.x, p.z, p.y))]))
+    "band" => measure_diagram(Link(band(40_000, 6, 1_500)))
+    "wound" => measure_wound_pair()
+    else => panic("there's no such job")
+  }
+}
