@@ -85,11 +85,14 @@ pub Laurent is Ring {
     lowest = @lowest.minus(divisor.lowest)
 
     // Each coefficient in turn is replaced by the quotient's, and takes its share out of the rest.
+    // The last ones would only come to 0, so they're left out.
     var quotient = take @coefficients
-    for at in 0..quotient.size - others.size {
+    quotient.truncate(max(quotient.size - others.size, 0))
+    for at in 0..quotient.size {
       if quotient[at].is_zero() { continue }
       share = quotient[at].divided_by(first)
-      add_multiple(edit quotient[at + 1..], Whole.small(0).minus(share), others)
+      reached = others.first_items(quotient.size - at - 1)
+      add_multiple(edit quotient[at + 1..], Whole.small(0).minus(share), reached)
       quotient[at] = share
     }
 
@@ -102,6 +105,6 @@ fn add_multiple(edit sums: [Whole], factor: Whole, added: [Whole]) {
 
   if factor.is_zero() { return }
   for at, n in added {
-    if not n.is_zero() { sums[at] = sums[at].plus_product(factor, n) }
+    if not n.is_zero() { sums[at].add_product(factor, n) }
   }
 }

@@ -72,15 +72,32 @@ pub fn Whole.minus(self, other: Whole) -> Whole {
   Whole(@lend(a => other.lend(b => a.sub(b))))
 }
 
-pub fn Whole.plus_product(self, first: Whole, second: Whole) -> Whole {
-  claim result.value() == @value() + first.value() * second.value()
+pub fn Whole.add_product(edit self, first: Whole, second: Whole) {
+  claim @value() == (old self).value() + first.value() * second.value()
 
   if self is :small(sum) and first is :small(a) and second is :small(b) {
-    if Int.of(sum + i128(a) * b) is some(n) { return :small(n) }
+    if Int.of(sum + i128(a) * b) is some(n) {
+      self = :small(n)
+      return
+    }
   }
 
-  product = first.lend(a => second.lend(b => a.mul(b)))
-  Whole(@lend(sum => sum.add(product)))
+  @add(product(first, second))
+}
+
+fn product(first: Whole, second: Whole) -> Integer {
+  claim result.value() == first.value() * second.value()
+
+  if first is :small(a) and second is :small(b) { return Integer.from_i128(i128(a) * b) }
+  first.lend(a => second.lend(b => a.mul(b)))
+}
+
+// One that stays large keeps its box, which saves an allocation.
+fn Whole.add(edit self, added: Integer) {
+  claim @value() == (old self).value() + added.value()
+
+  sum = @lend(n => n.add(added))
+  if sum.to_int() is none and edit self is :large(n) { n.value = sum } else { self = Whole(sum) }
 }
 
 // It rounds toward 0.

@@ -2,7 +2,10 @@ fn expect_as_big(a: Integer, b: Integer) {
   (x, y) = (Whole(a), Whole(b))
   expect x.to_integer() == a and x.is_below(y) == (a.compare(b) < 0)
   expect x.plus(y) == Whole(a.add(b)) and x.minus(y) == Whole(a.sub(b))
-  expect x.plus_product(x, y) == Whole(a.add(a.mul(b)))
+
+  var sum = copy x
+  sum.add_product(x, y)
+  expect sum == Whole(a.add(a.mul(b)))
   if a.div_rem_truncated(b) is some(division) { expect x.divided_by(y) == Whole(division.quotient) }
 }
 
