@@ -101,19 +101,44 @@ These are `link.simplified_to(1_000)`, from bench/targets.stet with the argument
 
 Whenever an edge moves, every corner that it was in the way of is tried again. So if one edge runs through thousands of turns, as in the last row, time can grow with the square of their number. That coil takes about a minute at 400,000 vertices.
 
+Two strands that repeat a short pattern on a grid, with 50,000 vertices in all, nearly always come down to 200 in under a second (bench/strands.stet). The exception, about one pair in a thousand, is where one winds round the other, and so becomes such a coil once the other is straight. The last table has an example.
+
 These are from bench/polynomials.stet, with the argument `all`. They're calls on a link, so they include simplifying.
 
 | Link | Vertices | Call | Answer | Seconds |
 |-|-:|-|-|-:|
 | A rope in a trefoil | 1,000,000 | Polynomial | 3 coefficients | 1.6 |
-| A closed random walk | 3,000 | Polynomial | 55 coefficients | 0.03 |
-| A closed random walk | 10,000 | Polynomial | 89 coefficients | 0.09 |
-| A closed random walk | 30,000 | Polynomial | 329 coefficients | 17 |
+| A closed random walk | 3,000 | Polynomial | 55 coefficients | 0.01 |
+| A closed random walk | 10,000 | Polynomial | 89 coefficients | 0.02 |
+| A closed random walk | 30,000 | Polynomial | 329 coefficients | 0.3 |
 | A closed random walk | 100,000 | Verdict | Knotted | 0.3 |
 | 1,000 closed random walks | 300 each | Verdicts | 630 knotted | 0.4 |
 | Random points in a cube | 1,000 | Verdict | Knotted | 1.8 |
 
+These are polynomials from bench/rows.stet, hoops.stet and bands.stet. A diagram's time includes drawing it. A link works from the simplified loop or the given one, whichever looks like less work.
+
+| Loop | Vertices | Coefficients | From the link | From its diagram |
+|-|-:|-:|-:|-:|
+| A row of 130 trefoils, any way round | 912 | 261 | 0.01 | 0.01 |
+| A rope coiled into a hoop, the torus knot (401, 2) | 24,060 | 401 | 0.5 | 0.4 |
+| The hoop (101, 30) | 6,060 | 2,901 | 0.1 | 0.1 |
+| A rubber band with 40,000 twists | 480,000 | 1 | 0.8 | 1.5 |
+
 No size is refused, but a polynomial's time climbs steeply with how tangled the loop is once it's simplified, and varies tenfold among walks of one size. A verdict first works out one value of the polynomial modulo a prime, which nearly always settles a knot. If it doesn't, the verdict needs the whole polynomial, so `inconclusive` can be slow for a tangle that simplifying can't undo.
+
+**A crowded loop is far slower than a free one,** as the first two rows below show. A confined ring's verdict is still quick. The other rows are slow loops of the kinds above. They're all from bench/limits.stet.
+
+| Link | Call | Seconds | Its verdict |
+|-|-|-:|-:|
+| A ring of 3,000 random unit steps, kept within a radius of 6 | Polynomial, of 483 coefficients | 220 | 0.05 |
+| 1,000 random rings of 100 vertices, packed closely enough for 2,500,000 crossings | Colorings | 85 | |
+| A row of 130 copies of a much larger knot, one way round | Polynomial, of 1,041 coefficients | 19 | 0.07 |
+| The hoop (401, 2) with ragged turns of a few edges each, as `simplified()` leaves it | Polynomial | 18 | 2.4 |
+| The hoop (1001, 2), standing upright | Polynomial | 10 | 4.5 |
+| A band with 40,000 twists, so tight that it has 1,100,000 crossings | Its diagram's polynomial | 5 | |
+| Two strands on a grid, one winding round the other, with 50,000 vertices | `simplified_to(200)` | 31 | |
+
+Rings that are packed more closely take longer still. Most rows of large knots take under a second, and the hoop (1001, 2) takes about 2 seconds if it lies flat. A band's diagram takes 5 to 10 seconds for each million crossings, while its link stays quick.
 
 Coordinates that differ by more than about 2^40 need big integers, which are several times slower.
 
@@ -131,7 +156,7 @@ The left column holds for all loops and coordinates.
 | `crossings` has every pair of edges that cross, once, and no others. Each has the nearer edge over, and the right sign. `passes` has just the crossings that each loop goes through, in order. | |
 | A linking number is exactly half the total of the signed crossings, and is the same from every view. Reversing a loop flips its linking numbers, and changes no others. `linking_numbers()` has every pair whose number isn't 0, once and in order, and no other. | |
 | Colorings are counted by solving equations, and the solver counts their solutions exactly. | Making the equations from a diagram, and returning the solver's count, are only tested. So is getting the same count from every view. |
-| A link's polynomials and verdicts come from a true diagram of the loop that you asked about, simplified by itself. No polynomial has a zero at either end. | Working out the coefficients from a diagram is only tested. That includes that they add up to 1, and don't change with the view, reversing, mirroring or a diagram's other loops. |
+| A link's polynomials and verdicts come from a true diagram of the loop that you asked about, by itself, either simplified or as you gave it. No polynomial has a zero at either end. | Working out the coefficients from a diagram is only tested. That includes that they add up to 1, and don't change with the view, reversing, mirroring or a diagram's other loops. |
 | A verdict is never `inconclusive` unless the whole polynomial was worked out, and came to 1. | A loop should only be called `knotted` if it is. That rests on tests that its polynomial isn't 1, and on a theorem of knot theory. |
 | A determinant is the polynomial's absolute value at -1. | It's only tested that 3 divides it exactly if the loop by itself has more than three colorings. |
 | A polynomial has a match exactly if the package's table has a knot with its coefficients, and the match is that knot's name. The polynomial 1 has none. | The table itself is only tested. |
@@ -142,10 +167,10 @@ The claims are in knots.stet, proved.stet, src/diagram.stet, src/exact.stet, src
 
 The tests compare the package with models that share no code with it.
 - Refusals, ambiguous views, Gauss codes and the corners that simplifying leaves are tested against a model that compares every pair of edges, on tangles crowded into small grids.
-- The vertices that a target leaves are tested against a model that measures every corner afresh before each removal, on such tangles. The same tangles are tried at scales up to 2^60.
+- The vertices that a target leaves are tested against a model that measures every corner afresh before each removal, on such tangles and on strands that repeat on a grid. The same tangles are tried at scales up to 2^60.
 - Linking numbers, coloring counts, polynomials and verdicts are tested against those of closed braids, which are worked out from the braid's word, and against well-known knots. The numbers, counts and polynomials are tested from many views, and linking numbers also against Gauss's integral. Each of the 16 matches is tested on a braid of that knot.
 - That simplifying keeps all three invariants is tested on random braids, crowded tangles and large random knots. With a target, it's tested on the first two.
 
-test/growth.sh checks that work grows about in step with size, on ropes, chains and coils of up to 4,000 vertices. test/sizes.sh runs the third table's jobs, but for the slowest, under a time limit, and test/target.sh runs the first of the second table's. `stet test --scripts` runs all three.
+test/growth.sh checks that work grows about in step with size, on ropes, chains and coils of up to 4,000 vertices. test/sizes.sh runs the third table's jobs, but for the walk of 30,000, under a time limit, and test/target.sh runs the first of the second table's. test/rows.sh, hoops.sh, bands.sh and strands.sh give ten seconds to each of many random loops of those kinds, and check their answers. `stet test --scripts` runs them all.
 
 slow/importer.sh checks that a new program can add the package and be released. It takes over a minute, so `stet test` doesn't run it.
