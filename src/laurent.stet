@@ -32,7 +32,7 @@ fn pad_to(edit coefficients: List<Whole>, count: Whole) -> Size {
   claim result == count.value() and result <= coefficients.size
 
   while Whole.small(coefficients.size).is_below(count) {
-    decreases count.value() - coefficients.size
+    decreases Int.max_value() - coefficients.size
 
     coefficients.push(Whole.small(0))
   }

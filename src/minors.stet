@@ -24,13 +24,9 @@ pub fn Minors.current(self, groups: [Int]) -> List<Int> {
 
   var found = List<Int>()
   for group in groups {
+    // Each step goes to a later group, so this many are enough.
     var at = group
-    while @groups[at].part_of is some(later) {
-      decreases @groups.size - at
-
-      at = later
-    }
-
+    for _ in group..@groups.size { at = @groups[at].part_of else break }
     found.push(at)
   }
 
