@@ -1,7 +1,7 @@
 import knots { Link, Point }
 import random
 import ./braids { Braid, distorted, random_braid, several_diagrams }
-import ./shapes { hook, square }
+import ./shapes { hook, square, trefoil }
 
 fn colorings(loops: [List<Point>]) -> Int? { Link(loops).diagram().coloring_count().to_int() }
 
@@ -19,6 +19,12 @@ test "well-known knots and links have their published counts" {
 test "each separate ring triples the count, beyond what an Int holds" {
   expect colorings([]) == 1
   expect "{Link(Braid(50, []).loops()).diagram().coloring_count()}" == "717897987691852588770249"
+}
+
+test "a trefoil beside its mirror image has 81 colorings, and each is still a trefoil" {
+  link = Link([trefoil(), trefoil().map(p => Point(p.x + 20, p.y, -p.z))])
+  expect colorings(link.loops) == 81 and link.diagram().linking_numbers().is_empty()
+  expect link.alexander_polynomial(each(0, 1)).matching_knot() == "3_1"
 }
 
 test "a closed braid has the colorings of its word, from every view" {

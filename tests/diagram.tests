@@ -3,7 +3,7 @@ import random
 import ../src/diagram { draw }
 import ./hulls { times }
 import ./model { sides_of }
-import ./shapes { crowded_link, hook, path, sliver, square }
+import ./shapes { crowded_link, hook, path, sliver, square, stuttered }
 
 const above = View(0, 0, 1)
 const below = View(0, 0, -1)
@@ -15,6 +15,13 @@ test "a diagram says which strand passes over which" {
   expect crossings.size == 2
   expect crossings.has(Crossing { over: edge(1, 1), under: edge(0, 1), sign: 1 })
   expect crossings.has(Crossing { over: edge(0, 1), under: edge(1, 2), sign: 1 })
+}
+
+test "a crossing's edges are numbered as the caller gave them, repeats included" {
+  crossings = Link([stuttered(square()), hook()]).diagram_from(above).crossings
+  expect crossings.size == 2
+  expect crossings.has(Crossing { over: edge(1, 1), under: edge(0, 3), sign: 1 })
+  expect crossings.has(Crossing { over: edge(0, 3), under: edge(1, 2), sign: 1 })
 }
 
 test "from behind, over and under change places but the signs stay" {
@@ -74,6 +81,10 @@ test "an ambiguity and a point are shown in words" {
   expect "{Ambiguity.triple_crossing(a, b, c)}"
     == "in this view, {a}, {b} and {c} cross at one point"
   expect "{Point(1, -2, 3)}" == "(1, -2, 3)"
+}
+
+test "the package's first view is chosen if it's clear" {
+  expect Link([stuttered(square()), hook()]).diagram().view == View(104_940, 245_614, 465_503)
 }
 
 test "the same loops get the same view, even if the first is ambiguous" {

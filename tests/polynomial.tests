@@ -3,9 +3,11 @@ import knots { Link, Point, Polynomial }
 import random
 import sim
 import tasks { StopReport }
-import ../bench/links { snarl, trefoils }
+import ../bench/links { hoop, snarl, trefoils }
 import ./braids { Braid, distorted, random_braid, random_knot, several_diagrams }
-import ./shapes { crowded_link, figure_eight, mirrored, ringed_figure_eight, trefoil }
+import ./shapes {
+  crowded_link, figure_eight, mirrored, path, ringed_figure_eight, stuttered, trefoil,
+}
 
 fn polynomial_of(loops: [List<Point>]) -> Polynomial { Link(loops).alexander_polynomial(0) }
 
@@ -45,6 +47,14 @@ test "a ring through a figure eight changes neither's polynomial" {
 test "the (3, 5) torus knot keeps the zeros inside its polynomial" {
   link = Link(Braid(3, List.filled_by(10, at => 1 + at % 2)).loops())
   expect_knot(link, 0, "1,-1,0,1,-1,1,0,-1,1", 1, none)
+}
+
+test "a hoop with repeats, listed after another loop, is the (41, 2) torus knot" {
+  triangle = path([(10_000_000, 0, 0), (10_000_005, 0, 0), (10_000_000, 5, 1)])
+  link = Link([triangle, stuttered(hoop(41, 2)[0])])
+  expect_knot(link, 1, "1" + ",-1,1".repeat(20), 41, none)
+  expect link.diagram().alexander_polynomial(1) == link.alexander_polynomial(1)
+  expect link.verdict(0) == :inconclusive
 }
 
 test "Conway's knot has the polynomial of a circle" {

@@ -1,7 +1,7 @@
 import knots { EdgeId, Link, Point, Refusal }
 import random
 import ./model { sides_of }
-import ./shapes { crowded_link, path, square }
+import ./shapes { crowded_link, path, square, stuttered }
 
 fn refusal(loops: [List<Point>]) -> Text? {
   _ = Link(loops) catch e { return "{e}" }
@@ -29,6 +29,11 @@ test "a vertex on another loop's edge is refused, and the edges are named" {
   )
 }
 
+test "a loop with too few vertices is named, even if earlier loops touch" {
+  (spike, short) = (path([(4, 2, 0), (9, 2, 1), (9, 2, -1)]), path([(20, 0, 0), (21, 0, 0)]))
+  expect refusal([square(), spike, short]) == "loop 2 has fewer than three different vertices"
+}
+
 test "edges that cross between grid points are refused" {
   bow_tie = path([(0, 0, 0), (1, 1, 1), (1, 0, 0), (0, 1, 1)])
   expect refusal([bow_tie]) == "edge 0 of loop 0 touches edge 2 of loop 0"
@@ -48,7 +53,7 @@ test "a loop that runs back along itself is refused" {
 }
 
 test "a repeated vertex isn't a touch, and keeps its place in the numbering" {
-  stuttering = square().flat_map(point => [point, point]) + [Point(0, 0, 0)]
+  stuttering = stuttered(square())
   expect refusal([stuttering]) is none
 
   crossing = path([(2, 4, -1), (2, 4, 1), (2, 9, 0)])

@@ -26,6 +26,18 @@ pub fn ringed_figure_eight() -> Link {
   Link([figure_eight(), path([(7, 9, 4), (1, 9, 3), (1, 2, 8)])])
 }
 
+// Gives each vertex twice, and then the first once more.
+pub fn stuttered(points: [Point]) -> List<Point> {
+  points.flat_map(point => [point, point]) + [points[0]]
+}
+
+// A triangle is threaded on a flat zigzag of 40 vertices, with linking number 1.
+pub fn ringed_zigzag() -> Link {
+  out = List.filled_by(20, x => Point(4 * x, 4 * (x % 2), 0))
+  back = out.reversed().map(p => Point(p.x, p.y + 4, 0))
+  Link([out + back, path([(44, 5, -1), (44, 5, 1), (44, -9, 0)])])
+}
+
 pub fn mirrored(link: Link) -> Link {
   Link(link.loops.map(points => points.map(p => Point(p.x, p.y, -p.z))))
 }

@@ -3,7 +3,7 @@ import random
 import ./braids { distorted, random_braid, several_diagrams }
 import ./hulls { cross, minus }
 import ./model { is_blocked, sides_of }
-import ./shapes { crowded_link, path, square }
+import ./shapes { crowded_link, path, ringed_zigzag, square }
 
 test "a loop with nothing in its way becomes a triangle" {
   corners = [(0, 0, 0), (1, 0, 0), (1, 0, 0), (2, 0, 0), (4, 0, 0), (4, 4, 3), (0, 4, 0), (0, 0, 0)]
@@ -27,6 +27,13 @@ test "a loop isn't flattened onto its own fourth vertex" {
   start = each(0..4)
   kept = Link([points[start..] + points[..start]]).simplified().loops[0]
   expect kept.size == 3 and kept.has(Point(2, 5, 0))
+}
+
+test "a zigzag comes down to a triangle that still holds its ring" {
+  link = ringed_zigzag()
+  simpler = link.simplified()
+  expect simpler.loops == [link.loops[0][27..30], link.loops[1]]
+  expect simpler.diagram().linking_number(0, 1) == 1
 }
 
 fn is_subsequence(kept: [Point], all: [Point]) -> Bool {

@@ -6,7 +6,7 @@ import ../bench/links { lattice_pair, zigzag }
 import ./braids { distorted, random_braid }
 import ./hulls { times }
 import ./model { slowly_simplified_to }
-import ./shapes { crowded_link, hook, path, square, trefoil }
+import ./shapes { crowded_link, hook, path, ringed_zigzag, square, trefoil }
 
 fn cut_down(points: List<Point>, target: Int) -> List<Point> {
   Link([points]).simplified_to(target).loops[0]
@@ -67,6 +67,13 @@ test "a zigzag is straightened from its start" {
   expect cut_down(points, 10) == [16, 24, 31].map(at => points[at]) + points[33..]
 }
 
+test "a zigzag reaches its target without losing the ring that's threaded on it" {
+  link = ringed_zigzag()
+  (points, coarse) = (link.loops[0], link.simplified_to(10))
+  expect coarse.loops == [[16, 24, 27, 30, 33].map(at => points[at]) + points[35..], link.loops[1]]
+  expect each(link, coarse).diagram().linking_number(0, 1) == 1
+}
+
 test "a target below 3 panics, for any link" {
   link = if each(true, false) { Link([square(), hook()]) } else { Link([]) }
   target = each(2, 0, -1, Int.min_value())
@@ -97,7 +104,7 @@ test "a corner that had to wait goes once its way is clear" {
 }
 
 // Repeats some vertices, and closes some loops with their first vertex again.
-fn stuttered(link: Link, edit rng: random.Rng) -> Link {
+fn with_random_repeats(link: Link, edit rng: random.Rng) -> Link {
   Link(link.loops.map(points => {
     points.flat_map(point => List.filled(1 + rng.below(4) / 3, point))
       + List.filled(rng.below(3), points[0])
@@ -106,7 +113,7 @@ fn stuttered(link: Link, edit rng: random.Rng) -> Link {
 
 test "a crowded tangle loses the same vertices as in the model" {
   var rng = random.new(each(0..500))
-  link = stuttered(crowded_link(edit rng), edit rng)
+  link = with_random_repeats(crowded_link(edit rng), edit rng)
   target = 3 + rng.below(8)
   expect link.simplified_to(target).loops == slowly_simplified_to(link.loops, target)
 }
