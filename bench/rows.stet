@@ -27,7 +27,7 @@ fn measure_trefoils(points: List<Point>) {
   measure_both_polynomials(Link([points]), product(List.filled(count, one_trefoil)))
 }
 
-fn random_knot(edit rng: random.Rng) -> List<Point> {
+fn random_knotted_path(edit rng: random.Rng) -> List<Point> {
   loop {
     knot = random_path(16, width, edit rng)
     if coefficients_of(knot).size > 1 { return knot }
@@ -45,7 +45,7 @@ fn measure_drawn() {
     return measure_trefoils(reoriented(trefoils(count)[0], edit rng))
   }
 
-  kinds = List.filled_by(1 + rng.below(3), _ => random_knot(edit rng))
+  kinds = List.filled_by(1 + rng.below(3), _ => random_knotted_path(edit rng))
   knots = List.filled_by(count, at => kinds[at % kinds.size])
   link = Link([reoriented(row(knots, width)[0], edit rng)])
   measure_both_polynomials(link, product(knots.map(knot => coefficients_of(knot))))

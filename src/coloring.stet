@@ -4,7 +4,8 @@
 // three colors, so that the three arcs at a crossing are all alike or all different. With the
 // colors 0, 1 and 2, that's the same as adding up to a multiple of 3.
 import big { Integer }
-import ./mod3 { are_below, free_unknowns }
+import ./indexes { are_below }
+import ./mod3 { free_unknowns }
 import ./passes { are_well_formed }
 import ./projection { Pass }
 

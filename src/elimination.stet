@@ -3,8 +3,8 @@
 // A pivot that's a unit clears its column as in Gaussian elimination. Any other does so by
 // Bareiss's method, in which every entry is a minor of the matrix, so that each division is exact
 // and entries grow no more than they must.
+import ./indexes { are_below }
 import ./minors { Minors }
-import ./mod3 { are_below }
 
 // What a matrix can hold. Multiplication commutes, and a product is only 0 if a factor is.
 pub trait Ring: Owned + Copy + Equal {

@@ -9,7 +9,7 @@ import ./bounds { Bounds }
 import ./bounds_tree { BoundsTree, overlaps }
 import ./contact { Triangle, Weights, segments_touch, share_point }
 import ./edges { Edge }
-import ./mod3 { are_below }
+import ./indexes { are_below }
 import ./piercing { pierces, pierces_at, piercing_meets }
 import ./space { Point, Segment, offset }
 import ./touching { Joints, Places, meet_at, segments_touch_is_exact, touch, touch_at }

@@ -1,12 +1,14 @@
 // Sparse Gaussian elimination, modulo 3.
 part mod3_proofs
 
+import ./indexes { are_below }
+
 // No unknown can cost this much to eliminate, since a list has at most 2^48 items.
 const ample_budget = i128(1) << 100
 
-type Residue = Int where 0 <= it <= 2
+type Mod3 = Int where 0 <= it <= 2
 
-type Term { unknown: Int, coefficient: Residue } where coefficient != 0
+type Term { unknown: Int, coefficient: Mod3 } where coefficient != 0
 
 type System {
   // Each row's terms add up to 0, and are in the order of their unknowns.
@@ -21,10 +23,6 @@ type System {
 
 spec fn are_known(terms: [Term], unknown_count: Int) -> Bool {
   every term in terms { 0 <= term.unknown < unknown_count }
-}
-
-pub spec fn are_below(numbers: [Int], limit: Int) -> Bool {
-  every n in numbers { 0 <= n < limit }
 }
 
 // A value for each unknown.
@@ -204,7 +202,7 @@ fn System.eliminate(edit self, unknown: Int, pivot: Int) {
   }
 }
 
-fn coefficient_of(terms: [Term], unknown: Int) -> Residue {
+fn coefficient_of(terms: [Term], unknown: Int) -> Mod3 {
   claim if are_in_order(terms) { result == weight_of(terms, unknown) }
 
   at = terms.partition_point(term => term.unknown < unknown)
@@ -212,7 +210,7 @@ fn coefficient_of(terms: [Term], unknown: Int) -> Residue {
 }
 
 // Adds a multiple of some terms to a row.
-fn System.add_to(edit self, row: Int, factor: Residue, added: [Term]) {
+fn System.add_to(edit self, row: Int, factor: Mod3, added: [Term]) {
   require 0 <= row < @rows.size
   proved require are_known(added, @rows_with.size) and are_in_order(added)
 

@@ -9,6 +9,7 @@ import ./cutting {
 }
 import ./edges { Edge, edges_of, tree_of }
 import ./fan { Fan, piercing_meets_region }
+import ./indexes { are_below }
 import ./loops { is_link, respects_target }
 import ./piercing { piercing_is_found, piercing_is_near }
 import ./ranking { Ranking }
@@ -34,10 +35,6 @@ spec fn Strands.tangle(self) -> Tangle {
 }
 
 spec fn Strands.cut_count(self) -> Int { @is_removed.count_of(true) }
-
-spec fn are_below(positions: [Int], size: Int) -> Bool {
-  every at in positions { 0 <= at < size }
-}
 
 // When it returns, every loop is a triangle or has only blocked corners.
 pub fn simplified(loops: [List<Point>]) -> List<List<Point>> {

@@ -22,8 +22,8 @@ pub fn random_braid(edit rng: random.Rng) -> Braid {
   )
 }
 
-// It closes into one loop, and has about `length` swaps.
-pub fn random_knot(edit rng: random.Rng, lanes: Int, length: Int) -> Braid {
+// It has about `length` swaps. Its loop may not be knotted.
+pub fn random_one_loop_braid(edit rng: random.Rng, lanes: Int, length: Int) -> Braid {
   loop {
     size = length + rng.below(lanes)
     braid =

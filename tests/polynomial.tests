@@ -4,7 +4,7 @@ import random
 import sim
 import tasks { StopReport }
 import ../bench/links { hoop, snarl, trefoils }
-import ./braids { Braid, distorted, random_braid, random_knot, several_diagrams }
+import ./braids { Braid, distorted, random_braid, random_one_loop_braid, several_diagrams }
 import ./shapes {
   crowded_link, figure_eight, mirrored, path, ringed_figure_eight, stuttered, trefoil,
 }
@@ -115,7 +115,7 @@ test "each knot of three to seven crossings is matched, from its published braid
 
 test "a closed braid has the polynomial of its word, from every view" {
   var rng = random.new(each(0..120))
-  braid = random_knot(edit rng, 2 + rng.below(5), [4, 12, 12, 60][rng.below(4)])
+  braid = random_one_loop_braid(edit rng, 2 + rng.below(5), [4, 12, 12, 60][rng.below(4)])
   link = Link(distorted(braid.loops(), edit rng))
   expected = braid.coefficients()
   expect link.alexander_polynomial(0).coefficients == expected
