@@ -126,13 +126,6 @@ pub proof fn edges_are_joined(edges: [Edge], loops: [List<Point>]) {
   }
 }
 
-pub proof fn next_is_led_to(edges: [Edge], loops: [List<Point>], i: Int, j: Int) {
-  require are_edges_of(edges, loops), 0 <= i < edges.size, 0 <= j < edges.size
-
-  claim (edges[i].next == j) == leads_to(loops, edges[i].id, edges[j].id)
-  claim (i == j) == (edges[i].id == edges[j].id)
-}
-
 pub proof fn touches_match(edges: [Edge], loops: [List<Point>], i: Int, j: Int) {
   require are_edges_of(edges, loops), 0 <= i < edges.size, 0 <= j < edges.size
 

@@ -1,53 +1,6 @@
 // Proofs that the tests of a view decide just what they're meant to.
 part of view
 
-// A crossing's sign is the same whichever edge is named first, and flips if one is reversed.
-pub proof fn reversing_flips_twist(first: Segment, second: Segment) {
-  claim twist(first, second) == twist(second, first)
-  claim twist(Segment { from: first.to, to: first.from }, second) == -twist(first, second)
-
-  original = volume(first.from, first.to, second.from, second.to)
-  prove volume(second.from, second.to, first.from, first.to) == original
-  prove volume(first.to, first.from, second.from, second.to) == -original
-}
-
-// Says what "over" means. Take the points that are s / whole along the first segment and t / whole
-// along the second. If the way from the second point to the first is a multiple of the view, the
-// first segment is over exactly when that multiple is positive.
-pub proof fn nearer_is_over(
-  view: View,
-  first: Segment,
-  second: Segment,
-  s: Int,
-  t: Int,
-  whole: Int,
-  multiple: Int,
-) {
-  gap = arrow(second.from, first.from)
-  u = arrow(first.from, first.to)
-  w = arrow(second.from, second.to)
-
-  require whole > 0, twist(first, second) != 0
-  require whole * gap.x + s * u.x - t * w.x == multiple * view.x
-  require whole * gap.y + s * u.y - t * w.y == multiple * view.y
-  require whole * gap.z + s * u.z - t * w.z == multiple * view.z
-
-  claim view.is_over(first, second) == (multiple > 0)
-
-  spanned = volume(first.from, first.to, second.from, second.to)
-  facing = u.cross(w).dot(view.vector().ideal())
-
-  // Measured square to both segments, the gap is the same wherever along them the points are.
-  prove whole * u.cross(w).dot(gap) == multiple * facing
-  signs_match(whole, spanned, multiple, facing)
-}
-
-proof fn signs_match(positive: Int, a: Int, factor: Int, b: Int) {
-  require positive > 0, a != 0, positive * a == factor * b
-
-  claim (sign_of(a) == sign_of(b)) == (factor > 0)
-}
-
 proof fn when_point_is_hidden(view: View, segment: Segment, point: Point) {
   (p, a, b) = (view.image(point), view.image(segment.from), view.image(segment.to))
   is_hidden = area(segment.from, segment.to, point, view.ideal()) == 0 and is_in_box(p, a, b)
