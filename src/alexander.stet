@@ -3,12 +3,13 @@
 // The loop is cut into arcs wherever it goes under itself. Its matrix has a row for each of those
 // crossings, and a column for each arc. Without any one row and column, the matrix's determinant
 // is the polynomial, times a power of t and perhaps -1.
-import ./elimination { Cell, Factors, Ring, determinant }
+import ./elimination { Cell, Factors, determinant }
 import ./laurent { Laurent }
 import ./passes { are_among }
 import ./polynomial { Polynomial, is_one, with_positive_sum }
 import ./projection { Crossing, Pass }
 import ./residue { Residue }
+import ./ring { Ring }
 
 // Its powers run through every residue but 0, so few knots look like a circle there.
 const usual_sample = 37

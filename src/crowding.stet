@@ -9,15 +9,22 @@ import ./space { Point }
 // One edge in this many has its crossings counted.
 const stride = 17
 
+// About how much work it is to look at one vertex of the given loop.
+const work_per_given_vertex = 8.0
+
+// A smooth loop's crossings are in better order, so the given loop is less work until it has this
+// many times the crossings of the simplified one.
+const break_even_ratio = 1.5
+
 pub fn simplifying_helped(given: List<Point>, simpler: List<Point>) -> Bool {
   crossings = estimated_crossings(simpler, F64.infinity())
 
   // The work on each crossing grows with how many there are to an edge. If that comes to little,
   // it would take longer just to look at the given loop.
-  if crossings * crossings / F64(simpler.size) < 8.0 * F64(given.size) { return true }
+  work = crossings * crossings / F64(simpler.size)
+  if work < work_per_given_vertex * F64(given.size) { return true }
 
-  // A smooth loop's crossings are in better order, so even somewhat more of them are less work.
-  enough = 1.5 * crossings
+  enough = break_even_ratio * crossings
   estimated_crossings(given, enough) >= enough
 }
 

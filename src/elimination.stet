@@ -5,23 +5,12 @@
 // and entries grow no more than they must.
 import ./indexes { are_below }
 import ./minors { Minors }
+import ./ring { Ring }
 
-// What a matrix can hold. Multiplication commutes, and a product is only 0 if a factor is.
-pub trait Ring: Owned + Copy + Equal {
-  from_int(n: Int) -> Self uses nothing
-  is_zero(self) -> Bool uses nothing
-
-  // Whether it divides 1.
-  is_unit(self) -> Bool uses nothing
-
-  // How many terms it has. This only affects the order of the pivots.
-  length(self) -> Size uses nothing
-  minus(take self, other: Self) -> Self uses nothing
-  times(self, other: Self) -> Self uses nothing
-
-  // If it isn't a multiple of the divisor, the result could be anything.
-  divided_by(take self, divisor: Self) -> Self uses nothing
-}
+// These three were tuned on the benchmarks, and only affect the order of the pivots.
+const first_budget = 4.0   // The most that a pivot may cost in the first sweep.
+const budget_growth = 1.5  // Each sweep's budget is at least this many times the one before.
+const moving_cost = 0.03   // The cost of moving a term, where multiplying two costs 1.
 
 pub data Cell<R: Ring> { row: Int, column: Int, value: R }
 
@@ -82,7 +71,7 @@ pub fn determinant<R: Ring>(size: Size, cells: [Cell<R>]) -> Factors<R> {
   }
 
   // Rows stay short if the cheapest columns go first, so each sweep has a larger budget.
-  var waiting = List.filled_by(size, column => column), budget = 4.0
+  var waiting = List.filled_by(size, column => column), budget = first_budget
   while not waiting.is_empty() {
     invariant matrix.rows.size == size and are_below(waiting, size)
     decreases waiting.size
@@ -106,7 +95,7 @@ pub fn determinant<R: Ring>(size: Size, cells: [Cell<R>]) -> Factors<R> {
     }
 
     best = pivots.find_min_by(pivot => pivot.cost) else break
-    budget = 1.5 * max(budget, pivots[best].cost)
+    budget = budget_growth * max(budget, pivots[best].cost)
     matrix.eliminate(pivots.remove(best))
     waiting = pivots.map(pivot => pivot.column)
   }
@@ -153,7 +142,7 @@ fn Matrix.best_pivot(edit self, column: Int) -> Pivot? {
     // A unit only moves the entries of the rows that it updates, and doesn't scale them. It gets no
     // other preference, since a long chain of units can fill the matrix with long entries.
     subtracting = (terms - length) * (in_column - length)
-    rewriting = (if is_unit { 0.03 } else { length }) * (in_rows - terms + 1.0)
+    rewriting = (if is_unit { moving_cost } else { length }) * (in_rows - terms + 1.0)
     Pivot { row, column, is_unit, cost: subtracting + rewriting }
   })
 

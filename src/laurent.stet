@@ -1,7 +1,7 @@
 // Polynomials in t and 1/t, with integer coefficients of any size.
 import big { Integer }
-import ./elimination { Ring }
 import ./polynomial { has_no_zero_end }
+import ./ring { Ring }
 import ./whole { Whole }
 
 // The coefficients start with that of the lowest power, which is 0 if there are none. Each twist of

@@ -1,7 +1,7 @@
 // The pivots that Bareiss's method has used, in groups that haven't affected each other's rows. A
 // group's minor is the determinant of its rows and columns.
-import ./elimination { Ring }
 import ./indexes { are_below }
+import ./ring { Ring }
 
 // Once it's part of a later group, its minor is 1, since that group's minor includes it.
 type Group<R: Ring> { minor: R, part_of: Int? }

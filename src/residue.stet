@@ -1,5 +1,5 @@
 // Arithmetic modulo a large prime.
-import ./elimination { Ring }
+import ./ring { Ring }
 
 const radix = 1 << 61
 const prime = radix - 1
