@@ -1,5 +1,6 @@
 // The pivots that Bareiss's method has used, in groups that haven't affected each other's rows. A
-// group's minor is the determinant of its rows and columns.
+// group's minor is the determinant of its pivots' rows and columns. Each new pivot makes a group,
+// which takes in those that had updated its row. row.stet says how a row uses their minors.
 import ./indexes { are_below }
 import ./ring { Ring }
 

@@ -16,3 +16,5 @@ pub trait Ring: Owned + Copy + Equal {
   // If it isn't a multiple of the divisor, the result could be anything.
   divided_by(take self, divisor: Self) -> Self uses nothing
 }
+
+pub fn sum_of<R: Ring>(take first: R, second: R) -> R { first.minus(R.from_int(0).minus(second)) }
