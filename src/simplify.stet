@@ -11,6 +11,7 @@ import ./loops { is_link, respects_target }
 import ./ranking { Ranking }
 import ./space { Point }
 import ./strands { Strands }
+import ./waitlist { Waitlist }
 
 // When it returns, every loop is a triangle or has only blocked corners.
 pub fn simplified(loops: [List<Point>]) -> List<List<Point>> {
@@ -30,11 +31,10 @@ pub fn simplified(loops: [List<Point>]) -> List<List<Point>> {
   var agenda = Agenda(count)
   schedule(edit agenda, strands, List.filled_by(count, corner => corner))
 
-  // A blocked corner isn't tried again until it changes, or the edge that's in its way does.
-  var blocked_by = List.filled(count, List<Int>())
+  var waitlist = Waitlist(count)
   for rounds_done in 0..scale_count * (count + 1) {
     invariant strands.edges.size == count and agenda.corner_count == count
-    invariant blocked_by.size == count and every corners in blocked_by { are_below(corners, count) }
+    invariant waitlist.corner_count == count
     invariant strands.tangle().is_sound() and start.after(cuts) == strands.tangle()
     invariant agenda.is_done() or rounds_done <= scale_count * strands.cut_count() + agenda.scale
 
@@ -42,19 +42,18 @@ pub fn simplified(loops: [List<Point>]) -> List<List<Point>> {
     scale = agenda.scale
     for corner in agenda.take_round() {
       invariant strands.edges.size == count and agenda.corner_count == count
-      invariant blocked_by.size == count
-        and every corners in blocked_by { are_below(corners, count) }
+      invariant waitlist.corner_count == count
       invariant strands.tangle().is_sound() and start.after(cuts) == strands.tangle()
       invariant rounds_done < scale_count * strands.cut_count() + agenda.scale
 
       // A corner that has grown was added again, at its new scale.
       if not strands.can_spare(corner) or scale_of(strands.triangle(corner)) > scale { continue }
       if strands.obstacle_in_tree(corner) is some(edge) {
-        blocked_by[edge].push(corner)
+        waitlist.add(corner, edge)
         continue
       }
 
-      affected = take_affected(edit blocked_by, strands, corner)
+      affected = waitlist.take_affected(strands, corner)
       proof cut_stays_sound(strands.tangle(), corner)
       strands.cut(corner)
       spec cuts = cuts + [corner]
@@ -90,7 +89,7 @@ pub fn simplified_to(loops: [List<Point>], target: Int) -> List<List<Point>> {
   var ranking = Ranking(count)
   rank(edit ranking, strands, List.filled_by(count, corner => corner))
 
-  var blocked_by = List.filled(count, List<Int>()), fan = Fan(count)
+  var waitlist = Waitlist(count), fan = Fan(count)
 
   // Each pass removes an edge, so the corners run out before the passes do.
   for _ in 0..count {
@@ -103,8 +102,8 @@ pub fn simplified_to(loops: [List<Point>], target: Int) -> List<List<Point>> {
     // No cut makes the fan lose track of an edge.
     invariant fan.accounts_for_all(strands.edges, strands.is_removed)
 
-    corner = next_to_cut(strands, edit ranking, edit blocked_by, edit fan, sizes, target) else break
-    affected = take_affected(edit blocked_by, strands, corner)
+    corner = next_to_cut(strands, edit ranking, edit waitlist, edit fan, sizes, target) else break
+    affected = waitlist.take_affected(strands, corner)
     fan.follow_cut(corner, strands.triangle(corner))
     proof cut_stays_sound(strands.tangle(), corner)
     proof cut_takes_one_vertex(strands.tangle(), corner)
@@ -135,20 +134,19 @@ pub fn simplified_to(loops: [List<Point>], target: Int) -> List<List<Point>> {
 fn next_to_cut(
   strands: Strands,
   edit ranking: Ranking,
-  edit blocked_by: [List<Int>],
+  edit waitlist: Waitlist,
   edit fan: Fan,
   sizes: [Int],
   target: Int,
 ) -> Int? {
   spec count = strands.edges.size
 
-  proved require ranking.corner_count == count and blocked_by.size == count
-  proved require every corners in blocked_by { are_below(corners, count) }
+  proved require ranking.corner_count == count and waitlist.corner_count == count
   proved require sizes.size == strands.loop_count and strands.tangle().is_sound()
   proved require fan.accounts_for_all(strands.edges, strands.is_removed)
 
   claim fan.accounts_for_all(strands.edges, strands.is_removed)
-  claim ranking.corner_count == count and every corners in blocked_by { are_below(corners, count) }
+  claim ranking.corner_count == count and waitlist.corner_count == count
   claim if result is some(corner) {
     strands.tangle().is_clear(corner) and sizes[strands.edges[corner].id.loop_index] > target
   }
@@ -167,25 +165,10 @@ fn next_to_cut(
     }
 
     edge = obstacle else return corner
-    blocked_by[edge].push(corner)
+    waitlist.add(corner, edge)
   }
 
   none
-}
-
-// Lists the corners that a cut will change or may unblock, and forgets what blocked the latter.
-fn take_affected(edit blocked_by: [List<Int>], strands: Strands, corner: Int) -> List<Int> {
-  spec count = strands.edges.size
-
-  proved require blocked_by.size == count and 0 <= corner < count
-  proved require every corners in blocked_by { are_below(corners, count) }
-
-  claim are_below(result, count) and every corners in blocked_by { are_below(corners, count) }
-
-  var affected: List<Int> = [strands.previous[corner], corner]
-  affected.append(replace(edit blocked_by[corner], []))
-  affected.append(replace(edit blocked_by[strands.edges[corner].next], []))
-  affected
 }
 
 fn schedule(edit agenda: Agenda, strands: Strands, corners: [Int]) {
