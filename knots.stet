@@ -16,6 +16,7 @@ import ./src/polynomial
 import ./src/projection
 import ./src/simplify
 import ./src/space
+import ./src/target { simplified_to }
 import ./src/view
 
 pub type Point = space.Point
@@ -91,7 +92,7 @@ pub fn Link.simplified_to(self, target: Int) -> Link {
     respects_target(@loops[index], result.loops[index], target)
   }
 
-  Link { loops: simplify.simplified_to(@loops, target) }
+  Link { loops: simplified_to(@loops, target) }
 }
 
 // Finds a view with no ambiguous crossings, and returns its diagram. The same loops always get the
