@@ -16,14 +16,14 @@ fn measure_band(points: List<Point>) {
 fn drawn_band() -> List<Point> {
   var rng = job_rng()
   (sides, rise) = (rng.between(3, 6), rng.between(5_000, 20_000))
-  loops = if rng.chance(0.25) { noose(8 * twists) } else { band(twists, sides, rise) }
-  reoriented(loops[0], edit rng)
+  points = if rng.chance(0.25) { noose(8 * twists) } else { band(twists, sides, rise) }
+  reoriented(points, edit rng)
 }
 
 fn main() {
   match job_name() {
-    "band" => measure_band(band(twists)[0])
-    "long" => measure_band(band(3 * twists, 3, 20_000)[0])
+    "band" => measure_band(band(twists))
+    "long" => measure_band(band(3 * twists, 3, 20_000))
     else => measure_band(drawn_band())
   }
 }

@@ -19,7 +19,7 @@ fn torus_coefficients(turns: Int, twists: Int) -> List<Integer> {
 
 // With an even number of twists, the determinant is the number of turns.
 fn measure_hoop(turns: Size, twists: Int) {
-  link = Link(hoop(turns, twists))
+  link = Link([hoop(turns, twists)])
   measure_both_polynomials(link, torus_coefficients(turns, twists))
   if link.alexander_polynomial(0).determinant().to_int() != turns {
     panic("the determinant is wrong")
@@ -29,7 +29,7 @@ fn measure_hoop(turns: Size, twists: Int) {
 }
 
 fn measure_verdict(turns: Size) {
-  link = Link(hoop(turns, 2))
+  link = Link([hoop(turns, 2)])
   Console.print("{job_name()}: {link.loops[0].size} vertices")
   if timed("verdict", () => link.verdict(0)) != :knotted { panic("the verdict is wrong") }
 }
@@ -39,7 +39,7 @@ fn measure_drawn() {
   var rng = job_rng()
   twists = rng.between(2, 6)
   turns = rng.between(300, 400) / twists * twists + 1
-  points = hoop(turns, twists, [12, 30, 60, 200][rng.below(4)])[0]
+  points = hoop(turns, twists, [12, 30, 60, 200][rng.below(4)])
   measure_both_polynomials(Link([reoriented(points, edit rng)]), torus_coefficients(turns, twists))
 }
 

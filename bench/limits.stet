@@ -36,17 +36,17 @@ fn measure_wound_pair() {
 fn row_of_large_knots() -> Link {
   var rng = random.new(4)
   knots = List.filled(130, random_path(30, 1_000_000, edit rng))
-  Link([reoriented(row(knots, 1_000_000)[0], edit rng)])
+  Link([reoriented(row(knots, 1_000_000), edit rng)])
 }
 
 fn main() {
   match job_name() {
-    "ring" => measure_link(Link(confined_ring(3_000, 6.0)))
+    "ring" => measure_link(Link([confined_ring(3_000, 6.0)]))
     "melt" => measure_colorings(Link(melt(1_000, 100)))
     "row" => measure_link(row_of_large_knots())
-    "hoop" => measure_link(Link(hoop(401, 2)).simplified())
-    "upright" => measure_link(Link([hoop(1_001, 2)[0].map(p => Point(p.x, p.z, p.y))]))
-    "band" => measure_diagram(Link(band(40_000, 6, 1_500)))
+    "hoop" => measure_link(Link([hoop(401, 2)]).simplified())
+    "upright" => measure_link(Link([hoop(1_001, 2).map(p => Point(p.x, p.z, p.y))]))
+    "band" => measure_diagram(Link([band(40_000, 6, 1_500)]))
     "wound" => measure_wound_pair()
     else => panic("there's no such job")
   }

@@ -19,13 +19,13 @@ fn measure(name: Str, loops: [List<Point>]) {
 }
 
 fn main() {
-  measure("rope", rope(1_000_000))
-  measure("noose", noose(1_000_000))
+  measure("rope", [rope(1_000_000)])
+  measure("noose", [noose(1_000_000)])
   measure("chain", chain(100_000))
   measure("curtain", curtain(100_000))
-  measure("polymer", polymer(1_000_000, 1_000_000))
-  measure("polymer with huge steps", polymer(100_000, 1 << 50))
-  measure("snarl", snarl(1_000, 1_000_000))
-  measure("hank", hank(10_000, 0))
-  measure("slanted hank", hank(10_000, 1))
+  measure("polymer", [polymer(1_000_000, 1_000_000)])
+  measure("polymer with huge steps", [polymer(100_000, 1 << 50)])
+  measure("snarl", [snarl(1_000, 1_000_000)])
+  measure("hank", [hank(10_000, 0)])
+  measure("slanted hank", [hank(10_000, 1)])
 }

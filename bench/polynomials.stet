@@ -3,7 +3,7 @@ import knots { Link }
 import ./links { polymer, rope, snarl }
 import ./timing { timed }
 
-fn walk(size: Size, seed: Int = 1) -> Link { Link(polymer(size, 1_000_000, seed)) }
+fn walk(size: Size, seed: Int = 1) -> Link { Link([polymer(size, 1_000_000, seed)]) }
 
 fn measure_polynomial(name: Str, link: Link) {
   Console.print("{name}, {link.loops[0].size} vertices")
@@ -18,11 +18,11 @@ fn measure_verdicts(name: Str, links: [Link]) {
 }
 
 fn main() {
-  measure_polynomial("rope", Link(rope(1_000_000)))
+  measure_polynomial("rope", Link([rope(1_000_000)]))
   measure_polynomial("walk", walk(3_000))
   measure_verdicts("walk", [walk(100_000)])
   measure_verdicts("rings", List.filled_by(1_000, seed => walk(300, seed)))
-  measure_verdicts("snarl", [Link(snarl(1_000, 1_000_000))])
+  measure_verdicts("snarl", [Link([snarl(1_000, 1_000_000)])])
   measure_polynomial("walk", walk(10_000))
   if Env.args().any(arg => arg == "all") { measure_polynomial("walk", walk(30_000)) }
 }

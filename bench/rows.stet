@@ -35,24 +35,24 @@ fn random_knotted_path(edit rng: random.Rng) -> List<Point> {
 }
 
 fn coefficients_of(knot: List<Point>) -> List<Integer> {
-  Link(row([knot], width)).alexander_polynomial(0).coefficients
+  Link([row([knot], width)]).alexander_polynomial(0).coefficients
 }
 
 // Either the trefoils or a few random knots in turn, any way round.
 fn measure_drawn() {
   var rng = job_rng()
   if rng.chance(0.5) {
-    return measure_trefoils(reoriented(trefoils(count)[0], edit rng))
+    return measure_trefoils(reoriented(trefoils(count), edit rng))
   }
 
   kinds = List.filled_by(1 + rng.below(3), _ => random_knotted_path(edit rng))
   knots = List.filled_by(count, at => kinds[at % kinds.size])
-  link = Link([reoriented(row(knots, width)[0], edit rng)])
+  link = Link([reoriented(row(knots, width), edit rng)])
   measure_both_polynomials(link, product(knots.map(knot => coefficients_of(knot))))
 }
 
 fn main() {
-  points = trefoils(count)[0]
+  points = trefoils(count)
   match job_name() {
     "trefoils" => measure_trefoils(points)
     "reversed" => measure_trefoils(points.reversed())

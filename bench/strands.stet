@@ -14,21 +14,21 @@ fn measure_target(points: List<Point>) -> List<Point> {
 }
 
 fn measure_zigzag() {
-  points = zigzag(length)[0]
+  points = zigzag(length)
   expected = [24_996, 25_004, 49_801].map(at => points[at]) + points[49_803..]
   if measure_target(points) != expected { panic("the wrong vertices are left") }
 }
 
 // A zigzag that comes back by one long edge.
 fn measure_saw() {
-  points = zigzag(length)[0][length..] + [Point(length, 0, 0)]
+  points = zigzag(length)[length..] + [Point(length, 0, 0)]
   if measure_target(points.reversed()).size != target { panic("the target was missed") }
 }
 
 // Some of these are knotted all along, and so stay over the target.
 fn measure_drawn() {
   var rng = job_rng()
-  left = measure_target(lattice_pair(length, edit rng)[0])
+  left = measure_target(lattice_pair(length, edit rng))
   is_stuck = Link([left]).simplified().loops == [left]
   if left.size != target and not is_stuck { panic("the target was missed") }
 }

@@ -17,10 +17,10 @@ fn enlarged(points: [Point], factor: Int) -> List<Point> {
 }
 
 fn main() {
-  measure("rope", rope(1_000_000))
+  measure("rope", [rope(1_000_000)])
   if not Env.args().any(arg => arg == "all") { return }
-  measure("huge rope", [enlarged(rope(1_000_000)[0], 1_000_000_000)])
-  measure("noose", noose(1_000_000))
-  measure("walk", polymer(1_000_000, 1_000_000))
-  measure("coil", winding(100_000, 12))
+  measure("huge rope", [enlarged(rope(1_000_000), 1_000_000_000)])
+  measure("noose", [noose(1_000_000)])
+  measure("walk", [polymer(1_000_000, 1_000_000)])
+  measure("coil", [winding(100_000, 12)])
 }

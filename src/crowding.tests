@@ -1,8 +1,8 @@
 import knots { Link }
 import ../bench/links { hoop, noose, polymer, rope, snarl }
 
-fn helps(loops: [List<Point>]) -> Bool {
-  simplifying_helped(loops[0], Link(loops).simplified().loops[0])
+fn helps(points: List<Point>) -> Bool {
+  simplifying_helped(points, Link([points]).simplified().loops[0])
 }
 
 test "simplifying helps a slack rope, but not a hoop" {
@@ -11,8 +11,8 @@ test "simplifying helps a slack rope, but not a hoop" {
 }
 
 test "an estimate is near a crowded diagram's count, unless it has enough sooner" {
-  loops = if each(true, false) { hoop(61, 2, 12) } else { snarl(300, 1_000_000) }
-  count = F64(Link(loops).diagram().crossings.size)
-  expect 0.7 * count < estimated_crossings(loops[0], F64.infinity()) < 1.3 * count
-  expect 0.1 * count <= estimated_crossings(loops[0], 0.1 * count) < 0.5 * count
+  points = if each(true, false) { hoop(61, 2, 12) } else { snarl(300, 1_000_000) }
+  count = F64(Link([points]).diagram().crossings.size)
+  expect 0.7 * count < estimated_crossings(points, F64.infinity()) < 1.3 * count
+  expect 0.1 * count <= estimated_crossings(points, 0.1 * count) < 0.5 * count
 }

@@ -7,14 +7,14 @@ const shape_count = 23
 
 fn shape(number: Int, size: Size) -> List<List<Point>> {
   match number {
-    0 => rope(size)
+    0 => [rope(size)]
     1 => chain(size / 4)
     2 => curtain(size / 3)
-    3 => polymer(size, 1_000_000)
-    4 => noose(size)
+    3 => [polymer(size, 1_000_000)]
+    4 => [noose(size)]
     5 => shuffled(chain(size / 4))
-    6 => zigzag(size / 2)
-    else => winding(size, number - 2)
+    6 => [zigzag(size / 2)]
+    else => [winding(size, number - 2)]
   }
 }
 

@@ -4,14 +4,14 @@ import ../bench/links { chain, curtain, noose, polymer, rope, snarl }
 import ./shapes { mirrored, sliver }
 
 test "a long rope in a trefoil comes down to a few vertices, and is knotted" {
-  link = Link(rope(50_000))
+  link = Link([rope(50_000)])
   expect 6 <= link.simplified().loops[0].size <= 12
   expect link.verdict(0) == :knotted
   expect link.alexander_polynomial(0).matching_knot() == "3_1"
 }
 
 test "a long rope comes down to its target, or as near as it can, and is still a trefoil" {
-  link = Link(rope(10_000))
+  link = Link([rope(10_000)])
   (coarse, coarsest) = (link.simplified_to(200), link.simplified_to(3))
   expect coarse.loops[0].size == 200 and 6 <= coarsest.loops[0].size <= 12
   expect coarse.alexander_polynomial(0).matching_knot() == "3_1"
@@ -33,29 +33,29 @@ test "every ring of a curtain is linked to the rail alone" {
 }
 
 test "simplifying a large random knot keeps its colorings" {
-  link = Link(if each(true, false) { polymer(30_000, 1_000_000) } else { snarl(200, 1 << 61) })
+  link = Link([if each(true, false) { polymer(30_000, 1_000_000) } else { snarl(200, 1 << 61) }])
   expect link.simplified().diagram().coloring_count() == link.diagram().coloring_count()
 }
 
 test "a random walk has the same polynomial before it's simplified, and in a mirror" {
-  link = Link(polymer(3_000, 1_000_000, each(1..=3)))
+  link = Link([polymer(3_000, 1_000_000, each(1..=3))])
   polynomial = link.alexander_polynomial(0)
   expect polynomial.coefficients.size > 20 and link.verdict(0) == :knotted
   expect mirrored(link).diagram().alexander_polynomial(0) == polynomial
 }
 
 test "a verdict doesn't wait for a huge polynomial, even if colorings show nothing" {
-  link = Link(snarl(301, 1_000_000))
+  link = Link([snarl(301, 1_000_000)])
   expect link.diagram().coloring_count().to_int() == 3 and link.verdict(0) == :knotted
 }
 
 test "thousands of crossings that tie no knot leave the polynomial 1" {
-  diagram = Link(noose(10_000)).diagram()
+  diagram = Link([noose(10_000)]).diagram()
   expect diagram.crossings.size > 5_000 and "{diagram.alexander_polynomial(0)}" == "1"
 }
 
 test "a long noose unwinds within a test's time limit" {
-  expect Link(noose(40_000)).simplified().loops[0].size == 3
+  expect Link([noose(40_000)]).simplified().loops[0].size == 3
 }
 
 test "a link that's built to spoil a series of views is drawn within a test's time limit" {

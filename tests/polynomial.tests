@@ -51,7 +51,7 @@ test "the (3, 5) torus knot keeps the zeros inside its polynomial" {
 
 test "a hoop with repeats, listed after another loop, is the (41, 2) torus knot" {
   triangle = path([(10_000_000, 0, 0), (10_000_005, 0, 0), (10_000_000, 5, 1)])
-  link = Link([triangle, stuttered(hoop(41, 2)[0])])
+  link = Link([triangle, stuttered(hoop(41, 2))])
   expect_knot(link, 1, "1" + ",-1,1".repeat(20), 41, none)
   expect link.diagram().alexander_polynomial(1) == link.alexander_polynomial(1)
   expect link.verdict(0) == :inconclusive
@@ -70,7 +70,7 @@ test "two trefoils share their polynomial with a knot of eight crossings" {
 }
 
 test "a row of two trefoils has the square of one's polynomial" {
-  expect_knot(Link(trefoils(2)), 0, "1,-2,3,-2,1", 9, "3_1#3_1")
+  expect_knot(Link([trefoils(2)]), 0, "1,-2,3,-2,1", 9, "3_1#3_1")
 }
 
 test "thirty figure eights have coefficients beyond what an Int holds" {
@@ -160,7 +160,7 @@ test "a polynomial ignores the view, simplifying, reversing, mirroring and other
 test "so do those of two snarls that are tangled together" {
   var rng = random.new(0)
   size = each(10, 15, 20, 25, 30, 40)
-  points = snarl(2 * size, 1_000_000)[0]
+  points = snarl(2 * size, 1_000_000)
   expect_invariant(Link([points[..size], points[size..]]), edit rng)
 }
 

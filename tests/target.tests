@@ -63,7 +63,7 @@ test "a trefoil loses the vertices along its sides" {
 }
 
 test "a zigzag is straightened from its start" {
-  points = zigzag(20)[0]
+  points = zigzag(20)
   expect cut_down(points, 10) == [16, 24, 31].map(at => points[at]) + points[33..]
 }
 
@@ -120,7 +120,7 @@ test "a crowded tangle loses the same vertices as in the model" {
 
 // Their long edges move a step at a time, until they come to a dent or a small loop.
 fn dented_strands(edit rng: random.Rng) -> Link {
-  var link = Link(if rng.chance(0.3) { zigzag(40) } else { lattice_pair(40, edit rng) })
+  var link = Link([if rng.chance(0.3) { zigzag(40) } else { lattice_pair(40, edit rng) }])
   for _ in 0..rng.below(12) {
     var loops = link.loops
     at = rng.below(loops[0].size)
@@ -144,7 +144,7 @@ test "strands that repeat on a grid lose the same vertices as in the model" {
 }
 
 test "a zigzag that spans every Int loses the same vertices as a small one" {
-  points = zigzag(128)[0].map(p => Point(p.x - 64, p.y, 0))
+  points = zigzag(128).map(p => Point(p.x - 64, p.y, 0))
   link = Link([if each(true, false) { points } else { points.reversed() }])
   expect enlarged(link, 1 << 57).simplified_to(20).loops
     == enlarged(link.simplified_to(20), 1 << 57).loops
