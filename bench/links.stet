@@ -213,3 +213,7 @@ pub fn reoriented(points: [Point], edit rng: random.Rng) -> List<Point> {
   start = rng.below(moved.size)
   moved[start..] + moved[..start]
 }
+
+pub fn enlarged(link: Link, factor: Int) -> Link {
+  Link(link.loops.map(points => points.map(p => Point(p.x * factor, p.y * factor, p.z * factor))))
+}

@@ -1,6 +1,6 @@
 // Times simplifying to a target. With the argument `all`, it adds links other than the trefoil.
 import knots { Link, Point }
-import ./links { noose, polymer, rope, winding }
+import ./links { enlarged, noose, polymer, rope, winding }
 import ./timing { timed }
 
 const target = 1_000
@@ -12,14 +12,10 @@ fn measure(name: Str, loops: [List<Point>]) {
   Console.print("  {simpler.loops[0].size} vertices left")
 }
 
-fn enlarged(points: [Point], factor: Int) -> List<Point> {
-  points.map(p => Point(p.x * factor, p.y * factor, p.z * factor))
-}
-
 fn main() {
   measure("rope", [rope(1_000_000)])
   if not Env.args().any(arg => arg == "all") { return }
-  measure("huge rope", [enlarged(rope(1_000_000), 1_000_000_000)])
+  measure("huge rope", enlarged(Link([rope(1_000_000)]), 1_000_000_000).loops)
   measure("noose", [noose(1_000_000)])
   measure("walk", [polymer(1_000_000, 1_000_000)])
   measure("coil", [winding(100_000, 12)])

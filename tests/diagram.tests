@@ -1,7 +1,7 @@
 import knots { Ambiguity, Crossing, EdgeId, Link, Point, View }
 import random
+import ../bench/links { enlarged }
 import ../src/diagram { draw }
-import ./hulls { times }
 import ./model { sides_of }
 import ./shapes { crowded_link, hook, path, sliver, square, stuttered }
 
@@ -119,7 +119,7 @@ test "a crowded tangle has the model's Gauss code, or an ambiguity that the mode
 
   // Scaling changes nothing in the picture, but takes big integers and shrunken boxes.
   scale = [1, 1 << 58][rng.below(2)]
-  scaled = Link(link.loops.map(points => points.map(p => times(p, scale))))
+  scaled = enlarged(link, scale)
   diagram = scaled.diagram_from(View(view.x * scale, view.y * scale, view.z * scale)) catch e {
     expect ambiguities.has(e)
     return

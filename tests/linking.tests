@@ -2,6 +2,7 @@ import knots { Link, Linking, Point, View }
 import math { tau }
 import random
 import ./braids { Braid, distorted, random_braid, several_diagrams }
+import ./hulls { cross, dot, minus }
 import ./shapes { crowded_link, hook, path, square }
 
 test "a loop that rises through a counterclockwise one has linking number 1" {
@@ -71,14 +72,12 @@ fn gauss_integral(first: [Point], second: [Point]) -> F64 {
 
 // The formula is Van Oosterom and Strackee's.
 fn solid_angle(u: Point, v: Point, w: Point) -> F64 {
-  (p, q, r) = (dot(u, u).sqrt(), dot(v, v).sqrt(), dot(w, w).sqrt())
-  normal = Point(u.y * v.z - u.z * v.y, u.z * v.x - u.x * v.z, u.x * v.y - u.y * v.x)
-  2.0 * dot(normal, w).atan2(p * q * r + dot(u, v) * r + dot(v, w) * p + dot(w, u) * q)
+  (p, q, r) = (length(u), length(v), length(w))
+  denominator = p * q * r + F64(dot(u, v)) * r + F64(dot(v, w)) * p + F64(dot(w, u)) * q
+  2.0 * F64(dot(cross(u, v), w)).atan2(denominator)
 }
 
-fn minus(p: Point, q: Point) -> Point { Point(p.x - q.x, p.y - q.y, p.z - q.z) }
-
-fn dot(p: Point, q: Point) -> F64 { F64(p.x * q.x + p.y * q.y + p.z * q.z) }
+fn length(p: Point) -> F64 { F64(dot(p, p)).sqrt() }
 
 test "a crowded tangle's linking numbers equal Gauss's integral, from every view" {
   var rng = random.new(each(0..500))

@@ -3,7 +3,7 @@ import knots { Link, Point, Polynomial }
 import random
 import sim
 import tasks { StopReport }
-import ../bench/links { hoop, snarl, trefoils }
+import ../bench/links { enlarged, hoop, snarl, trefoils }
 import ./braids { Braid, distorted, random_braid, random_one_loop_braid, several_diagrams }
 import ./shapes {
   crowded_link, figure_eight, mirrored, path, ringed_figure_eight, stuttered, trefoil,
@@ -20,8 +20,7 @@ fn expect_knot(link: Link, index: Int, coefficients: Str, determinant: Int, name
 
 test "a trefoil is the same when it's reversed, mirrored or enlarged" {
   link = Link([trefoil()])
-  scale = 10.pow(18)
-  huge = Link([trefoil().map(p => Point(p.x * scale, p.y * scale, p.z * scale))])
+  huge = enlarged(link, 10.pow(18))
   expect_knot(each(link, link.reversed(0), mirrored(link), huge), 0, "1,-1,1", 3, "3_1")
 }
 

@@ -2,9 +2,8 @@ import knots { Link, Point }
 import random
 import sim
 import tasks { StopReport }
-import ../bench/links { lattice_pair, zigzag }
+import ../bench/links { enlarged, lattice_pair, zigzag }
 import ./braids { distorted, random_braid }
-import ./hulls { times }
 import ./model { slowly_simplified_to }
 import ./shapes { crowded_link, hook, path, ringed_zigzag, square, trefoil }
 
@@ -148,10 +147,6 @@ test "a zigzag that spans every Int loses the same vertices as a small one" {
   link = Link([if each(true, false) { points } else { points.reversed() }])
   expect enlarged(link, 1 << 57).simplified_to(20).loops
     == enlarged(link.simplified_to(20), 1 << 57).loops
-}
-
-fn enlarged(link: Link, factor: Int) -> Link {
-  Link(link.loops.map(points => points.map(point => times(point, factor))))
 }
 
 test "a tangle loses the same vertices at any scale" {
