@@ -97,11 +97,15 @@ fn Matrix.new(size: Size, cells: [Cell<R>]) -> Matrix<R> {
 fn Matrix.sweep(edit self, columns: [Int], budget: F64) -> List<Int> {
   proved require are_below(columns, @rows.size)
 
-  claim are_below(result, @rows.size) and result.size <= columns.size
+  claim are_below(result, @rows.size)
+
+  // This has a line to itself, so that `stet add` can see that the sweeps end.
+  claim result.size <= columns.size
 
   var skipped = List<Int>()
   for at, column in columns {
-    invariant @rows.size == old @rows.size and are_below(skipped, @rows.size) and skipped.size <= at
+    invariant @rows.size == old @rows.size and are_below(skipped, @rows.size)
+    invariant skipped.size <= at
 
     if @best_pivot(column) is some(pivot) and pivot.cost <= budget {
       @eliminate(pivot)
