@@ -1,12 +1,7 @@
 #!/bin/sh
 # A row of 130 small knots is promised to give its polynomial in under ten seconds, from the link or
-# its diagram. The limit is on processor time, so that a busy machine doesn't fail it.
-set -eu
+# its diagram.
+. checks/common.sh
 
-work=$(mktemp -d)
-trap 'rm -rf "$work"' EXIT
-
-stet build bench/rows.stet -o "$work/rows"
-for job in trefoils reversed swapped mirrored restarted $(seq 40); do
-  (ulimit -t 10 && "$work/rows" "$job")
-done
+build rows
+each_within 10 trefoils reversed swapped mirrored restarted $(seq 40)

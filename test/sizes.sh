@@ -1,14 +1,10 @@
 #!/bin/sh
-# Three of the benchmark's jobs are promised to take under ten seconds each: the polynomials of a
-# trefoil of a million vertices and a walk of 3,000, and the verdict of a walk of 100,000. The limit
-# is on processor time for the whole run, so that a busy machine doesn't fail it.
-set -eu
+# Three of these jobs are promised to take under ten seconds each: the polynomials of a trefoil of a
+# million vertices and a walk of 3,000, and the verdict of a walk of 100,000.
+. checks/common.sh
 
-work=$(mktemp -d)
-trap 'rm -rf "$work"' EXIT
-
-stet build bench/polynomials.stet -o "$work/polynomials"
-(ulimit -t 30 && "$work/polynomials") >"$work/printed"
+build polynomials
+all_within 30 >"$work/printed"
 cat "$work/printed"
 
 grep -v ' ms$' "$work/printed" >"$work/answers"

@@ -1,13 +1,7 @@
 #!/bin/sh
-# Two strands that repeat a pattern on a grid, with 50,000 vertices in all, are promised to come down
-# to a target in under ten seconds. The limit is on processor time, so that a busy machine doesn't
-# fail it.
-set -eu
+# Two strands that repeat a pattern on a grid, with 50,000 vertices in all, are promised to come
+# down to a target in under ten seconds.
+. checks/common.sh
 
-work=$(mktemp -d)
-trap 'rm -rf "$work"' EXIT
-
-stet build bench/strands.stet -o "$work/strands"
-for job in zigzag saw $(seq 40); do
-  (ulimit -t 10 && "$work/strands" "$job")
-done
+build strands
+each_within 10 zigzag saw $(seq 40)

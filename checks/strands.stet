@@ -1,42 +1,42 @@
-// Times simplifying a long loop on a grid to a target.
+// Checks and times simplifying a long loop on a grid to a target.
 import knots { Link, Point }
-import ./jobs { job_name, job_rng }
-import ./links { lattice_pair, zigzag }
-import ./timing { timed }
+import ../bench/jobs { job_name, job_rng }
+import ../bench/links { lattice_pair, zigzag }
+import ../bench/timing { timed }
 
 const length = 25_000
 const target = 200
 
-fn measure_target(points: List<Point>) -> List<Point> {
+fn cut_down(points: List<Point>) -> List<Point> {
   Console.print("{job_name()}: {points.size} vertices")
   link = Link([points])
   timed("simplify", () => link.simplified_to(target)).loops[0]
 }
 
-fn measure_zigzag() {
+fn check_zigzag() {
   points = zigzag(length)
   expected = [24_996, 25_004, 49_801].map(at => points[at]) + points[49_803..]
-  if measure_target(points) != expected { panic("the wrong vertices are left") }
+  if cut_down(points) != expected { panic("the wrong vertices are left") }
 }
 
 // A zigzag that comes back by one long edge.
-fn measure_saw() {
+fn check_saw() {
   points = zigzag(length)[length..] + [Point(length, 0, 0)]
-  if measure_target(points.reversed()).size != target { panic("the target was missed") }
+  if cut_down(points.reversed()).size != target { panic("the target was missed") }
 }
 
 // Some of these are knotted all along, and so stay over the target.
-fn measure_drawn() {
+fn check_drawn() {
   var rng = job_rng()
-  left = measure_target(lattice_pair(length, edit rng))
+  left = cut_down(lattice_pair(length, edit rng))
   is_stuck = Link([left]).simplified().loops == [left]
   if left.size != target and not is_stuck { panic("the target was missed") }
 }
 
 fn main() {
   match job_name() {
-    "zigzag" => measure_zigzag()
-    "saw" => measure_saw()
-    else => measure_drawn()
+    "zigzag" => check_zigzag()
+    "saw" => check_saw()
+    else => check_drawn()
   }
 }

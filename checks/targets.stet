@@ -1,7 +1,7 @@
 // Times simplifying to a target. With the argument `all`, it adds links other than the trefoil.
 import knots { Link, Point }
-import ./links { enlarged, noose, polymer, rope, winding }
-import ./timing { timed }
+import ../bench/links { enlarged, noose, polymer, rope, winding }
+import ../bench/timing { timed }
 
 const target = 1_000
 

@@ -1,7 +1,7 @@
 // Times polynomials and verdicts. With the argument `all`, it adds one that takes much longer.
 import knots { Link }
-import ./links { polymer, rope, snarl }
-import ./timing { timed }
+import ../bench/links { polymer, rope, snarl }
+import ../bench/timing { timed }
 
 fn walk(size: Size, seed: Int = 1) -> Link { Link([polymer(size, 1_000_000, seed)]) }
 

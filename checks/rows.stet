@@ -1,9 +1,10 @@
-// Times the polynomial of a row of knots, which is the product of theirs.
+// Checks and times the polynomial of a row of knots, which is the product of theirs.
 import big { Integer }
 import knots { Link, Point }
 import random
-import ./jobs { job_name, job_rng, measure_both_polynomials }
-import ./links { random_path, reoriented, row, trefoils }
+import ../bench/jobs { job_name, job_rng }
+import ../bench/links { random_path, reoriented, row, trefoils }
+import ./answers { check_both_polynomials }
 
 const count = 130
 const width = 1_000_000
@@ -22,9 +23,9 @@ fn product(factors: [List<Integer>]) -> List<Integer> {
   total
 }
 
-fn measure_trefoils(points: List<Point>) {
+fn check_trefoils(points: List<Point>) {
   one_trefoil = [1, -1, 1].map(n => Integer.from_int(n))
-  measure_both_polynomials(Link([points]), product(List.filled(count, one_trefoil)))
+  check_both_polynomials(Link([points]), product(List.filled(count, one_trefoil)))
 }
 
 fn random_knotted_path(edit rng: random.Rng) -> List<Point> {
@@ -39,26 +40,24 @@ fn coefficients_of(knot: List<Point>) -> List<Integer> {
 }
 
 // Either the trefoils or a few random knots in turn, any way round.
-fn measure_drawn() {
+fn check_drawn() {
   var rng = job_rng()
-  if rng.chance(0.5) {
-    return measure_trefoils(reoriented(trefoils(count), edit rng))
-  }
+  if rng.chance(0.5) { return check_trefoils(reoriented(trefoils(count), edit rng)) }
 
   kinds = List.filled_by(1 + rng.below(3), _ => random_knotted_path(edit rng))
   knots = List.filled_by(count, at => kinds[at % kinds.size])
   link = Link([reoriented(row(knots, width), edit rng)])
-  measure_both_polynomials(link, product(knots.map(knot => coefficients_of(knot))))
+  check_both_polynomials(link, product(knots.map(knot => coefficients_of(knot))))
 }
 
 fn main() {
   points = trefoils(count)
   match job_name() {
-    "trefoils" => measure_trefoils(points)
-    "reversed" => measure_trefoils(points.reversed())
-    "swapped" => measure_trefoils(points.map(p => Point(p.z, p.y, p.x)))
-    "mirrored" => measure_trefoils(points.map(p => Point(p.x, -p.y, p.z)))
-    "restarted" => measure_trefoils(points[456..] + points[..456])
-    else => measure_drawn()
+    "trefoils" => check_trefoils(points)
+    "reversed" => check_trefoils(points.reversed())
+    "swapped" => check_trefoils(points.map(p => Point(p.z, p.y, p.x)))
+    "mirrored" => check_trefoils(points.map(p => Point(p.x, -p.y, p.z)))
+    "restarted" => check_trefoils(points[456..] + points[..456])
+    else => check_drawn()
   }
 }

@@ -1,9 +1,10 @@
-// Times the polynomial and the verdict of a rope that's coiled into a hoop, which is a torus knot.
+// Checks and times the polynomial and the verdict of a hoop, which is a torus knot.
 import big { Integer }
 import knots { Link }
-import ./jobs { job_name, job_rng, measure_both_polynomials }
-import ./links { hoop, reoriented }
-import ./timing { timed }
+import ../bench/jobs { job_name, job_rng }
+import ../bench/links { hoop, reoriented }
+import ../bench/timing { timed }
+import ./answers { check_both_polynomials }
 
 // It's 1 - t times the sum of the powers of t that can be made by adding up turns and twists.
 fn torus_coefficients(turns: Int, twists: Int) -> List<Integer> {
@@ -18,9 +19,9 @@ fn torus_coefficients(turns: Int, twists: Int) -> List<Integer> {
 }
 
 // With an even number of twists, the determinant is the number of turns.
-fn measure_hoop(turns: Size, twists: Int) {
+fn check_hoop(turns: Size, twists: Int) {
   link = Link([hoop(turns, twists)])
-  measure_both_polynomials(link, torus_coefficients(turns, twists))
+  check_both_polynomials(link, torus_coefficients(turns, twists))
   if link.alexander_polynomial(0).determinant().to_int() != turns {
     panic("the determinant is wrong")
   }
@@ -28,26 +29,26 @@ fn measure_hoop(turns: Size, twists: Int) {
   if link.verdict(0) != :knotted { panic("the verdict is wrong") }
 }
 
-fn measure_verdict(turns: Size) {
+fn check_verdict(turns: Size) {
   link = Link([hoop(turns, 2)])
   Console.print("{job_name()}: {link.loops[0].size} vertices")
   if timed("verdict", () => link.verdict(0)) != :knotted { panic("the verdict is wrong") }
 }
 
 // Its turns are coarse or smooth, and it's any way round.
-fn measure_drawn() {
+fn check_drawn() {
   var rng = job_rng()
   twists = rng.between(2, 6)
   turns = rng.between(300, 400) / twists * twists + 1
   points = hoop(turns, twists, [12, 30, 60, 200][rng.below(4)])
-  measure_both_polynomials(Link([reoriented(points, edit rng)]), torus_coefficients(turns, twists))
+  check_both_polynomials(Link([reoriented(points, edit rng)]), torus_coefficients(turns, twists))
 }
 
 fn main() {
   match job_name() {
-    "long" => measure_hoop(401, 2)
-    "twisted" => measure_hoop(101, 30)
-    "verdict" => measure_verdict(1_001)
-    else => measure_drawn()
+    "long" => check_hoop(401, 2)
+    "twisted" => check_hoop(101, 30)
+    "verdict" => check_verdict(1_001)
+    else => check_drawn()
   }
 }

@@ -1,14 +1,15 @@
-// Times the polynomial of a twisted rubber band, which isn't knotted.
+// Checks and times the polynomial of a twisted rubber band, which isn't knotted.
 import big { Integer }
 import knots { Link, Point }
-import ./jobs { job_name, job_rng, measure_both_polynomials }
-import ./links { band, noose, reoriented }
+import ../bench/jobs { job_name, job_rng }
+import ../bench/links { band, noose, reoriented }
+import ./answers { check_both_polynomials }
 
 const twists = 40_000
 
-fn measure_band(points: List<Point>) {
+fn check_band(points: List<Point>) {
   link = Link([points])
-  measure_both_polynomials(link, [Integer.from_int(1)])
+  check_both_polynomials(link, [Integer.from_int(1)])
   if link.verdict(0) != :inconclusive { panic("the verdict is wrong") }
 }
 
@@ -22,8 +23,8 @@ fn drawn_band() -> List<Point> {
 
 fn main() {
   match job_name() {
-    "band" => measure_band(band(twists))
-    "long" => measure_band(band(3 * twists, 3, 20_000))
-    else => measure_band(drawn_band())
+    "band" => check_band(band(twists))
+    "long" => check_band(band(3 * twists, 3, 20_000))
+    else => check_band(drawn_band())
   }
 }
