@@ -1,9 +1,11 @@
-// Times the jobs that README.md warns are slow. Each run does the one that its argument names.
+// Times the jobs that README.md warns are slow. They take minutes, and no script runs them.
 import knots { Link, Point }
 import random
-import ./jobs { job_name }
+import ./jobs { run_jobs }
 import ./links { band, confined_ring, hoop, melt, random_path, reoriented, row }
 import ./timing { timed }
+
+type Job = ring | melt | row | hoop | upright | band | wound
 
 fn measure_link(link: Link) {
   verdict = timed("verdict", () => link.verdict(0))
@@ -39,15 +41,16 @@ fn row_of_large_knots() -> Link {
   Link([reoriented(row(knots, 1_000_000), edit rng)])
 }
 
-fn main() {
-  match job_name() {
-    "ring" => measure_link(Link([confined_ring(3_000, 6.0)]))
-    "melt" => measure_colorings(Link(melt(1_000, 100)))
-    "row" => measure_link(row_of_large_knots())
-    "hoop" => measure_link(Link([hoop(401, 2)]).simplified())
-    "upright" => measure_link(Link([hoop(1_001, 2).map(p => Point(p.x, p.z, p.y))]))
-    "band" => measure_diagram(Link([band(40_000, 6, 1_500)]))
-    "wound" => measure_wound_pair()
-    else => panic("there's no such job")
+fn run(job: Job) {
+  match job {
+    :ring => measure_link(Link([confined_ring(3_000, 6.0)]))
+    :melt => measure_colorings(Link(melt(1_000, 100)))
+    :row => measure_link(row_of_large_knots())
+    :hoop => measure_link(Link([hoop(401, 2)]).simplified())
+    :upright => measure_link(Link([hoop(1_001, 2).map(p => Point(p.x, p.z, p.y))]))
+    :band => measure_diagram(Link([band(40_000, 6, 1_500)]))
+    :wound => measure_wound_pair()
   }
 }
+
+fn main() { run_jobs(Job.all, run) }

@@ -9,7 +9,8 @@ build() {
   stet build "checks/$1.stet" -o "$work/check"
 }
 
-# Usage: all_within SECONDS JOB...
+# Usage: all_within SECONDS [JOB...]
+# Runs the jobs under one limit, or all of the named ones if none is given.
 # The limit is on processor time, so that a busy machine doesn't fail it.
 all_within() (
   ulimit -t "$1"
@@ -18,6 +19,7 @@ all_within() (
 )
 
 # Usage: each_within SECONDS JOB...
+# Gives each job a limit of its own.
 each_within() {
   seconds=$1
   shift

@@ -2,12 +2,14 @@
 import big { Integer }
 import knots { Link, Point }
 import random
-import ../bench/jobs { job_name, job_rng }
+import ../bench/jobs { run_jobs_or_seeds }
 import ../bench/links { random_path, reoriented, row, trefoils }
 import ./answers { check_both_polynomials }
 
 const count = 130
 const width = 1_000_000
+
+type Job = trefoils | reversed | swapped | mirrored | restarted
 
 fn product(factors: [List<Integer>]) -> List<Integer> {
   var total: List<Integer> = [Integer.from_int(1)]
@@ -40,8 +42,8 @@ fn coefficients_of(knot: List<Point>) -> List<Integer> {
 }
 
 // Either the trefoils or a few random knots in turn, any way round.
-fn check_drawn() {
-  var rng = job_rng()
+fn check_drawn(seed: Int) {
+  var rng = random.new(seed)
   if rng.chance(0.5) { return check_trefoils(reoriented(trefoils(count), edit rng)) }
 
   kinds = List.filled_by(1 + rng.below(3), _ => random_knotted_path(edit rng))
@@ -50,14 +52,15 @@ fn check_drawn() {
   check_both_polynomials(link, product(knots.map(knot => coefficients_of(knot))))
 }
 
-fn main() {
+fn run(job: Job) {
   points = trefoils(count)
-  match job_name() {
-    "trefoils" => check_trefoils(points)
-    "reversed" => check_trefoils(points.reversed())
-    "swapped" => check_trefoils(points.map(p => Point(p.z, p.y, p.x)))
-    "mirrored" => check_trefoils(points.map(p => Point(p.x, -p.y, p.z)))
-    "restarted" => check_trefoils(points[456..] + points[..456])
-    else => check_drawn()
+  match job {
+    :trefoils => check_trefoils(points)
+    :reversed => check_trefoils(points.reversed())
+    :swapped => check_trefoils(points.map(p => Point(p.z, p.y, p.x)))
+    :mirrored => check_trefoils(points.map(p => Point(p.x, -p.y, p.z)))
+    :restarted => check_trefoils(points[456..] + points[..456])
   }
 }
+
+fn main() { run_jobs_or_seeds(Job.all, run, check_drawn) }

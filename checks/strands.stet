@@ -1,14 +1,17 @@
 // Checks and times simplifying a long loop on a grid to a target.
 import knots { Link, Point }
-import ../bench/jobs { job_name, job_rng }
+import random
+import ../bench/jobs { run_jobs_or_seeds }
 import ../bench/links { lattice_pair, zigzag }
 import ../bench/timing { timed }
 
 const length = 25_000
 const target = 200
 
+type Job = zigzag | saw
+
 fn cut_down(points: List<Point>) -> List<Point> {
-  Console.print("{job_name()}: {points.size} vertices")
+  Console.print("  {points.size} vertices")
   link = Link([points])
   timed("simplify", () => link.simplified_to(target)).loops[0]
 }
@@ -26,17 +29,18 @@ fn check_saw() {
 }
 
 // Some of these are knotted all along, and so stay over the target.
-fn check_drawn() {
-  var rng = job_rng()
+fn check_drawn(seed: Int) {
+  var rng = random.new(seed)
   left = cut_down(lattice_pair(length, edit rng))
   is_stuck = Link([left]).simplified().loops == [left]
   if left.size != target and not is_stuck { panic("the target was missed") }
 }
 
-fn main() {
-  match job_name() {
-    "zigzag" => check_zigzag()
-    "saw" => check_saw()
-    else => check_drawn()
+fn run(job: Job) {
+  match job {
+    :zigzag => check_zigzag()
+    :saw => check_saw()
   }
 }
+
+fn main() { run_jobs_or_seeds(Job.all, run, check_drawn) }

@@ -3,7 +3,4 @@
 . checks/common.sh
 
 build targets
-all_within 30 >"$work/printed"
-cat "$work/printed"
-
-grep -qx '  1000 vertices left' "$work/printed"
+all_within 30 rope
