@@ -2,10 +2,10 @@
 import knots { Link, Point }
 import random
 import ./jobs { run_jobs }
-import ./links { band, confined_ring, hoop, melt, random_path, reoriented, row }
+import ./links { band, confined_ring, hoop, melt, polymer, random_path, reoriented, row, winding }
 import ./timing { timed }
 
-type Job = ring | melt | row | hoop | upright | band | wound
+type Job = ring | melt | row | hoop | upright | band | wound | coil | doubled
 
 fn measure_link(link: Link) {
   verdict = timed("verdict", () => link.verdict(0))
@@ -25,14 +25,23 @@ fn measure_colorings(link: Link) {
   Console.print("  {timed("colorings", () => diagram.coloring_count())} colorings")
 }
 
+fn measure_target(link: Link, target: Int) {
+  simpler = timed("simplify", () => link.simplified_to(target))
+  Console.print("  {simpler.loops[0].size} vertices left")
+}
+
 // Two strands that repeat on a grid, of which the second winds round the first.
-fn measure_wound_pair() {
+fn wound_pair() -> Link {
   (inner, outer) = ([(2, 2), (3, 1)], [(2, 0), (2, 2), (4, 2), (5, 1)])
   out = List.filled_by(25_000, x => Point(x, inner[x % 2].0, inner[x % 2].1))
   back = List.filled_by(25_000, x => Point(x, outer[x % 4].0, outer[x % 4].1))
-  link = Link([out + back.reversed()])
-  simpler = timed("simplify", () => link.simplified_to(200))
-  Console.print("  {simpler.loops[0].size} vertices left")
+  Link([out + back.reversed()])
+}
+
+// It follows a random walk and comes back close beside it, so it's tangled but not knotted.
+fn doubled_walk() -> Link {
+  out = polymer(300_000, 1_000_000)
+  Link([out + out.reversed().map(p => Point(p.x + 3, p.y + 2, p.z + 1))])
 }
 
 fn row_of_large_knots() -> Link {
@@ -49,7 +58,9 @@ fn run(job: Job) {
     :hoop => measure_link(Link([hoop(401, 2)]).simplified())
     :upright => measure_link(Link([hoop(1_001, 2).map(p => Point(p.x, p.z, p.y))]))
     :band => measure_diagram(Link([band(40_000, 6, 1_500)]))
-    :wound => measure_wound_pair()
+    :wound => measure_target(wound_pair(), 200)
+    :coil => measure_target(Link([winding(400_000, 12)]), 1_000)
+    :doubled => measure_link(doubled_walk())
   }
 }
 
