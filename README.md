@@ -1,24 +1,49 @@
 # knots
-A Stet package that finds out how closed loops in space are tangled. It projects them to a crossing diagram, computes linking numbers and three-coloring counts, tells knots apart by their Alexander polynomials, and removes vertices without passing one strand through another. A coordinate can be any `Int`, and nothing is rounded.
+This Stet package finds out how closed loops in space are tangled. Simulated ropes, chains and long molecules can be linked or knotted in ways that no distance check reveals. Given their vertices, the package can show that two loops can't be pulled apart or that one is knotted, and suggest which knot it is. It can also remove vertices without passing one strand through another. A coordinate can be any `Int`, and nothing is rounded.
 
-Add it to your project with `stet add DIR local/knots`, where DIR is this folder. Your first release takes up to a minute longer, while it proves that the package's indexes and arithmetic can't fail.
+## Getting started
+Add the package to your project with `stet add DIR local/knots`, where DIR is this folder. Your first release takes up to a minute longer, while it proves that the package's indexes and arithmetic can't fail.
+
+A `Link` is a list of loops, which are known by their indexes, from 0. Each loop runs through its vertices in order, and then back to the first. Loops that touch themselves or each other are refused. If your coordinates are floats, scale and round them first, finely enough that no strand moves through another.
+
+This program looks at two rings that are hooked together, and then at a knot.
 
 ```stet
 import local/knots { Link, Point }
 
 fn main() {
-  link = Link([
+  rings = Link([
     [Point(0, 0, 0), Point(4, 0, 0), Point(4, 4, 0), Point(0, 4, 0)],
     [Point(2, 1, -1), Point(2, 3, 1), Point(8, 2, 0)],
   ])
 
-  diagram = link.simplified().diagram()
-  Console.print("{diagram.linking_number(0, 1)}")  // 1, so they can't be pulled apart
-  Console.print("{diagram.coloring_count()}")      // 3
-  Console.print("{link.verdict(0)}")               // inconclusive
+  Console.print("linking number: {rings.simplified().diagram().linking_number(0, 1)}")
+
+  corners = [(9, 8, 8), (2, 2, 2), (3, 0, 9), (6, 8, 8), (4, 3, 1), (4, 5, 9)]
+  rope = Link([corners.map(((x, y, z)) => Point(x, y, z))])
+  polynomial = rope.alexander_polynomial(0)
+  Console.print("colorings: {rope.diagram().coloring_count()}")
+  Console.print("polynomial: {polynomial}")
+  Console.print("verdict: {rope.verdict(0)}")
+  Console.print("match: {polynomial.matching_knot() else "none"}")
 }
 ```
-demo/main.stet is a longer example, with a knot. Build it with `stet build demo/main.stet -o tmp/demo`, and run `tmp/demo`.
+It prints this.
+
+```text
+linking number: 1
+colorings: 9
+polynomial: 1,-1,1
+verdict: knotted
+match: 3_1
+```
+- A **diagram** is a flat picture of the loops, which records the strand that's on top at each crossing.
+- A **linking number** counts how many times one loop winds round another. Any number but 0 shows that they can't be pulled apart.
+- A **coloring** gives each unbroken arc of the diagram one of three colors, so that the three at every crossing are all alike or all different. A single loop with more than three colorings is knotted.
+- The **Alexander polynomial** tells knots apart. This one is 1 - t + t², which matches the trefoil, known in tables of knots as `3_1`.
+- The **verdict** is `knotted` if the polynomial isn't 1, and otherwise `inconclusive`.
+
+demo/main.stet is a longer example. Build it with `stet build demo/main.stet -o tmp/demo`, and run `tmp/demo`.
 
 ## Which knot is it?
 This tallies some rings by their match, with keys such as `3_1`, `4_1` and `3_1#3_1`.
@@ -50,8 +75,6 @@ Repeated vertices are dropped first. Then vertices go one at a time from the loo
 **A loop can end with more vertices than the target.** No strand is ever passed through another, so a vertex stays for as long as a strand pierces or touches its triangle, and the next smallest goes instead. A trefoil never gets below six, and a very tangled loop may keep thousands. Check `coarse.loops[i].size` if you need a hard limit.
 
 ## Calls
-Each loop runs through its vertices in order, and then back to the first. Loops are known by their indexes, from 0. If your coordinates are floats, scale and round them first, finely enough that no strand moves through another.
-
 | Call | What it does |
 |-|-|
 | `Link(loops)` | Checks the loops. It fails with a `Refusal` that names two edges that touch, or a loop with too few vertices. |
@@ -74,73 +97,41 @@ Each loop runs through its vertices in order, and then back to the first. Loops 
 | `polynomial.determinant()` | The absolute value at -1, as a `big.Integer`. |
 | `polynomial.matching_knot()` | The name of the knot of three to seven crossings that has this polynomial, or none. The names are `3_1`, `4_1`, `5_1`, `5_2`, `6_1` to `6_3`, `7_1` to `7_7`, `3_1#3_1` and `3_1#4_1`. |
 
+Two of these calls simplify for you. `link.alexander_polynomial(i)` and `link.verdict(i)` always simplify that loop by itself, and then work from the simplified loop or the given one, whichever looks like less work. `link.diagram()` and `link.diagram_from(view)` draw the loops as they are, and a diagram's calls never simplify. So call `simplified()` first if you only want linking numbers or colorings, since that usually makes the diagram far smaller.
+
 ## Speed
-These are seconds on one core, from bench/main.stet, which peaks at about 800 MB. The diagrams are of the loops as given. Simplifying first usually makes one far smaller.
+Most jobs take a few seconds or less. These times were measured on one core, and a slower machine took up to about twice as long.
+- Checking, simplifying or drawing a smooth rope of a million vertices takes one or two seconds, and so does its polynomial. Bringing it down to a target of 1,000 takes 6.
+- A closed random walk of a million vertices has 2,600,000 crossings, and needs about 800 MB. Checking, simplifying, drawing and counting its colorings take from 1 to 5 seconds each, and a target takes 8.
+- The polynomial of a walk of 30,000 vertices takes 0.3 seconds, as does the verdict on one of 100,000.
+- The polynomial of 130 trefoils in a row takes 0.01 seconds. That of a rope coiled 401 times into a hoop, or a rubber band with 40,000 twists, takes under two.
 
-| Link | Vertices | Crossings | Check | Simplify | Diagram | Colorings |
-|-|-:|-:|-:|-:|-:|-:|
-| A rope in a trefoil | 1,000,000 | 3 | 0.8 | 1.5 | 0.7 | 0 |
-| A noose | 1,000,000 | 620,000 | 0.7 | 1.7 | 1.8 | 0.3 |
-| A chain of 100,000 rings | 400,000 | 200,000 | 0.2 | 0.5 | 0.4 | 0.04 |
-| A closed random walk | 1,000,000 | 2,600,000 | 1.3 | 3.5 | 5 | 4 |
-| Random points in a cube | 1,000 | 120,000 | 0.02 | 0.01 | 0.2 | 2.5 |
-| Long folds, along an axis | 10,000 | 0 | 0.01 | 0.02 | 0.01 | 0 |
-| The same folds, on a slant | 10,000 | 0 | 2.7 | 12 | 1.2 | 0 |
+### Slow cases
+No size is refused, but some shapes take far longer.
 
-Edges are compared whenever the boxes around them overlap. So if many long edges lie close together on a slant, as in the last row, time grows with the square of their number.
+| Link | Call | Seconds |
+|-|-|-:|
+| A ring of 3,000 random unit steps, kept within a radius of 6 | Polynomial | 220 (verdict 0.05) |
+| 1,000 random rings of 100 vertices, packed closely enough for 2,500,000 crossings | Colorings | 85 |
+| A loop through 1,000 random points in a cube, with 120,000 crossings | Colorings | 2.5 (verdict 1.8) |
+| A row of 130 copies of a large knot, one way round | Polynomial | 19 (verdict 0.07) |
+| A hoop of 401 ragged turns of a few edges each, as `simplified()` leaves it | Polynomial | 18 (verdict 2.4) |
+| A hoop of 1,001 turns, standing upright | Polynomial | 10 (verdict 4.5) |
+| A band with 40,000 twists, so tight that it has 1,100,000 crossings | Its diagram's polynomial | 5 |
+| A walk that comes back close beside itself, with 600,000 vertices | Verdict, which is `inconclusive` | 13 |
+| Long folds on a slant, with 10,000 vertices | `simplified()` | 12 (checking 2.7, drawing 1.2) |
+| A coil round three straight strands, with 400,000 vertices | `simplified_to(1_000)` | 60 (4 at 100,000 vertices) |
+| Two strands on a grid, one winding round the other, with 50,000 vertices | `simplified_to(200)` | 31 |
+| A zigzag that comes back by one long edge, with 25,000 vertices | `simplified_to(200)` | 6 |
+| A smooth rope of a million vertices, with coordinates of about 10^18 | `simplified_to(1_000)` | 14 |
 
-These are `link.simplified_to(1_000)`, from bench/targets.stet with the argument `all`.
-
-| Link | Vertices | Vertices left | Seconds |
-|-|-:|-:|-:|
-| A rope in a trefoil | 1,000,000 | 1,000 | 6 |
-| The same, with coordinates of about 10^18 | 1,000,000 | 1,000 | 14 |
-| A noose | 1,000,000 | 1,000 | 1.8 |
-| A closed random walk | 1,000,000 | 42,680 | 8 |
-| A coil round three straight strands | 100,000 | 1,000 | 4 |
-
-Whenever an edge moves, every corner that it was in the way of is tried again. So if one edge runs through thousands of turns, as in the last row, time can grow with the square of their number. That coil takes about a minute at 400,000 vertices.
-
-Two strands that repeat a short pattern on a grid, with 50,000 vertices in all, nearly always come down to 200 in under a second (bench/strands.stet). The exception, about one pair in a thousand, is where one winds round the other, and so becomes such a coil once the other is straight. The last table has an example.
-
-These are from bench/polynomials.stet, with the argument `all`. They're calls on a link, so they include simplifying.
-
-| Link | Vertices | Call | Answer | Seconds |
-|-|-:|-|-|-:|
-| A rope in a trefoil | 1,000,000 | Polynomial | 3 coefficients | 1.6 |
-| A closed random walk | 3,000 | Polynomial | 55 coefficients | 0.01 |
-| A closed random walk | 10,000 | Polynomial | 89 coefficients | 0.02 |
-| A closed random walk | 30,000 | Polynomial | 329 coefficients | 0.3 |
-| A closed random walk | 100,000 | Verdict | Knotted | 0.3 |
-| 1,000 closed random walks | 300 each | Verdicts | 630 knotted | 0.4 |
-| Random points in a cube | 1,000 | Verdict | Knotted | 1.8 |
-
-These are polynomials from bench/rows.stet, hoops.stet and bands.stet. A diagram's time includes drawing it. A link works from the simplified loop or the given one, whichever looks like less work.
-
-| Loop | Vertices | Coefficients | From the link | From its diagram |
-|-|-:|-:|-:|-:|
-| A row of 130 trefoils, any way round | 912 | 261 | 0.01 | 0.01 |
-| A rope coiled into a hoop, the torus knot (401, 2) | 24,060 | 401 | 0.5 | 0.4 |
-| The hoop (101, 30) | 6,060 | 2,901 | 0.1 | 0.1 |
-| A rubber band with 40,000 twists | 480,000 | 1 | 0.8 | 1.5 |
-
-No size is refused, but a polynomial's time climbs steeply with how tangled the loop is once it's simplified, and varies tenfold among walks of one size. A verdict first works out one value of the polynomial modulo a prime, which nearly always settles a knot. If it doesn't, the verdict needs the whole polynomial, so `inconclusive` can be slow for a tangle that simplifying can't undo.
-
-**A crowded loop is far slower than a free one,** as the first two rows below show. A confined ring's verdict is still quick. The other rows are slow loops of the kinds above. They're all from bench/limits.stet.
-
-| Link | Call | Seconds | Its verdict |
-|-|-|-:|-:|
-| A ring of 3,000 random unit steps, kept within a radius of 6 | Polynomial, of 483 coefficients | 220 | 0.05 |
-| 1,000 random rings of 100 vertices, packed closely enough for 2,500,000 crossings | Colorings | 85 | |
-| A row of 130 copies of a much larger knot, one way round | Polynomial, of 1,041 coefficients | 19 | 0.07 |
-| The hoop (401, 2) with ragged turns of a few edges each, as `simplified()` leaves it | Polynomial | 18 | 2.4 |
-| The hoop (1001, 2), standing upright | Polynomial | 10 | 4.5 |
-| A band with 40,000 twists, so tight that it has 1,100,000 crossings | Its diagram's polynomial | 5 | |
-| Two strands on a grid, one winding round the other, with 50,000 vertices | `simplified_to(200)` | 31 | |
-
-Rings that are packed more closely take longer still. Most rows of large knots take under a second, and the hoop (1001, 2) takes about 2 seconds if it lies flat. A band's diagram takes 5 to 10 seconds for each million crossings, while its link stays quick.
-
-Coordinates that differ by more than about 2^40 need big integers, which are several times slower.
+- **A crowded loop is far slower than a free one.** A polynomial's time climbs steeply with how tangled the loop is once it's simplified, and varies tenfold among walks of one size. A confined ring's verdict is still quick. The colorings of rings that are packed more closely take longer still.
+- **It can matter which way round a loop is.** Most rows of large knots take under a second, and the hoop of 1,001 turns takes about 2 seconds if it lies flat.
+- **Leave it to the link to simplify for a polynomial.** A hoop that you've already simplified is far slower than the smooth one. A band's diagram takes 5 to 10 seconds for each million crossings, while its link stays quick.
+- **`inconclusive` can be slow.** A verdict first works out one value of the polynomial modulo a prime, which nearly always settles a knot. If it doesn't, the verdict needs the whole polynomial, which can take minutes for a tangle that simplifying can't undo. Another doubled walk of 600,000 vertices was stopped after 200 seconds.
+- **Long edges that lie close together on a slant are slow.** Edges are compared whenever the boxes around them overlap, so time grows with the square of their number. The same folds take 0.02 seconds if they run along an axis.
+- **A target is slow where one edge runs through thousands of turns.** Whenever an edge moves, every corner that it was in the way of is tried again, so time can grow with the square of their number. Two strands that repeat a short pattern on a grid nearly always take under a second. But in about one pair in a thousand, one winds round the other, and becomes such a coil once the other is straight.
+- **Huge coordinates are several times slower.** Those that differ by more than about 2^40 need big integers.
 
 ## What's proved and what's tested
 Refusals, diagrams and linking numbers are proved right, and simplifying is proved never to pass one strand through another. **That a coloring count, a polynomial or a verdict is right is only tested**, though some steps toward each are proved. A determinant and a match are only as right as their polynomial.
@@ -163,7 +154,13 @@ The left column holds for all loops and coordinates.
 | With valid arguments, no call panics or overflows. | A call panics if you give it a loop index that's out of range or a target below 3, or ask for a loop's linking number with itself. Stet's own libraries are trusted, and memory can run out. |
 | Checking, simplifying and `diagram_from` always finish, and so do a diagram's polynomial and the solver for colorings. | Nothing is proved about how long they take. A link's `diagram`, `alexander_polynomial` and `verdict` search for a clear view, and that search isn't proved to end, as `stet add` warns. Nearly every view is clear, and those after the first come from a hash of the loops, so that a link can't be built to spoil them. The search is tested on links that try, and on 29 spoiled views in a row. |
 
-The claims are in knots.stet, proved.stet, src/diagram.stet, src/exact.stet, src/mod3.stet, src/alexander.stet and src/polynomial.stet. The terms that they use are defined in src/loops.stet, src/cutting.stet and src/picture.stet.
+The claims about a link's calls are in knots.stet, those about a diagram's are in src/diagram.stet, and those about a polynomial's are in src/polynomial.stet. proved.stet has the laws that compare views and reversed loops. The claims about the solver for colorings are in src/mod3.stet, the one about `inconclusive` is in src/alexander.stet, and those about exact arithmetic are in src/exact.stet and src/whole.stet. Most other files in src/ have claims about their own steps, on which these rest.
+
+The claims' main terms are defined in these files of src/.
+- loops.stet, touching.stet and edges.stet say what a link, a touch and a true refusal are.
+- cutting.stet and piercing.stet say when a corner may be cut, and loops.stet says what a target must leave.
+- picture.stet, view.stet and projection.stet say what a clear view, a true diagram and a real ambiguity are.
+- winding.stet and totals.stet give a crossing's sign, and the total of the signs.
 
 The tests compare the package with models that share no code with it.
 - Refusals, ambiguous views, Gauss codes and the corners that simplifying leaves are tested against a model that compares every pair of edges, on tangles crowded into small grids.
@@ -171,6 +168,17 @@ The tests compare the package with models that share no code with it.
 - Linking numbers, coloring counts, polynomials and verdicts are tested against those of closed braids, which are worked out from the braid's word, and against well-known knots. The numbers, counts and polynomials are tested from many views, and linking numbers also against Gauss's integral. Each of the 16 matches is tested on a braid of that knot.
 - That simplifying keeps all three invariants is tested on random braids, crowded tangles and large random knots. With a target, it's tested on the first two.
 
-test/growth.sh checks that work grows about in step with size, on ropes, chains and coils of up to 4,000 vertices. test/sizes.sh runs the third table's jobs, but for the walk of 30,000, under a time limit, and test/target.sh runs the first of the second table's. test/rows.sh, hoops.sh, bands.sh and strands.sh give ten seconds to each of many random loops of those kinds, and check their answers. `stet test --scripts` runs them all.
+## Working on the package
+A change has to pass `stet prove --thorough` and `stet test --thorough --scripts`.
 
-slow/importer.sh checks that a new program can add the package and be released. It takes over a minute, so `stet test` doesn't run it.
+| Place | What it holds |
+|-|-|
+| knots.stet | The public calls. |
+| src/ | The private modules, beside their own tests and proofs. |
+| tests/ | The tests of the public calls, and their models. |
+| test/ | The scripts. growth.sh checks that work grows about in step with size, on ropes, chains and coils of up to 4,000 vertices. readme.sh runs this page's first example. Each of the others runs a program from checks/ under a time limit. |
+| checks/ | Programs that check and time the answers for large loops, including random rows of knots, hoops, bands and strands on a grid. |
+| bench/ | The large shapes, and two programs that only measure, which no script runs. main.stet times checking, simplifying, drawing and coloring, and limits.stet times most of the slow cases. |
+| slow/ | importer.sh, which checks that a new program can add the package and be released. It takes over a minute, so run it yourself after changing a proof. |
+
+Each program in bench/ and checks/ runs the jobs that its arguments name, or all of its named jobs if it's given none. For example, run `stet build bench/limits.stet -o tmp/limits`, and then `tmp/limits upright band`.
