@@ -58,7 +58,6 @@ pub fn determinant<R: Ring>(size: Size, cells: [Cell<R>]) -> Factors<R> {
   // Rows stay short if the cheapest columns go first, so each sweep has a larger budget.
   var waiting = List.filled_by(size, column => column), budget = first_budget
   while not waiting.is_empty() {
-    invariant matrix.rows.size == size and are_below(waiting, size)
     decreases waiting.size
 
     skipped = matrix.sweep(waiting, budget)
@@ -103,10 +102,7 @@ fn Matrix.sweep(edit self, columns: [Int], budget: F64) -> List<Int> {
   claim result.size <= columns.size
 
   var skipped = List<Int>()
-  for at, column in columns {
-    invariant @rows.size == old @rows.size and are_below(skipped, @rows.size)
-    invariant skipped.size <= at
-
+  for column in columns {
     if @best_pivot(column) is some(pivot) and pivot.cost <= budget {
       @eliminate(pivot)
     } else {

@@ -29,16 +29,12 @@ pub fn simplified(loops: [List<Point>]) -> List<List<Point>> {
 
   var waitlist = Waitlist(count)
   for rounds_done in 0..scale_count * (count + 1) {
-    invariant strands.edges.size == count and agenda.corner_count == count
-    invariant waitlist.corner_count == count
     invariant strands.tangle().is_sound() and start.after(cuts) == strands.tangle()
     invariant agenda.is_done() or rounds_done <= scale_count * strands.cut_count() + agenda.scale
 
     if agenda.is_done() { break }
     scale = agenda.scale
     for corner in agenda.take_round() {
-      invariant strands.edges.size == count and agenda.corner_count == count
-      invariant waitlist.corner_count == count
       invariant strands.tangle().is_sound() and start.after(cuts) == strands.tangle()
       invariant rounds_done < scale_count * strands.cut_count() + agenda.scale
 

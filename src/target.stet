@@ -40,7 +40,6 @@ pub fn simplified_to(loops: [List<Point>], target: Int) -> List<List<Point>> {
 
   // Each pass removes an edge, so the corners run out before the passes do.
   for _ in 0..count {
-    invariant picker.fits(strands)
     invariant strands.tangle().is_sound() and start.after(cuts) == strands.tangle()
     invariant every index in 0..loops.size {
       sizes[index] == strands.tangle().loop_size(index)
@@ -91,7 +90,6 @@ fn Picker.take_next(edit self, strands: Strands, sizes: [Int], target: Int) -> I
   }
 
   while @ranking.take_smallest() is some(corner) {
-    invariant @fits(strands)
     decreases @ranking.entry_count()
 
     is_over_target = sizes[strands.edges[corner].id.loop_index] > target
